@@ -1,0 +1,103 @@
+// Vector arithmetic on square tiles of a matrix. Nearly all of the solver's time is spent here.
+//
+// Each lane holds one column, and no function adds across lanes. So a column's answer doesn't
+// depend on its neighbors, or on how wide the processor's vectors are.
+import chip { VectorWidth }
+
+// Three tiles fit in the level 2 cache, and both shapes of register block divide a tile evenly.
+pub const side = 96
+
+pub type Row = [F64; side]
+pub type Tile = [Row; side]
+
+// Subtracts the matrix product of `left` and `right` from `target`.
+pub fn subtract_product(edit target: Tile, left: Tile, right: Tile, width: VectorWidth) {
+  if width is :bytes64 {
+    subtract_product_in_blocks<8>(edit target, left, right)
+  } else {
+    subtract_product_in_blocks<4>(edit target, left, right)
+  }
+}
+
+// A block's twelve sums, with three vectors of `right` and one of `left`, fill AVX2's 16 registers.
+const block_rows = 4
+const block_vectors = 3
+
+simd fn subtract_product_in_blocks<lanes>(edit target: Tile, left: Tile, right: Tile) {
+  for across in 0..side / (block_vectors * lanes) {
+    first_column = across * block_vectors * lanes
+    for down in 0..side / block_rows {
+      first_row = down * block_rows
+      var sums = [[[0.0; lanes]; block_vectors]; block_rows]
+      for k in 0..side {
+        for row in 0..block_rows {
+          factor = left[first_row + row][k]
+          for vector in 0..block_vectors {
+            for lane in 0..lanes {
+              column = first_column + vector * lanes + lane
+              sums[row][vector][lane] = factor.mul_add(right[k][column], sums[row][vector][lane])
+            }
+          }
+        }
+      }
+
+      for row in 0..block_rows {
+        for vector in 0..block_vectors {
+          for lane in 0..lanes {
+            column = first_column + vector * lanes + lane
+            target[first_row + row][column] -= sums[row][vector][lane]
+          }
+        }
+      }
+    }
+  }
+}
+
+// Factors a tile in place, without swapping rows. It ends with U on and above the diagonal, and L
+// below it. L's own diagonal is all ones, and isn't stored.
+pub fn factor(edit tile: Tile) {
+  for pivot in 0..side { eliminate(edit tile[pivot + 1..], pivot, tile[pivot]) }
+}
+
+// Replaces `target` by the X for which X U = target, where U is the upper half of a factored tile.
+pub fn divide_by_upper(edit target: Tile, factored: Tile) {
+  for pivot in 0..side { eliminate(edit target, pivot, factored[pivot]) }
+}
+
+// Clears one entry of each row with a multiple of the pivot's row, and stores the multiple there.
+simd fn eliminate(edit rows: [Row], pivot: Size, pivot_row: Row) {
+  require pivot < side
+
+  for edit row in rows {
+    row[pivot] /= pivot_row[pivot]
+    multiple = row[pivot]
+    add_multiple(edit row[pivot + 1..], -multiple, pivot_row[pivot + 1..])
+  }
+}
+
+// Replaces `target` by the X for which L X = target, where L is the lower half of a factored tile.
+pub fn solve_lower(edit target: Tile, factored: Tile) {
+  for row in 1..side {
+    subtract_rows(edit target[row], factored[row][..row], target[..row])
+  }
+}
+
+// Replaces `target` by the X for which U X = target, where U is the upper half of a factored tile.
+pub fn solve_upper(edit target: Tile, factored: Tile) {
+  for row in reverse 0..side {
+    subtract_rows(edit target[row], factored[row][row + 1..], target[row + 1..])
+    for edit entry in target[row] { entry /= factored[row][row] }
+  }
+}
+
+fn subtract_rows(edit target: Row, weights: [F64], rows: [Row]) {
+  require weights.size == rows.size
+
+  for at, row in rows { add_multiple(edit target, -weights[at], row) }
+}
+
+pub simd fn add_multiple(edit target: [F64], multiple: F64, source: [F64]) {
+  require target.size == source.size
+
+  for at in 0..target.size { target[at] += multiple * source[at] }
+}
