@@ -1,0 +1,98 @@
+// Blocked LU factoring, and solving for many right-hand sides together.
+//
+// Rows are never swapped. That's stable for the matrices of supply tables, whose pivots are
+// positive and whose other entries are not, and it lets a pivot stand for one industry.
+import chip { VectorWidth }
+import ./tiles { Tile, side }
+
+// How many right-hand sides one solve takes. Each has a lane of its own.
+pub const batch_size = side
+
+// `bands[i][j]` is the tile in row i and column j. The matrix is padded to whole tiles with the
+// identity.
+pub type Factors { size: Size, bands: List<List<Tile>>, width: VectorWidth }
+
+// Factors the square matrix that has `entry(row, column)` in each place.
+pub fn factor(size: Size, width: VectorWidth, entry: pure fn(Int, Int) -> F64) -> Factors {
+  count = size.ceil_div(side)
+  var bands = List.filled(count, List<Tile>())
+  bands.parallel_each((down, edit band) => {
+    band = List.filled(count, [[0.0; side]; side])
+    for across, edit tile in band {
+      fill(edit tile, down * side, across * side, (row, column) => {
+        if row < size and column < size { entry(row, column) } else { F64(Int(row == column)) }
+      })
+    }
+  })
+
+  for step in 0..count {
+    edit pivot_band = bands[step]
+    factor_band(edit pivot_band[step..])
+    eliminate_below(edit bands[step + 1..], bands[step], step, width)
+  }
+
+  Factors { size, bands, width }
+}
+
+inline fn fill(edit tile: Tile, first_row: Int, first_column: Int, entry: fn(Int, Int) -> F64) {
+  for row, edit entries in tile {
+    for column, edit value in entries { value = entry(first_row + row, first_column + column) }
+  }
+}
+
+// Factors a band's diagonal tile, which comes first, and turns the tiles after it into U's.
+fn factor_band(edit band: [Tile]) {
+  tiles.factor(edit band[0])
+  diagonal = copy band[0]
+  band[1..].parallel_each((_, edit tile) => tiles.solve_lower(edit tile, diagonal))
+}
+
+fn eliminate_below(edit bands: [List<Tile>], pivot_band: [Tile], step: Size, width: VectorWidth) {
+  bands.parallel_each((_, edit band) => {
+    tiles.divide_by_upper(edit band[step], pivot_band[step])
+    multiples = copy band[step]
+    for across in step + 1..band.size {
+      tiles.subtract_product(edit band[across], multiples, pivot_band[across], width)
+    }
+  })
+}
+
+// Returns U's diagonal. After a pivot of zero, the rest mean nothing.
+pub fn Factors.pivots(self) -> List<F64> {
+  List.filled_by(@size, at => @bands[at / side][at / side][at % side][at % side])
+}
+
+// Returns the solution for each of the right-hand sides.
+pub fn Factors.solve(self, batch: [List<F64>]) -> List<List<F64>> {
+  require batch.size <= batch_size, batch.all(vector => vector.size == @size)
+
+  var stack = List.filled(@bands.size, [[0.0; side]; side])
+  for lane, vector in batch {
+    for at, value in vector { stack[at / side][at % side][lane] = value }
+  }
+
+  for step in 0..stack.size {
+    tiles.solve_lower(edit stack[step], @bands[step][step])
+    substitute(edit stack[step + 1..], @bands[step + 1..], step, stack[step], @width)
+  }
+
+  for step in reverse 0..stack.size {
+    tiles.solve_upper(edit stack[step], @bands[step][step])
+    substitute(edit stack[..step], @bands[..step], step, stack[step], @width)
+  }
+
+  List.filled_by(batch.size, lane => List.filled_by(@size, at => stack[at / side][at % side][lane]))
+}
+
+// Takes the unknowns that were solved at this step out of the equations that are still open.
+fn substitute(
+  edit open: [Tile],
+  bands: [List<Tile>],
+  step: Size,
+  solved: Tile,
+  width: VectorWidth,
+) {
+  open.parallel_each((at, edit tile) => {
+    tiles.subtract_product(edit tile, bands[at][step], solved, width)
+  })
+}

@@ -1,0 +1,29 @@
+// Slow and obvious arithmetic for the tests to compare with. It calls none of the program's code.
+
+// Gaussian elimination, one number at a time, swapping rows for the largest pivot.
+pub fn eliminate(matrix: [List<F64>], right_side: [F64]) -> List<F64> {
+  size = matrix.size
+  var rows = List.filled_by(size, row => matrix[row] + [right_side[row]])
+  for step in 0..size {
+    largest = rows[step..].find_max_by(row => row[step].abs()) else panic("a row is left")
+    rows.swap(step, step + largest)
+    for row in step + 1..size {
+      multiple = rows[row][step] / rows[step][step]
+      for column in step..=size { rows[row][column] -= multiple * rows[step][column] }
+    }
+  }
+
+  var answer = List.filled(size, 0.0)
+  for row in reverse 0..size {
+    var rest = rows[row][size]
+    for column in row + 1..size { rest -= rows[row][column] * answer[column] }
+    answer[row] = rest / rows[row][row]
+  }
+
+  answer
+}
+
+// The tolerance that README.md gives.
+pub fn is_within_tolerance(actual: F64, expected: F64) -> Bool {
+  actual.is_near(expected, 1e-8 * expected.abs())
+}
