@@ -1,0 +1,49 @@
+import ./industries as listing
+
+// Reads a table in one piece, and in pieces as small as a row.
+fn read_table(text: Str) -> Needs {
+  listed = listing.read("industry,output,emissions_kg\nA,100,1\n\"B\nb\",200,1\nIdle,0,0")
+  read(text, listed, each(1, 20, 1000))
+}
+
+const header = "supplier,A,\"B\nb\",Idle\n"
+
+test "each purchase is divided by its buyer's output, in any order of rows and columns" {
+  text = "\u{feff}\r\n\r\n,\"B\nb\",Idle, A\r\nIdle,0,,\r\n\r\n\"B\nb\",20,0, 25 \r\n A ,1e2,,"
+  expect read_table(text) == [[0.0, 0.5, 0.0], [0.25, 0.1, 0.0], [0.0, 0.0, 0.0]]
+}
+
+test "every industry needs exactly one column" {
+  (text, reason) = each(
+    ("x,A,Idle", "\"B\nb\" has no column"),
+    ("x,A,A", "\"A\" has more than one column"),
+    ("x,A,C", "\"C\" isn't a listed industry"),
+  )
+
+  expect mistake_in(text) == Mistake { line: 1, reason }
+}
+
+test "a table that's cut short is refused" {
+  expect read_table("") fails Mistake { line: none, reason: "the table is empty" }
+  expect read_table("{header}A,1,1,0\n") fails Mistake { line: none, reason: "\"B\nb\" has no row" }
+}
+
+test "a mistake in a row has its line, whichever piece it's in" {
+  (row, expected) = each(
+    ("A,1,1", "expected 4 cells, but found 3"),
+    ("C,1,1,0", "\"C\" isn't a listed industry"),
+    ("\"B\nb\",1,1,0", "\"B\nb\" has two rows"),
+    ("A,-1,1,0", "the purchase by \"A\" must be a number of 0 or more, but is \"-1\""),
+    ("A,1,1,1", "\"Idle\" buys, but has no output"),
+    ("Idle,1,0,0", "\"Idle\" sells, but has no output"),
+    ("A,\"1,1,0", "a quote isn't closed"),
+  )
+
+  mistake = mistake_in("{header}\"B\nb\",1,1,0\n\n{row}\n")
+  expect mistake == Mistake { line: 6, reason: expected }
+}
+
+fn mistake_in(text: Str) -> Mistake? {
+  _ = read_table(text) catch mistake { return mistake }
+  none
+}
