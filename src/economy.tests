@@ -1,0 +1,59 @@
+import random
+
+fn economy_of(needs: Needs) -> Economy {
+  Economy.new(List.filled(needs.size, 1.0), needs, :bytes32)
+}
+
+// Every industry spends `share` of its output on the others, so that's what a tier passes on.
+fn spending_share(share: F64, size: Size, seed: Int) -> Needs {
+  var rng = random.new(seed), needs = List.filled(size, List.filled(size, 0.0))
+  for buyer in 0..size {
+    weights = List.filled_by(size, _ => (0.01 + rng.float()).powi(8))
+    for supplier, weight in weights { needs[supplier][buyer] = share * weight / math.sum(weights) }
+  }
+
+  needs
+}
+
+test "steel needs power, and power needs steel" {
+  economy = Economy.new([2.0, 3.0], [[0.0, 0.25], [0.5, 0.0]], :bytes32)
+  expect economy.footprints([[7.0, 0.0], [0.0, 0.0]]) == [28.0, 0.0]
+  expect economy.tier_intensities(3) == [[2.0, 3.0], [1.5, 0.5], [0.25, 0.375]]
+}
+
+test "a loop that passes on all that it gets, or more, is refused" {
+  expect economy_of([[each(1.0, 1.5)]]) fails :endless_loop(0)
+  expect economy_of([[0.0, 2.0], [each(0.5, 0.6), 0.0]]) fails :endless_loop(1)
+
+  // Each of these loops would die away by itself.
+  expect economy_of([[0.6, 0.6], [0.6, 0.6]]) fails :endless_loop(1)
+}
+
+test "the refusal names an industry on the loop, and not its supplier or its customer" {
+  gain = each(1.0, 1.0 - 1e-9)
+  expect economy_of([[0.5, 0.3, 0.0], [0.0, gain, 0.3], [0.0, 0.0, 0.5]]) fails :endless_loop(1)
+}
+
+test "rounding never lets a closed economy through" (size: u8, seed: u16) {
+  expect economy_of(spending_share(1.0, 1 + size % 12, seed)) fails :endless_loop(_)
+}
+
+test "a closed economy of several tiles is refused" {
+  expect economy_of(spending_share(1.0, 200, each(0..4))) fails :endless_loop(_)
+}
+
+test "loops that die away slowly are accepted, and summed" (size: u8, seed: u16) {
+  count = 1 + size % 12
+  economy = economy_of(spending_share(0.99999, count, seed))
+  expect economy.footprints([List.filled(count, 1.0)])[0]
+    .is_near(1e5 * F64(count), 1e-3 * F64(count))
+}
+
+test "an industry may buy more than it sells, if the loop still dies away" {
+  expect economy_of([[0.0, 1e12], [0.5e-12, 0.0]]) succeeds
+  expect economy_of([[0.0, 1e12], [0.0, 0.0]]) succeeds
+}
+
+test "numbers that overflow aren't blamed on a loop" {
+  expect economy_of([[0.0, 1e200, 0.0], [0.0, 0.0, 1e200], [0.0, 0.0, 0.0]]) fails :overflow
+}
