@@ -27,3 +27,21 @@ pub fn eliminate(matrix: [List<F64>], right_side: [F64]) -> List<F64> {
 pub fn is_within_tolerance(actual: F64, expected: F64) -> Bool {
   actual.is_near(expected, 1e-8 * expected.abs())
 }
+
+// What a chain's last industry emits for it.
+pub fn chain_kg(direct: [F64], needs: [List<F64>], spending: [F64], chain: [Int]) -> F64 {
+  var flow = spending[chain[0]]
+  for at in 1..chain.size { flow *= needs[chain[at]][chain[at - 1]] }
+  flow * direct[chain[chain.size - 1]]
+}
+
+// Every chain of at most `longest` industries, out of `size`.
+pub fn all_chains(size: Size, longest: Size) -> List<List<Int>> {
+  var all = List.filled_by(size, industry => List.filled(1, industry)), next = 0
+  while next < all.size and all[next].size < longest {
+    for supplier in 0..size { all.push(all[next] + [supplier]) }
+    next += 1
+  }
+
+  all
+}

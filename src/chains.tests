@@ -1,0 +1,65 @@
+import random
+import ./plain
+
+fn find(direct: List<F64>, needs: List<List<F64>>, spending: [F64], count: Size) -> List<Chain> {
+  Finder.new(Economy.new(direct, needs, :bytes32), count).find(spending)
+}
+
+test "chains go round a loop until they would round to nothing" {
+  expect find([2.0, 3.0], [[0.0, 0.25], [0.5, 0.0]], [4.0, 0.0], 10) == [
+    Chain { industries: [0], kg: 8.0 },
+    Chain { industries: [0, 1], kg: 6.0 },
+    Chain { industries: [0, 1, 0], kg: 1.0 },
+    Chain { industries: [0, 1, 0, 1], kg: 0.75 },
+  ]
+}
+
+test "there are no chains if none is wanted, nothing is spent or nothing emits" {
+  expect find([1.0], [[0.5]], [100.0], 0) == []
+  expect find([1.0], [[0.5]], [0.0], 5) == []
+  expect find([0.0], [[0.5]], [100.0], 5) == []
+}
+
+test "the heaviest chain is found behind many industries that emit nothing" {
+  needs =
+    List.filled_by(150, supplier => List.filled_by(150, buyer => F64(Int(supplier == buyer + 1))))
+  direct = List.filled_by(150, industry => F64(Int(industry == 149)))
+  spending = List.filled_by(150, industry => 8.0 * F64(Int(industry == 0)))
+  expect find(direct, needs, spending, 3)
+    == [Chain { industries: List.filled_by(150, i => i), kg: 8.0 }]
+}
+
+// With only a few values, many chains tie. `units` gives each industry's money a size of its own,
+// so that some buy more than a unit for each unit that they make.
+test "no chain that's left out is heavier than one that's listed" (seed: u16, wanted: u8) {
+  var rng = random.new(seed)
+  size = 1 + rng.below(4)
+  count = Int(wanted % 30)
+  units = List.filled_by(size, _ => [1.0, 1.0, 64.0][rng.below(3)])
+  direct = units.map(unit => F64(rng.below(4)) / unit)
+  spending = units.map(unit => 1000.0 * F64(rng.below(3)) * unit)
+  needs = units.map(supplier => units.map(buyer => F64(rng.below(4)) / 16.0 * supplier / buyer))
+
+  found = find(direct, needs, spending, count)
+  expect found.size <= count and Set.of(found.map(chain => chain.industries)).size == found.size
+  expect found.map(chain => -chain.kg).is_sorted()
+  for chain in found {
+    expect chain.kg == plain.chain_kg(direct, needs, spending, chain.industries) and chain.kg >= 0.5
+  }
+
+  for other in plain.all_chains(size, 6) {
+    if found.any(chain => chain.industries == other) { continue }
+    kg = plain.chain_kg(direct, needs, spending, other)
+    expect kg < 0.5 or (found.size == count and found.all(chain => chain.kg >= kg))
+  }
+}
+
+test "asking for fewer chains gives the first of a longer list" (seed: u16, wanted: u8) {
+  var rng = random.new(seed)
+  direct = List.filled_by(25, _ => rng.float())
+  spending = List.filled_by(25, _ => 1e6 * rng.float().powi(20))
+  needs = List.filled_by(25, _ => List.filled_by(25, _ => 0.2 * rng.float().powi(8)))
+  count = Int(wanted % 8)
+  expect find(direct, needs, spending, count)
+    == find(direct, needs, spending, 40).first_items(count)
+}
