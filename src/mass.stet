@@ -1,0 +1,97 @@
+// Rounds to whole kilograms in such a way that parts still add up to their whole.
+//
+// Floats stop here. A figure is first taken to the gram, and all that follows is exact.
+
+// About twenty times what the world emits in a year. A float can't count kilograms much further.
+pub const max_kg = 1_000_000_000_000_000
+
+pub type Kilograms = Int where 0 <= it <= max_kg
+type Grams = Int where 0 <= it <= 1000 * max_kg
+
+// `kg` is the figure to report, and `grams` is what it stands for.
+pub type Mass { pub readonly grams: Grams, pub readonly kg: Kilograms }
+  claim is_rounded(@kg, @grams)
+
+// Whether `kg` is `grams` rounded up or down.
+pub spec fn is_rounded(kg: Int, grams: Int) -> Bool { grams - 1000 < 1000 * kg < grams + 1000 }
+
+// Rounds to the nearest kilogram, or returns none if the figure is out of range.
+pub fn Mass.of(kg: F64) -> Mass? {
+  claim if result is some(mass) { mass.grams - 500 < 1000 * mass.kg <= mass.grams + 500 }
+
+  grams = try (1000.0 * kg).round().to_int(0, 1000 * max_kg)
+  Mass { grams, kg: (grams + 500) / 1000 }
+}
+
+// Returns a mass for each of these parts, which are in kilograms, and then one for the rest.
+pub fn Mass.split(self, parts: [F64]) -> List<Mass> {
+  claim result.size == parts.size + 1
+  claim result.sum(part => part.kg) == @kg
+
+  apportion(@kg, split_grams(@grams, parts))
+}
+
+// Rounds the running total and not each part, so that the errors of many parts don't pile up.
+fn split_grams(whole: Grams, parts: [F64]) -> List<Grams> {
+  claim result.size == parts.size + 1 and result.sum() == whole
+
+  var grams = List<Grams>(), running_kg = 0.0, used: Grams = 0
+  for at, part in parts {
+    invariant grams.size == at and grams.sum() == used and used <= whole
+
+    // The whole was worked out by another route, so the parts may pass it, but only by a hair.
+    running_kg += part
+    if not (part >= 0.0 and 1000.0 * running_kg <= 1.000001 * F64(whole) + 2.0) {
+      panic("the parts of a mass don't fit in it")
+    }
+
+    reached = (1000.0 * running_kg).round().to_int_clamped(used, whole)
+    grams.push(reached - used)
+    used = reached
+  }
+
+  grams.push(whole - used)
+  grams
+}
+
+// The method of largest remainders: rounds every part down, and then rounds up just enough of them.
+fn apportion(kg: Kilograms, parts: [Grams]) -> List<Mass> {
+  proved require is_rounded(kg, parts.sum())
+  claim result.size == parts.size and result.sum(part => part.kg) == kg
+  claim every at in 0..parts.size { result[at].grams == parts[at] }
+
+  var short: Int = kg, uneven = 0
+  for at, grams in parts {
+    invariant short == kg - parts[..at].sum(part => part / 1000)
+    invariant uneven == parts[..at].count(part => part % 1000 != 0)
+    invariant 1000 * (kg - short) <= parts[..at].sum() <= 1000 * (kg - short + uneven)
+
+    short -= grams / 1000
+    uneven += Int(grams % 1000 != 0)
+  }
+
+  // The sort only says which parts are best rounded up. The sum comes out right whatever it says.
+  is_preferred = largest_remainders(parts, short)
+  var masses = List<Mass>()
+  for at, grams in parts {
+    invariant masses.size == at and every done in 0..at { masses[done].grams == parts[done] }
+    invariant 0 <= short <= uneven and uneven == parts[at..].count(part => part % 1000 != 0)
+    invariant masses.sum(part => part.kg) + parts[at..].sum(part => part / 1000) + short == kg
+
+    is_uneven = grams % 1000 != 0
+    rounds_up = is_uneven and short > 0 and (is_preferred[at] or short == uneven)
+    masses.push(Mass { grams, kg: grams / 1000 + Int(rounds_up) })
+    short -= Int(rounds_up)
+    uneven -= Int(is_uneven)
+  }
+
+  masses
+}
+
+// Marks the `count` parts that are nearest to their next kilogram. A tie goes to the earlier one.
+fn largest_remainders(parts: [Grams], count: Size) -> List<Bool> {
+  var order = List.filled_by(parts.size, at => at), is_marked = List.filled(parts.size, false)
+  order.sort_by_int(at => -(parts[at] % 1000))
+  for at in order[..count] { is_marked[at] = true }
+  is_marked
+}
