@@ -45,3 +45,9 @@ pub fn all_chains(size: Size, longest: Size) -> List<List<Int>> {
 
   all
 }
+
+pub fn dot(left: [F64], right: [F64]) -> F64 {
+  var sum = 0.0
+  for at, value in left { sum += value * right[at] }
+  sum
+}

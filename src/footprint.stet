@@ -1,0 +1,96 @@
+// Works out each department's footprint, and splits it into tiers and chains of whole kilograms.
+import math
+import parallel
+import ./chains { Chain, Finder }
+import ./economy { Economy }
+import ./lu
+import ./mass { Kilograms, Mass }
+import ./spending { Department }
+
+pub data ListedChain { industries: List<Int>, kg: Kilograms }
+
+// Tier n is emitted by the last industries of the chains that have n industries.
+pub type Tier {
+  pub readonly chains: List<ListedChain>,
+  pub readonly remainder: Kilograms,
+  pub readonly total: Kilograms,
+}
+  claim @chains.sum(chain => chain.kg) + @remainder == @total
+
+// The last tier also has all the deeper ones.
+pub type Footprint { pub readonly tiers: List<Tier>, pub readonly total: Kilograms }
+  claim @tiers.sum(tier => tier.total) == @total
+
+// The company's footprint is more than `mass.max_kg`.
+pub data TooLarge {}
+
+// How many tiers to show by themselves, and how many chains to list for a department.
+pub data Detail { tiers: Size, chains: Size }
+
+// Returns a footprint for each department.
+pub fn trace_all(economy: Economy, departments: [Department], detail: Detail) -> List<Footprint> {
+  intensities = economy.tier_intensities(detail.tiers)
+  finder = Finder.new(economy, detail.chains)
+
+  var footprints = List<Footprint>()
+  for batch in departments.chunks(lu.batch_size) {
+    amounts = parallel.map(batch, department => amounts_of(department, economy.direct.size))
+    totals = economy.footprints(amounts)
+    footprints.append(parallel.filled_by(batch.size, at => {
+      total = Mass.of(totals[at]) else fail TooLarge {}
+      tiers = intensities.map(intensity => math.dot(intensity, amounts[at]))
+      split_footprint(total, tiers, finder.find(amounts[at]))
+    }))
+  }
+
+  if footprints.sum(footprint => i128(footprint.total)) > mass.max_kg { fail TooLarge {} }
+  footprints
+}
+
+fn amounts_of(department: Department, industry_count: Size) -> List<F64> {
+  var amounts = List.filled(industry_count, 0.0)
+  for order in department.covered { amounts[order.industry] += F64(order.amount.units) / 100.0 }
+  amounts
+}
+
+// Tiers are rounded before chains, so that listing more chains never changes a tier's total.
+fn split_footprint(total: Mass, tier_kgs: [F64], chains: [Chain]) -> Footprint {
+  claim result.total == total.kg
+
+  masses = total.split(tier_kgs)
+  var tiers = List<Tier>()
+  for at, tier_mass in masses {
+    in_tier = chains.filter(chain => min(chain.industries.size, masses.size) == at + 1)
+    tiers.push(split_tier(tier_mass, in_tier))
+  }
+
+  Footprint { tiers, total: total.kg }
+}
+
+fn split_tier(total: Mass, chains: [Chain]) -> Tier {
+  claim result.total == total.kg
+
+  masses = total.split(chains.map(chain => chain.kg))
+  var listed = List<ListedChain>()
+  for at, chain in chains {
+    listed.push(ListedChain { industries: chain.industries, kg: masses[at].kg })
+  }
+
+  Tier { chains: listed, remainder: masses[chains.size].kg, total: total.kg }
+}
+
+// Returns the listed chains of all the tiers, heaviest first.
+pub fn Footprint.chains(self) -> List<ListedChain> {
+  claim result.sum(chain => chain.kg) + @tiers.sum(tier => tier.remainder) == @total
+
+  var all = List<ListedChain>()
+  for at, tier in @tiers {
+    invariant all.sum(chain => chain.kg) + @tiers[..at].sum(done => done.remainder)
+      == @tiers[..at].sum(done => done.total)
+
+    all.extend(tier.chains)
+  }
+
+  all.sort_by(chain => -chain.kg)
+  all
+}

@@ -1,0 +1,76 @@
+import random
+import ./plain
+import ./spending { Money, Order }
+
+fn department(amounts: [Int]) -> Department {
+  covered = List.filled_by(amounts.size, industry => {
+    Order { industry, amount: Money.units(100 * amounts[industry]) }
+  })
+
+  Department { name: "", covered, uncovered: [] }
+}
+
+fn steel_and_power() -> Economy { Economy.new([2.0, 3.0], [[0.0, 0.25], [0.5, 0.0]], :bytes32) }
+
+test "a footprint, worked by hand" {
+  // The chains are 1400, 1050, 175, 131.25, 21.875 and so on, which come to 2800.
+  [footprint] = trace_all(steel_and_power(), [department([700, 0])], Detail { tiers: 2, chains: 4 })
+    else panic("there's one department")
+
+  expect footprint.total == 2800
+  expect footprint.tiers.map(tier => (tier.total, tier.remainder))
+    == [(1400, 0), (1050, 0), (350, 44)]
+  expect footprint.chains().map(chain => chain.kg) == [1400, 1050, 175, 131]
+}
+
+test "a footprint that's too large to count is refused, for a department or for the company" {
+  large = department([200_000_000_000_000, 0])
+  detail = Detail { tiers: 1, chains: 1 }
+  expect trace_all(steel_and_power(), [large], detail) succeeds
+  expect trace_all(steel_and_power(), [large, large], detail) fails TooLarge {}
+  expect trace_all(
+    steel_and_power(),
+    [department([0, 300_000_000_000_000])],
+    detail,
+  ) fails TooLarge {}
+}
+
+// Follows the money down the tiers, where the program follows the emissions up them.
+fn expect_plain_figures(seed: Int, size: Size, department_count: Size, detail: Detail) {
+  var rng = random.new(seed)
+  direct = List.filled_by(size, _ => 3.0 * rng.float().powi(3))
+  needs = List.filled_by(size, _ => List.filled_by(size, _ => rng.float() * 0.99 / F64(size)))
+  budgets = List.filled_by(department_count, _ => {
+    List.filled_by(size, _ => rng.below(10.pow(rng.below(8))))
+  })
+
+  matrix = List.filled_by(size, i => List.filled_by(size, j => F64(Int(i == j)) - needs[i][j]))
+  economy = Economy.new(direct, needs, :bytes32)
+  footprints = trace_all(economy, budgets.map(budget => department(budget)), detail)
+  expect footprints.size == department_count
+  for at, footprint in footprints {
+    spent = budgets[at].map(amount => F64(amount))
+    var flow = copy spent, rest = plain.dot(direct, plain.eliminate(matrix, spent))
+    expect F64(footprint.total).is_near(rest, 0.501)
+    expect footprint.tiers.size == detail.tiers + 1
+    for tier in footprint.tiers[..detail.tiers] {
+      expect F64(tier.total).is_near(plain.dot(direct, flow), 1.001)
+      rest -= plain.dot(direct, flow)
+      flow = needs.map(row => plain.dot(row, flow))
+    }
+
+    expect F64(footprint.tiers[detail.tiers].total).is_near(rest, 1.001)
+    expect footprint.chains().size == Finder.new(economy, detail.chains).find(spent).size
+    for chain in footprint.chains() {
+      expect F64(chain.kg).is_near(plain.chain_kg(direct, needs, spent, chain.industries), 1.001)
+    }
+  }
+}
+
+test "every figure is the plain one, rounded" (seed: u16, size: u8, tiers: u8, count: u8) {
+  expect_plain_figures(seed, 1 + size % 6, 3, Detail { tiers: 1 + tiers % 12, chains: count % 40 })
+}
+
+test "departments keep their own figures across batches" {
+  expect_plain_figures(1, 5, 2 * lu.batch_size + 1, Detail { tiers: 3, chains: 5 })
+}
