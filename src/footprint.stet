@@ -94,3 +94,43 @@ pub fn Footprint.chains(self) -> List<ListedChain> {
   all.sort_by(chain => -chain.kg)
   all
 }
+
+// One line of the report's tables.
+pub type Totals { pub readonly listed: Int, pub readonly remainder: Int, pub readonly total: Int }
+  claim @listed + @remainder == @total and @listed >= 0 and @remainder >= 0
+
+pub fn Tier.totals(self) -> Totals {
+  claim result.total == @total and result.remainder == @remainder
+
+  Totals { listed: @chains.sum(chain => Int(chain.kg)), remainder: @remainder, total: @total }
+}
+
+pub fn Footprint.totals(self) -> Totals {
+  claim result.total == @total and result.remainder == @tiers.sum(tier => tier.remainder)
+
+  var sum = Totals { listed: 0, remainder: 0, total: 0 }
+  for at, tier in @tiers {
+    invariant sum.total == @tiers[..at].sum(done => done.total)
+    invariant sum.remainder == @tiers[..at].sum(done => done.remainder)
+
+    sum = sum.plus(tier.totals())
+  }
+
+  sum
+}
+
+pub fn company_totals(footprints: [Footprint]) -> Totals {
+  claim result.total == footprints.sum(footprint => footprint.total)
+
+  var sum = Totals { listed: 0, remainder: 0, total: 0 }
+  for footprint in footprints { sum = sum.plus(footprint.totals()) }
+  sum
+}
+
+fn Totals.plus(self, other: Totals) -> Totals {
+  Totals {
+    listed: @listed + other.listed,
+    remainder: @remainder + other.remainder,
+    total: @total + other.total,
+  }
+}

@@ -1,0 +1,58 @@
+import ./economy { Economy }
+import ./footprint as tracing { Detail }
+import ./spending { Order }
+
+fn report_on(departments: [Department]) -> Text {
+  industries = [
+    Industry { name: "Steel", output: 1.0, direct: 2.0 },
+    Industry { name: "Power", output: 1.0, direct: 3.0 },
+  ]
+
+  economy = Economy.new([2.0, 3.0], [[0.0, 0.25], [0.5, 0.0]], :bytes32)
+  footprints = tracing.trace_all(economy, departments, Detail { tiers: 2, chains: 3 })
+  render(industries, departments, footprints)
+}
+
+test "the whole layout" {
+  works = Department {
+    name: "Works",
+    covered: [Order { industry: 0, amount: 700 }],
+    uncovered: [Expense { industry: "", amount: 0.5 }, Expense { industry: "Tea", amount: 1200 }],
+  }
+
+  expect report_on([works]) == """
+    Supply chain emissions, in kg
+
+    Department       Covered spending  Uncovered spending  Listed chains  Remainder  Total
+    Works                      700.00            1,200.50          2,625        175  2,800
+    All departments            700.00            1,200.50          2,625        175  2,800
+
+    == Works ==
+
+    Tier          Listed chains  Remainder  Total
+    1                     1,400          0  1,400
+    2                     1,050          0  1,050
+    3 and beyond            175        175    350
+    All tiers             2,625        175  2,800
+
+       kg  Tier  Chain
+    1,400     1  Steel
+    1,050     2  Steel <- Power
+      175     3  Steel <- Power <- Steel
+      175        Remainder
+    2,800        Total
+
+    Uncovered spending     Amount
+    Tea                  1,200.00
+    (no industry given)      0.50
+
+    """
+}
+
+test "a name can't add a line to the report, or move the cursor" {
+  name = "A\n\u{1b}[2J"
+  report = report_on([
+    Department { name, covered: [], uncovered: [Expense { industry: name, amount: 1 }] },
+  ])
+  expect not report.contains("A\n") and not report.contains("\u{1b}")
+}
