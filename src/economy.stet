@@ -13,6 +13,8 @@ import ./tiles
 // by a rounding error, so "any amount" wouldn't do. This also bounds the error in a footprint.
 const least_decay = 1e-6
 
+pub type TierCount = Int where it >= 1
+
 pub type Refusal =
   | endless_loop(industry: Int)  // The industry is on such a loop.
   | overflow
@@ -71,9 +73,7 @@ pub fn Economy.footprints(self, batch: [List<F64>]) -> List<F64> {
 }
 
 // Returns, for each of the first tiers, what it emits for a unit that's spent on each industry.
-pub fn Economy.tier_intensities(self, count: Size) -> List<List<F64>> {
-  require count >= 1
-
+pub fn Economy.tier_intensities(self, count: TierCount) -> List<List<F64>> {
   var tiers: List<List<F64>> = [@direct]
   while tiers.size < count {
     var next = List.filled(@direct.size, 0.0)

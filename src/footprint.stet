@@ -2,7 +2,7 @@
 import math
 import parallel
 import ./chains { Chain, Finder }
-import ./economy { Economy }
+import ./economy { Economy, TierCount }
 import ./lu
 import ./mass { Kilograms, Mass }
 import ./spending { Department }
@@ -25,7 +25,7 @@ pub type Footprint { pub readonly tiers: List<Tier>, pub readonly total: Kilogra
 pub data TooLarge {}
 
 // How many tiers to show by themselves, and how many chains to list for a department.
-pub data Detail { tiers: Size, chains: Size }
+pub data Detail { tiers: TierCount, chains: Size }
 
 // Returns a footprint for each department.
 pub fn trace_all(economy: Economy, departments: [Department], detail: Detail) -> List<Footprint> {
