@@ -1,0 +1,80 @@
+#!/usr/bin/env python3
+"""Runs $PROGRAM on a large, dense table whose exact answers are known, and audits what it prints.
+
+Each industry's whole footprint for a unit of money is chosen first, and its direct emissions are
+worked out backward from that. So the check needs no solver. usage: large.py [INDUSTRIES DEPARTMENTS]
+"""
+import operator, os, random, re, subprocess, sys, time
+
+size, department_count = map(int, sys.argv[1:] or [2000, 300])
+rng = random.Random(1)
+
+# Each supplier's row is one list of amounts, turned by a place, which is quick to write.
+amounts = [int(10 ** (6 * rng.random() ** 4)) for _ in range(size)]
+whole = [rng.randint(5, 7) for _ in range(size)]
+outputs = [int(sum(amounts) * rng.uniform(1.5, 3)) for _ in range(size)]
+emissions = [
+    whole[buyer] * outputs[buyer] - sum(map(operator.mul, whole[buyer::-1] + whole[:buyer:-1], amounts))
+    for buyer in range(size)
+]
+budgets = [
+    {rng.randrange(size): rng.randrange(10**7) for _ in range(200)} for _ in range(department_count)
+]
+
+with open("industries.csv", "w") as file:
+    file.write("industry,output,emissions_kg\n")
+    file.writelines(f"I{at},{outputs[at]},{emissions[at]}\n" for at in range(size))
+with open("purchases.csv", "w") as file:
+    file.write("supplier," + ",".join(f"I{at}" for at in range(size)) + "\n")
+    cells = [str(amount) for amount in amounts]
+    file.writelines(f"I{at}," + ",".join(cells[-at:] + cells[:-at]) + "\n" for at in range(size))
+with open("spending.csv", "w") as file:
+    file.write("department,industry,amount\n")
+    for at, budget in enumerate(budgets):
+        file.writelines(f"D{at},I{industry},{amount}\n" for industry, amount in budget.items())
+
+
+def run(**settings):
+    command = [os.environ["PROGRAM"], "industries.csv", "purchases.csv", "spending.csv"]
+    return subprocess.check_output(command, text=True, env=os.environ | settings)
+
+
+def rows(table):
+    return [re.split(" {2,}", line.strip().replace(",", "")) for line in table.splitlines()[1:]]
+
+
+def check_totals(table):
+    """Checks that the last three columns add up both ways, and returns them."""
+    figures = [[int(cell) for cell in row[-3:]] for row in rows(table)]
+    assert all(listed + remainder == total for listed, remainder, total in figures), table
+    assert [sum(column) for column in zip(*figures[:-1])] == figures[-1], table
+    return figures
+
+
+def chain_kg(budget, chain):
+    flow = budget[chain[0]]
+    for buyer, supplier in zip(chain, chain[1:]):
+        flow *= amounts[buyer - supplier] / outputs[buyer]
+    return flow * emissions[chain[-1]] / outputs[chain[-1]]
+
+
+start = time.monotonic()
+report = run()
+print(f"{size} industries and {department_count} departments in {time.monotonic() - start:.1f} s")
+
+_, summary, *sections = report.split("\n\n")
+assert len(sections) == 3 * department_count
+for at, (budget, figures) in enumerate(zip(budgets, check_totals(summary))):
+    title, tiers, chains = sections[3 * at : 3 * at + 3]
+    assert title == f"== D{at} =="
+    assert figures[2] == sum(whole[industry] * amount for industry, amount in budget.items()), title
+    assert check_totals(tiers)[-1] == figures, title
+
+    *listed, remainder, total = rows(chains)
+    assert len(listed) == 10, title
+    assert [sum(int(row[0]) for row in listed), int(remainder[0]), int(total[0])] == figures, title
+    for kg, tier, names in listed:
+        chain = [int(name[1:]) for name in names.split(" <- ")]
+        assert len(chain) == int(tier) and abs(int(kg) - chain_kg(budget, chain)) < 1.001, title
+
+assert run(STET_CORES="1") == report, "the report depends on the number of cores"
