@@ -74,3 +74,32 @@ test "every figure is the plain one, rounded" (seed: u16, size: u8, tiers: u8, c
 test "departments keep their own figures across batches" {
   expect_plain_figures(1, 5, 2 * lu.batch_size + 1, Detail { tiers: 3, chains: 5 })
 }
+
+// No real table is like these, but a file can be. One that's accepted must still add up.
+test "numbers of wildly different sizes are answered or refused" (seed: u16) {
+  var rng = random.new(seed)
+  for _ in 0..20 {
+    size = 1 + rng.below(4)
+    direct = List.filled_by(size, _ => wild_number(edit rng))
+    needs = List.filled_by(size, _ => List.filled_by(size, _ => wild_number(edit rng)))
+    budget = List.filled_by(size, _ => rng.below(2) * 10.pow(rng.below(17)))
+    economy = Economy.new(direct, needs, :bytes32) catch _ { continue }
+    footprints = trace_all(economy, [department(budget)], Detail {
+      tiers: 4,
+      chains: 8,
+    }) catch TooLarge(_) {
+      continue
+    }
+
+    spent = budget.map(amount => F64(amount))
+    for chain in footprints[0].chains() {
+      kg = plain.chain_kg(direct, needs, spent, chain.industries)
+      expect F64(chain.kg).is_near(kg, 1.001 + 1e-8 * F64(footprints[0].total))
+    }
+  }
+}
+
+fn wild_number(edit rng: random.Rng) -> F64 {
+  if rng.below(2) == 0 { return 0.0 }
+  rng.float() * 10.0.powi([-320, -300, -160, -20, 0, 0, 20, 160, 300, 308][rng.below(10)])
+}
