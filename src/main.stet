@@ -19,6 +19,7 @@ data Options {
   spending: cli.File,    // CSV with the columns department, industry and amount
   tiers: TierCount = 5,  // show N tiers by themselves, and the deeper ones together
   chains: Size = 10,     // list each department's N heaviest chains
+  unit: Unit = 1,        // the two tables count money in units of N, such as 1000000
 }
 
 Options is cli.Cli {
