@@ -12,6 +12,8 @@ import ./purchases
 import ./report
 import ./spending
 
+type Unit = Int where it >= 1
+
 // Reports the emissions behind each department's spending, by supplier tier and by chain.
 data Options {
   industries: cli.File,  // CSV with the columns industry, output and emissions_kg
@@ -27,7 +29,8 @@ Options is cli.Cli {
   purchases as "PURCHASES",
   spending as "SPENDING",
   tiers as "--tiers N",
-  chains as "--chains N"
+  chains as "--chains N",
+  unit as "--unit N"
 }
 
 type Failure = refused(Text) | read_failed(Text) | write_failed(Text)
@@ -54,7 +57,8 @@ fn run(options: Options) {
   departments = load(options.spending, text => spending.read(text, listed))
   needs = load(options.purchases, text => purchases.read(text, listed))
 
-  direct = listed.all.map(industry => industry.direct)
+  // Needs are ratios of money to money, so only the emissions depend on the tables' unit.
+  direct = listed.all.map(industry => industry.direct / F64(options.unit))
   economy = Economy.new(direct, needs, Chip.vector_width()) catch refusal {
     fail Failure.refused("{options.purchases}: {explain(refusal, listed)}")
   }

@@ -45,6 +45,15 @@ test "a report, from the files to the page" with scenarios {
   })
 }
 
+test "tables in thousands give the same report" with scenarios {
+  with_tool(() => {
+    in_ones = run_command("i p s --chains 3")
+    write_file("i", "industry,output,emissions_kg\nSteel,0.1,200\nPower,0.2,600\n")
+    write_file("p", "supplier,Steel,Power\nSteel,0,0.05\nPower,0.05,0\n")
+    expect run_command("i p s --chains 3 --unit 1000") == in_ones
+  })
+}
+
 test "a company that spent nothing has a footprint of nothing" with scenarios {
   with_tool(() => {
     write_file("s", "department,industry,amount\n")
@@ -91,7 +100,7 @@ test "a wrong command line, or a file that can't be read, exits with 2" with sce
   with_tool(() => {
     expect run_command("i p x")
       == CommandResult { exit_code: 2, stderr: "emissions: x: no such file or folder\n" }
-    for arguments in ["i p", "i p s --tiers 0", "i p s --chains -1"] {
+    for arguments in ["i p", "i p s --tiers 0", "i p s --chains -1", "i p s --unit 0"] {
       expect run_command(arguments).exit_code == 2
     }
   })
