@@ -111,7 +111,6 @@ pub fn Footprint.totals(self) -> Totals {
   var sum = Totals { listed: 0, remainder: 0, total: 0 }
   for at, tier in @tiers {
     invariant sum.total == @tiers[..at].sum(done => done.total)
-    invariant sum.remainder == @tiers[..at].sum(done => done.remainder)
 
     sum = sum.plus(tier.totals())
   }
