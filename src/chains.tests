@@ -2,7 +2,7 @@ import random
 import ./plain
 
 fn find(direct: List<F64>, needs: List<List<F64>>, spending: [F64], count: Size) -> List<Chain> {
-  Finder.new(Economy.new(direct, needs, :bytes32), count).find(spending)
+  Finder.new(Economy.new(direct, needs), count).find(spending)
 }
 
 test "chains go round a loop until they would round to nothing" {

@@ -2,7 +2,6 @@
 //
 // With A for the needs and d for the direct emissions, spending y calls for the outputs x that
 // solve (I - A) x = y. Its footprint is d·x, of which tier k emits d·A^(k-1) y.
-import chip { VectorWidth }
 import math
 import parallel
 import ./lu
@@ -28,11 +27,11 @@ pub type Economy {
   factors: lu.Factors,
 }
 
-pub fn Economy.new(take direct: List<F64>, take needs: Needs, width: VectorWidth) -> Economy {
+pub fn Economy.new(take direct: List<F64>, take needs: Needs) -> Economy {
   require needs.size == direct.size
 
   factors =
-    lu.factor(direct.size, width, (row, column) => { F64(Int(row == column)) - needs[row][column] })
+    lu.factor(direct.size, (row, column) => { F64(Int(row == column)) - needs[row][column] })
 
   // A pivot is 1 less what comes back to its industry through the earlier ones. So the loops die
   // away exactly if all the pivots are positive, which is the Hawkins-Simon condition.

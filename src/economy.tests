@@ -1,8 +1,6 @@
 import random
 
-fn economy_of(needs: Needs) -> Economy {
-  Economy.new(List.filled(needs.size, 1.0), needs, :bytes32)
-}
+fn economy_of(needs: Needs) -> Economy { Economy.new(List.filled(needs.size, 1.0), needs) }
 
 // Every industry spends `share` of its output on the others, so that's what a tier passes on.
 fn spending_share(share: F64, size: Size, seed: Int) -> Needs {
@@ -16,7 +14,7 @@ fn spending_share(share: F64, size: Size, seed: Int) -> Needs {
 }
 
 test "steel needs power, and power needs steel" {
-  economy = Economy.new([2.0, 3.0], [[0.0, 0.25], [0.5, 0.0]], :bytes32)
+  economy = Economy.new([2.0, 3.0], [[0.0, 0.25], [0.5, 0.0]])
   expect economy.footprints([[7.0, 0.0], [0.0, 0.0]]) == [28.0, 0.0]
   expect economy.tier_intensities(3) == [[2.0, 3.0], [1.5, 0.5], [0.25, 0.375]]
 }

@@ -2,7 +2,6 @@
 //
 // Rows are never swapped. That's stable for the matrices of supply tables, whose pivots are
 // positive and whose other entries are not, and it lets a pivot stand for one industry.
-import chip { VectorWidth }
 import ./tiles { Tile, side }
 
 // How many right-hand sides one solve takes. Each has a lane of its own.
@@ -10,10 +9,10 @@ pub const batch_size = side
 
 // `bands[i][j]` is the tile in row i and column j. The matrix is padded to whole tiles with the
 // identity.
-pub type Factors { size: Size, bands: List<List<Tile>>, width: VectorWidth }
+pub type Factors { size: Size, bands: List<List<Tile>> }
 
 // Factors the square matrix that has `entry(row, column)` in each place.
-pub fn factor(size: Size, width: VectorWidth, entry: pure fn(Int, Int) -> F64) -> Factors {
+pub fn factor(size: Size, entry: pure fn(Int, Int) -> F64) -> Factors {
   count = size.ceil_div(side)
   var bands = List.filled(count, List<Tile>())
   bands.parallel_each((down, edit band) => {
@@ -28,10 +27,10 @@ pub fn factor(size: Size, width: VectorWidth, entry: pure fn(Int, Int) -> F64) -
   for step in 0..count {
     edit pivot_band = bands[step]
     factor_band(edit pivot_band[step..])
-    eliminate_below(edit bands[step + 1..], bands[step], step, width)
+    eliminate_below(edit bands[step + 1..], bands[step], step)
   }
 
-  Factors { size, bands, width }
+  Factors { size, bands }
 }
 
 inline fn fill(edit tile: Tile, first_row: Int, first_column: Int, entry: fn(Int, Int) -> F64) {
@@ -47,12 +46,12 @@ fn factor_band(edit band: [Tile]) {
   band[1..].parallel_each((_, edit tile) => tiles.solve_lower(edit tile, diagonal))
 }
 
-fn eliminate_below(edit bands: [List<Tile>], pivot_band: [Tile], step: Size, width: VectorWidth) {
+fn eliminate_below(edit bands: [List<Tile>], pivot_band: [Tile], step: Size) {
   bands.parallel_each((_, edit band) => {
     tiles.divide_by_upper(edit band[step], pivot_band[step])
     multiples = copy band[step]
     for across in step + 1..band.size {
-      tiles.subtract_product(edit band[across], multiples, pivot_band[across], width)
+      tiles.subtract_product(edit band[across], multiples, pivot_band[across])
     }
   })
 }
@@ -73,26 +72,18 @@ pub fn Factors.solve(self, batch: [List<F64>]) -> List<List<F64>> {
 
   for step in 0..stack.size {
     tiles.solve_lower(edit stack[step], @bands[step][step])
-    substitute(edit stack[step + 1..], @bands[step + 1..], step, stack[step], @width)
+    substitute(edit stack[step + 1..], @bands[step + 1..], step, stack[step])
   }
 
   for step in reverse 0..stack.size {
     tiles.solve_upper(edit stack[step], @bands[step][step])
-    substitute(edit stack[..step], @bands[..step], step, stack[step], @width)
+    substitute(edit stack[..step], @bands[..step], step, stack[step])
   }
 
   List.filled_by(batch.size, lane => List.filled_by(@size, at => stack[at / side][at % side][lane]))
 }
 
 // Takes the unknowns that were solved at this step out of the equations that are still open.
-fn substitute(
-  edit open: [Tile],
-  bands: [List<Tile>],
-  step: Size,
-  solved: Tile,
-  width: VectorWidth,
-) {
-  open.parallel_each((at, edit tile) => {
-    tiles.subtract_product(edit tile, bands[at][step], solved, width)
-  })
+fn substitute(edit open: [Tile], bands: [List<Tile>], step: Size, solved: Tile) {
+  open.parallel_each((at, edit tile) => tiles.subtract_product(edit tile, bands[at][step], solved))
 }

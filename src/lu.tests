@@ -24,7 +24,7 @@ fn expect_plain_answers(size: Size, share: F64, seed: Int) {
   var rng = random.new(seed)
   matrix = supply_matrix(size, share, edit rng)
   batch = random_batch(2, size, edit rng)
-  answers = factor(size, :bytes32, (row, column) => matrix[row][column]).solve(batch)
+  answers = factor(size, (row, column) => matrix[row][column]).solve(batch)
   for lane, right_side in batch {
     for at, expected in plain.eliminate(matrix, right_side) {
       expect plain.is_within_tolerance(answers[lane][at], expected)
@@ -34,7 +34,7 @@ fn expect_plain_answers(size: Size, share: F64, seed: Int) {
 
 test "two equations, worked by hand" {
   matrix = [[1.0, -0.5], [-0.25, 1.0]]
-  factors = factor(2, :bytes32, (row, column) => matrix[row][column])
+  factors = factor(2, (row, column) => matrix[row][column])
   expect factors.pivots() == [1.0, 0.875]
   expect factors.solve([[7.0, 0.0], [0.0, 7.0]]) == [[8.0, 2.0], [4.0, 8.0]]
 }
@@ -52,12 +52,12 @@ test "it matches plain elimination on generated tables" (size: u8, percent: u8, 
   expect_plain_answers(size % 20, F64(percent % 100) / 100.0, seed)
 }
 
-test "an answer doesn't depend on its lane, its neighbors or the width of a vector" {
+test "an answer doesn't depend on its lane or its neighbors" {
   var rng = random.new(3)
   size = side + 7
   matrix = supply_matrix(size, 0.8, edit rng)
   batch = random_batch(batch_size, size, edit rng)
-  together = factor(size, :bytes64, (row, column) => matrix[row][column]).solve(batch)
-  narrow = factor(size, :bytes32, (row, column) => matrix[row][column])
-  for lane in [0, 13, batch_size - 1] { expect narrow.solve([batch[lane]]) == [together[lane]] }
+  factors = factor(size, (row, column) => matrix[row][column])
+  together = factors.solve(batch)
+  for lane in [0, 13, batch_size - 1] { expect factors.solve([batch[lane]]) == [together[lane]] }
 }

@@ -1,5 +1,4 @@
 // The command. It's the only module that reads files or prints.
-import chip { Chip }
 import cli
 import io
 import system
@@ -59,7 +58,7 @@ fn run(options: Options) {
 
   // Needs are ratios of money to money, so only the emissions depend on the tables' unit.
   direct = listed.all.map(industry => industry.direct / F64(options.unit))
-  economy = Economy.new(direct, needs, Chip.vector_width()) catch refusal {
+  economy = Economy.new(direct, needs) catch refusal {
     fail Failure.refused("{options.purchases}: {explain(refusal, listed)}")
   }
 

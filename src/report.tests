@@ -8,7 +8,7 @@ fn report_on(departments: [Department]) -> Text {
     Industry { name: "Power", output: 1.0, direct: 3.0 },
   ]
 
-  economy = Economy.new([2.0, 3.0], [[0.0, 0.25], [0.5, 0.0]], :bytes32)
+  economy = Economy.new([2.0, 3.0], [[0.0, 0.25], [0.5, 0.0]])
   footprints = tracing.trace_all(economy, departments, Detail { tiers: 2, chains: 3 })
   render(industries, departments, footprints)
 }

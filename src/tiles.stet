@@ -2,28 +2,21 @@
 //
 // Each lane holds one column, and no function adds across lanes. So a column's answer doesn't
 // depend on its neighbors, or on how wide the processor's vectors are.
-import chip { VectorWidth }
 
-// Three tiles fit in the level 2 cache, and both shapes of register block divide a tile evenly.
+// Three tiles fit in the level 2 cache, and blocks of registers divide a tile evenly.
 pub const side = 96
 
 pub type Row = [F64; side]
 pub type Tile = [Row; side]
 
-// Subtracts the matrix product of `left` and `right` from `target`.
-pub fn subtract_product(edit target: Tile, left: Tile, right: Tile, width: VectorWidth) {
-  if width is :bytes64 {
-    subtract_product_in_blocks<8>(edit target, left, right)
-  } else {
-    subtract_product_in_blocks<4>(edit target, left, right)
-  }
-}
-
-// A block's twelve sums, with three vectors of `right` and one of `left`, fill AVX2's 16 registers.
+// A product is summed in blocks of eight vectors, which are enough to keep AVX-512 busy. Twelve are
+// no faster there, and half as fast with AVX2, where a vector takes two registers.
 const block_rows = 4
-const block_vectors = 3
+const block_vectors = 2
+const lanes = 8
 
-simd fn subtract_product_in_blocks<lanes>(edit target: Tile, left: Tile, right: Tile) {
+// Subtracts the matrix product of `left` and `right` from `target`.
+pub simd fn subtract_product(edit target: Tile, left: Tile, right: Tile) {
   for across in 0..side / (block_vectors * lanes) {
     first_column = across * block_vectors * lanes
     for down in 0..side / block_rows {

@@ -43,17 +43,15 @@ fn expect_near(actual: Tile, expected: Tile) {
   }
 }
 
-test "both vector widths subtract the plain product, and agree to the last bit" {
+test "the plain product is subtracted" {
   start = random_tile(1)
   left = random_tile(2)
   right = random_tile(3)
-  var narrow = copy start, wide = copy start
-  subtract_product(edit narrow, left, right, :bytes32)
-  subtract_product(edit wide, left, right, :bytes64)
+  var target = copy start
+  subtract_product(edit target, left, right)
 
   product = plain_product(left, right)
-  expect_near(narrow, tile_of((row, column) => start[row][column] - product[row][column]))
-  expect narrow == wide
+  expect_near(target, tile_of((row, column) => start[row][column] - product[row][column]))
 }
 
 test "a tile's factors multiply back to it" {
