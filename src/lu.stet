@@ -63,10 +63,11 @@ pub fn Factors.pivots(self) -> List<F64> {
 
 // Returns the solution for each of the right-hand sides.
 pub fn Factors.solve(self, batch: [List<F64>]) -> List<List<F64>> {
-  require batch.size <= batch_size, batch.all(vector => vector.size == @size)
+  require batch.size <= batch_size
 
   var stack = List.filled(@bands.size, [[0.0; side]; side])
   for lane, vector in batch {
+    if vector.size != @size { panic("a right-hand side needs a number for each row") }
     for at, value in vector { stack[at / side][at % side][lane] = value }
   }
 
