@@ -13,3 +13,16 @@
 4. No chain that's left out is heavier than one that's listed, and none is listed twice.
 5. No spending goes missing. If it has no matching industry, it's listed as uncovered, and never passed off as free of emissions.
 6. A table whose supply loops never die away is refused, even if nobody spends money on that loop.
+
+## Other rules
+- An industry with no output may be listed, but it may not emit, buy or sell. Spending on it is uncovered.
+- Every listed industry needs exactly one row and one column of purchases, and the table may name no others. So a table that has lost rows is refused.
+- An industry may buy more than it produces, as long as the loops still die away.
+- The refusal of an endless loop names one industry that's on it.
+- Spending with a blank industry is uncovered. Spending with a blank department is refused.
+- A department whose refunds under one name are more than it spent there is refused, since that would be a negative footprint.
+- The headers of the industries and the spending may be in any order and any case, and other columns are ignored.
+- A footprint is rounded to the nearest kilogram. Its tiers, and then each tier's chains and remainder, are rounded by largest remainder, so that they add up. So `--chains` never changes a tier's total, but may move a chain by a kilogram. The other figures are sums of those.
+- A chain of less than half a kilogram is never listed, so there may be fewer than were asked for.
+- Departments are in the order that they first appear. Chains and uncovered spending are largest first.
+- A company footprint of more than 10^15 kg is refused, since whole kilograms can't be counted much further.
