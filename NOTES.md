@@ -8,7 +8,7 @@
 
 ## Rules that must always hold
 1. The listed chains plus the remainder equal each reported total, in whole kilograms: for a tier, for a department and for the company. A department's tiers add up to its total too.
-2. No figure is negative, and a chain, a tier or a footprint is only ever rounded to the kilogram above or below it.
+2. No figure is negative. A chain, a tier or a footprint is worked out to the gram, and then only rounded to the kilogram above or below.
 3. A footprint is what plain elimination gives, within tolerance, whichever departments are solved beside it.
 4. No chain that's left out is heavier than one that's listed, and none is listed twice.
 5. No spending goes missing. If it has no matching industry, it's listed as uncovered, and never passed off as free of emissions.
