@@ -4,6 +4,7 @@
 // the next heaviest of all is always one detour from a chain that's already been found. So the
 // search never follows a dead end, and misses nothing.
 import parallel
+import ./budgets { Purchase }
 import ./economy { Economy }
 
 // Each industry is bought from by the one before it, and the first by the department. `kg` is what
@@ -86,9 +87,17 @@ type Detour { parent: Size, shared_size: Size, flow: F64, rank: Size, kg: F64 }
 
 fn is_heavier(a: Detour, b: Detour) -> Bool { a.kg > b.kg }
 
-// Returns the heaviest chains, heaviest first. `spending` has an amount for every industry.
-pub fn Finder.find(self, spending: [F64]) -> List<Chain> {
-  first_choices = best_purchases(spending, @heaviest, @count)
+// Returns the heaviest chains, heaviest first.
+pub fn Finder.find(self, budget: [Purchase]) -> List<Chain> {
+  var first_choices = budget.map(purchase => Choice {
+    step: :buy(purchase.supplier, purchase.amount),
+    weight: purchase.amount * @heaviest[purchase.supplier].weight,
+  })
+
+  first_choices.retain(choice => choice.weight > 0.0)
+  first_choices.sort_by(choice => -choice.weight)
+  first_choices.truncate(@count)
+
   var found = List<Chain>(), detours = Heap<Detour>()
   if first_choices.first() is some(first) {
     detours.push(

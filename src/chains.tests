@@ -1,8 +1,9 @@
 import random
+import ./examples
 import ./plain
 
 fn find(direct: List<F64>, needs: List<List<F64>>, spending: [F64], count: Size) -> List<Chain> {
-  Finder.new(Economy.new(direct, needs), count).find(spending)
+  Finder.new(Economy.new(direct, needs), count).find(examples.budget(spending))
 }
 
 test "chains go round a loop until they would round to nothing" {

@@ -1,7 +1,8 @@
 // A table of purchases whose supply loops are known to die away, factored and ready to solve.
 //
 // With A for the needs and d for the direct emissions, spending y calls for the outputs x that
-// solve (I - A) x = y. Its footprint is d·x, of which tier k emits d·A^(k-1) y.
+// solve (I - A) x = y. Its footprint is d·x, of which tier k emits d·A^(k-1) y. The footprint is
+// also m·y, where m (I - A) = d, so one solve for the intensities m serves every department.
 import math
 import parallel
 import ./lu
@@ -19,12 +20,13 @@ pub type Refusal =
   | overflow
 
 // `scale` has a positive number for each industry, and A times it is smaller in every place. That
-// is the evidence that the loops die away.
+// is the evidence that the loops die away. `intensities` has the kilograms, over all tiers, behind
+// a unit that's spent on each industry.
 pub type Economy {
   pub readonly direct: List<F64>,
   pub readonly needs: Needs,
   pub readonly scale: List<F64>,
-  factors: lu.Factors,
+  pub readonly intensities: List<F64>,
 }
 
 pub fn Economy.new(take direct: List<F64>, take needs: Needs) -> Economy {
@@ -43,16 +45,17 @@ pub fn Economy.new(take direct: List<F64>, take needs: Needs) -> Economy {
 
   // Solving twice weights each purchase by its tier. So `scale` over `outputs` is the average tier
   // of an industry's sales, whatever units its money is in.
-  outputs = factors.solve([List.filled(direct.size, 1.0)])
-  scale = factors.solve(outputs)[0]
+  outputs = factors.solve(List.filled(direct.size, 1.0))
+  scale = factors.solve(outputs)
 
   // This bounds every product that's later formed from the table alone.
-  if not (math.dot(direct, outputs[0]) * math.sum(scale)).is_finite() { fail Refusal.overflow }
+  if not (math.dot(direct, outputs) * math.sum(scale)).is_finite() { fail Refusal.overflow }
   if not shrinks(needs, scale) {
     fail Refusal.endless_loop(pivots.find_min_by(pivot => pivot) else panic("there's an industry"))
   }
 
-  Economy { direct, needs, scale, factors }
+  intensities = factors.solve_transposed(direct)
+  Economy { direct, needs, scale, intensities }
 }
 
 // Checks the evidence against the table itself. These sums have no negative terms, so unlike a
@@ -64,11 +67,6 @@ fn shrinks(needs: Needs, scale: [F64]) -> Bool {
         and math.dot(needs[supplier], scale) <= (1.0 - least_decay) * scale[supplier]
     })
     .all(is_smaller => is_smaller)
-}
-
-// Returns the kilograms behind each list of spending, which has an amount for every industry.
-pub fn Economy.footprints(self, batch: [List<F64>]) -> List<F64> {
-  @factors.solve(batch).map(outputs => math.dot(@direct, outputs))
 }
 
 // Returns, for each of the first tiers, what it emits for a unit that's spent on each industry.

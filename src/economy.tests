@@ -15,7 +15,7 @@ fn spending_share(share: F64, size: Size, seed: Int) -> Needs {
 
 test "steel needs power, and power needs steel" {
   economy = Economy.new([2.0, 3.0], [[0.0, 0.25], [0.5, 0.0]])
-  expect economy.footprints([[7.0, 0.0], [0.0, 0.0]]) == [28.0, 0.0]
+  expect economy.intensities == [4.0, 4.0]
   expect economy.tier_intensities(3) == [[2.0, 3.0], [1.5, 0.5], [0.25, 0.375]]
 }
 
@@ -43,8 +43,7 @@ test "a closed economy of several tiles is refused" {
 test "loops that die away slowly are accepted, and summed" (size: u8, seed: u16) {
   count = 1 + size % 12
   economy = economy_of(spending_share(0.99999, count, seed))
-  expect economy.footprints([List.filled(count, 1.0)])[0]
-    .is_near(1e5 * F64(count), 1e-3 * F64(count))
+  expect math.sum(economy.intensities).is_near(1e5 * F64(count), 1e-3 * F64(count))
 }
 
 test "an industry may buy more than it sells, if the loop still dies away" {

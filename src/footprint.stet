@@ -1,9 +1,8 @@
 // Works out each department's footprint, and splits it into tiers and chains of whole kilograms.
-import math
 import parallel
+import ./budgets
 import ./chains { Chain, Finder }
 import ./economy { Economy, TierCount }
-import ./lu
 import ./mass { Kilograms, Mass }
 import ./spending { Department }
 
@@ -29,28 +28,17 @@ pub data Detail { tiers: TierCount, chains: Size }
 
 // Returns a footprint for each department.
 pub fn trace_all(economy: Economy, departments: [Department], detail: Detail) -> List<Footprint> {
-  intensities = economy.tier_intensities(detail.tiers)
+  spent = parallel.map(departments, department => budgets.of(department))
+  totals = budgets.weigh(spent, economy.intensities)
+  tiers = parallel.map(economy.tier_intensities(detail.tiers), tier => budgets.weigh(spent, tier))
   finder = Finder.new(economy, detail.chains)
-
-  var footprints = List<Footprint>()
-  for batch in departments.chunks(lu.batch_size) {
-    amounts = parallel.map(batch, department => amounts_of(department, economy.direct.size))
-    totals = economy.footprints(amounts)
-    footprints.append(parallel.filled_by(batch.size, at => {
-      total = Mass.of(totals[at]) else fail TooLarge {}
-      tiers = intensities.map(intensity => math.dot(intensity, amounts[at]))
-      split_footprint(total, tiers, finder.find(amounts[at]))
-    }))
-  }
+  footprints = parallel.filled_by(spent.size, at => {
+    total = Mass.of(totals[at]) else fail TooLarge {}
+    split_footprint(total, tiers.map(tier => tier[at]), finder.find(spent[at]))
+  })
 
   if footprints.sum(footprint => i128(footprint.total)) > mass.max_kg { fail TooLarge {} }
   footprints
-}
-
-fn amounts_of(department: Department, industry_count: Size) -> List<F64> {
-  var amounts = List.filled(industry_count, 0.0)
-  for order in department.covered { amounts[order.industry] += F64(order.amount.units) / 100.0 }
-  amounts
 }
 
 // Tiers are rounded before chains, so that listing more chains never changes a tier's total.

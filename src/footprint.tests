@@ -1,4 +1,5 @@
 import random
+import ./examples
 import ./plain
 import ./spending { Money, Order }
 
@@ -40,16 +41,16 @@ fn expect_plain_figures(seed: Int, size: Size, department_count: Size, detail: D
   var rng = random.new(seed)
   direct = List.filled_by(size, _ => 3.0 * rng.float().powi(3))
   needs = List.filled_by(size, _ => List.filled_by(size, _ => rng.float() * 0.99 / F64(size)))
-  budgets = List.filled_by(department_count, _ => {
+  amounts = List.filled_by(department_count, _ => {
     List.filled_by(size, _ => rng.below(10.pow(rng.below(8))))
   })
 
   matrix = List.filled_by(size, i => List.filled_by(size, j => F64(Int(i == j)) - needs[i][j]))
   economy = Economy.new(direct, needs)
-  footprints = trace_all(economy, budgets.map(budget => department(budget)), detail)
+  footprints = trace_all(economy, amounts.map(budget => department(budget)), detail)
   expect footprints.size == department_count
   for at, footprint in footprints {
-    spent = budgets[at].map(amount => F64(amount))
+    spent = amounts[at].map(amount => F64(amount))
     var flow = copy spent, rest = plain.dot(direct, plain.eliminate(matrix, spent))
     expect F64(footprint.total).is_near(rest, 0.501)
     expect footprint.tiers.size == detail.tiers + 1
@@ -60,7 +61,8 @@ fn expect_plain_figures(seed: Int, size: Size, department_count: Size, detail: D
     }
 
     expect F64(footprint.tiers[detail.tiers].total).is_near(rest, 1.001)
-    expect footprint.chains().size == Finder.new(economy, detail.chains).find(spent).size
+    expect footprint.chains().size
+      == Finder.new(economy, detail.chains).find(examples.budget(spent)).size
     for chain in footprint.chains() {
       expect F64(chain.kg).is_near(plain.chain_kg(direct, needs, spent, chain.industries), 1.001)
     }
@@ -72,7 +74,7 @@ test "every figure is the plain one, rounded" (seed: u16, size: u8, tiers: u8, c
 }
 
 test "departments keep their own figures across batches" {
-  expect_plain_figures(1, 5, 2 * lu.batch_size + 1, Detail { tiers: 3, chains: 5 })
+  expect_plain_figures(1, 5, 193, Detail { tiers: 3, chains: 5 })
 }
 
 // No real table is like these, but a file can be. One that's accepted must still add up.

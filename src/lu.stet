@@ -1,11 +1,8 @@
-// Blocked LU factoring, and solving for many right-hand sides together.
+// Blocked LU factoring, and solving with the factors.
 //
 // Rows are never swapped. That's stable for the matrices of supply tables, whose pivots are
 // positive and whose other entries are not, and it lets a pivot stand for one industry.
-import ./tiles { Tile, side }
-
-// How many right-hand sides one solve takes. Each has a lane of its own.
-pub const batch_size = side
+import ./tiles { Row, Tile, side }
 
 // `bands[i][j]` is the tile in row i and column j. The matrix is padded to whole tiles with the
 // identity.
@@ -61,30 +58,55 @@ pub fn Factors.pivots(self) -> List<F64> {
   List.filled_by(@size, at => @bands[at / side][at / side][at % side][at % side])
 }
 
-// Returns the solution for each of the right-hand sides.
-pub fn Factors.solve(self, batch: [List<F64>]) -> List<List<F64>> {
-  require batch.size <= batch_size
-
-  var stack = List.filled(@bands.size, [[0.0; side]; side])
-  for lane, vector in batch {
-    if vector.size != @size { panic("a right-hand side needs a number for each row") }
-    for at, value in vector { stack[at / side][at % side][lane] = value }
-  }
-
+// Returns the x for which L U x = `right_side`.
+pub fn Factors.solve(self, right_side: [F64]) -> List<F64> {
+  var stack = @stack_of(right_side)
   for step in 0..stack.size {
-    tiles.solve_lower(edit stack[step], @bands[step][step])
+    tiles.solve_lower_column(edit stack[step], @bands[step][step])
     substitute(edit stack[step + 1..], @bands[step + 1..], step, stack[step])
   }
 
   for step in reverse 0..stack.size {
-    tiles.solve_upper(edit stack[step], @bands[step][step])
+    tiles.solve_upper_column(edit stack[step], @bands[step][step])
     substitute(edit stack[..step], @bands[..step], step, stack[step])
   }
 
-  List.filled_by(batch.size, lane => List.filled_by(@size, at => stack[at / side][at % side][lane]))
+  List.filled_by(@size, at => stack[at / side][at % side])
 }
 
 // Takes the unknowns that were solved at this step out of the equations that are still open.
-fn substitute(edit open: [Tile], bands: [List<Tile>], step: Size, solved: Tile) {
-  open.parallel_each((at, edit tile) => tiles.subtract_product(edit tile, bands[at][step], solved))
+fn substitute(edit open: [Row], bands: [List<Tile>], step: Size, solved: Row) {
+  open.parallel_each((at, edit part) => tiles.subtract_column(edit part, bands[at][step], solved))
+}
+
+// Returns the x for which x L U = `right_side`.
+pub fn Factors.solve_transposed(self, right_side: [F64]) -> List<F64> {
+  var stack = @stack_of(right_side)
+  for step, band in @bands {
+    tiles.divide_by_upper(edit stack[step..step + 1], band[step])
+    substitute_transposed(edit stack[step + 1..], band[step + 1..], stack[step])
+  }
+
+  for step, band in reverse @bands {
+    tiles.divide_by_lower(edit stack[step], band[step])
+    substitute_transposed(edit stack[..step], band[..step], stack[step])
+  }
+
+  List.filled_by(@size, at => stack[at / side][at % side])
+}
+
+fn substitute_transposed(edit open: [Row], band: [Tile], solved: Row) {
+  open.parallel_each((at, edit part) => {
+    var change = [0.0; side]
+    tiles.subtract_rows(edit change, solved, band[at])
+    tiles.add_multiple(edit part, 1.0, change)
+  })
+}
+
+fn Factors.stack_of(self, vector: [F64]) -> List<Row> {
+  require vector.size == @size
+
+  var stack = List.filled(@bands.size, [0.0; side])
+  for at, value in vector { stack[at / side][at % side] = value }
+  stack
 }

@@ -16,27 +16,24 @@ fn supply_matrix(size: Size, share: F64, edit rng: random.Rng) -> List<List<F64>
   matrix
 }
 
-fn random_batch(count: Size, size: Size, edit rng: random.Rng) -> List<List<F64>> {
-  List.filled_by(count, _ => List.filled_by(size, _ => 1000.0 * rng.float()))
-}
-
 fn expect_plain_answers(size: Size, share: F64, seed: Int) {
   var rng = random.new(seed)
   matrix = supply_matrix(size, share, edit rng)
-  batch = random_batch(2, size, edit rng)
-  answers = factor(size, (row, column) => matrix[row][column]).solve(batch)
-  for lane, right_side in batch {
-    for at, expected in plain.eliminate(matrix, right_side) {
-      expect plain.is_within_tolerance(answers[lane][at], expected)
-    }
-  }
+  right_side = List.filled_by(size, _ => 1000.0 * rng.float())
+  factors = factor(size, (row, column) => matrix[row][column])
+  plain.expect_within_tolerance(factors.solve(right_side), plain.eliminate(matrix, right_side))
+  plain.expect_within_tolerance(
+    factors.solve_transposed(right_side),
+    plain.eliminate(plain.transposed(matrix), right_side),
+  )
 }
 
 test "two equations, worked by hand" {
   matrix = [[1.0, -0.5], [-0.25, 1.0]]
   factors = factor(2, (row, column) => matrix[row][column])
   expect factors.pivots() == [1.0, 0.875]
-  expect factors.solve([[7.0, 0.0], [0.0, 7.0]]) == [[8.0, 2.0], [4.0, 8.0]]
+  expect factors.solve([7.0, 0.0]) == [8.0, 2.0] and factors.solve([0.0, 7.0]) == [4.0, 8.0]
+  expect factors.solve_transposed([7.0, 0.0]) == [8.0, 4.0]
 }
 
 test "it matches plain elimination at each edge of a tile" {
@@ -50,14 +47,4 @@ test "it matches plain elimination when the loops only just die away" {
 
 test "it matches plain elimination on generated tables" (size: u8, percent: u8, seed: u16) {
   expect_plain_answers(size % 20, F64(percent % 100) / 100.0, seed)
-}
-
-test "an answer doesn't depend on its lane or its neighbors" {
-  var rng = random.new(3)
-  size = side + 7
-  matrix = supply_matrix(size, 0.8, edit rng)
-  batch = random_batch(batch_size, size, edit rng)
-  factors = factor(size, (row, column) => matrix[row][column])
-  together = factors.solve(batch)
-  for lane in [0, 13, batch_size - 1] { expect factors.solve([batch[lane]]) == [together[lane]] }
 }

@@ -24,8 +24,13 @@ pub fn eliminate(matrix: [List<F64>], right_side: [F64]) -> List<F64> {
 }
 
 // The tolerance that README.md gives.
-pub fn is_within_tolerance(actual: F64, expected: F64) -> Bool {
-  actual.is_near(expected, 1e-8 * expected.abs())
+pub fn expect_within_tolerance(actual: [F64], expected: [F64]) {
+  expect actual.size == expected.size
+  for at, value in expected { expect actual[at].is_near(value, 1e-8 * value.abs()) }
+}
+
+pub fn transposed(matrix: [List<F64>]) -> List<List<F64>> {
+  List.filled_by(matrix.size, column => matrix.map(row => row[column]))
 }
 
 // What a chain's last industry emits for it.

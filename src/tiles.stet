@@ -53,7 +53,7 @@ pub fn factor(edit tile: Tile) {
 }
 
 // Replaces `target` by the X for which X U = target, where U is the upper half of a factored tile.
-pub fn divide_by_upper(edit target: Tile, factored: Tile) {
+pub fn divide_by_upper(edit target: [Row], factored: Tile) {
   for pivot in 0..side { eliminate(edit target, pivot, factored[pivot]) }
 }
 
@@ -75,15 +75,38 @@ pub fn solve_lower(edit target: Tile, factored: Tile) {
   }
 }
 
-// Replaces `target` by the X for which U X = target, where U is the upper half of a factored tile.
-pub fn solve_upper(edit target: Tile, factored: Tile) {
-  for row in reverse 0..side {
-    subtract_rows(edit target[row], factored[row][row + 1..], target[row + 1..])
-    for edit entry in target[row] { entry /= factored[row][row] }
+// Replaces `target` by the x for which x L = target, where L is the lower half of a factored tile.
+pub fn divide_by_lower(edit target: Row, factored: Tile) {
+  for row in reverse 1..side {
+    add_multiple(edit target[..row], -target[row], factored[row][..row])
   }
 }
 
-fn subtract_rows(edit target: Row, weights: [F64], rows: [Row]) {
+// Like `solve_lower`, for a single column.
+pub fn solve_lower_column(edit target: Row, factored: Tile) {
+  for row in 1..side {
+    for k in 0..row { target[row] -= factored[row][k] * target[k] }
+  }
+}
+
+// Replaces `target` by the x for which U x = target, where U is the upper half of a factored tile.
+pub fn solve_upper_column(edit target: Row, factored: Tile) {
+  for row in reverse 0..side {
+    for k in row + 1..side { target[row] -= factored[row][k] * target[k] }
+    target[row] /= factored[row][row]
+  }
+}
+
+// Like `subtract_product`, for a single column.
+pub simd fn subtract_column(edit target: Row, left: Tile, right: Row) {
+  for row in 0..side {
+    var sum = 0.0
+    for k in 0..side { sum = left[row][k].mul_add(right[k], sum) }
+    target[row] -= sum
+  }
+}
+
+pub fn subtract_rows(edit target: Row, weights: [F64], rows: [Row]) {
   require weights.size == rows.size
 
   for at, row in rows { add_multiple(edit target, -weights[at], row) }

@@ -35,6 +35,8 @@ fn upper_of(factored: Tile) -> Tile {
   tile_of((row, column) => if row <= column { factored[row][column] } else { 0.0 })
 }
 
+fn transposed(tile: Tile) -> Tile { tile_of((row, column) => tile[column][row]) }
+
 fn expect_near(actual: Tile, expected: Tile) {
   for row in 0..side {
     for column in 0..side {
@@ -69,8 +71,16 @@ test "each triangular solve undoes a product" {
   solve_lower(edit target, factored)
   expect_near(target, answer)
 
-  target = plain_product(upper_of(factored), answer)
-  solve_upper(edit target, factored)
+  target = transposed(plain_product(lower_of(factored), answer))
+  for edit column in target { solve_lower_column(edit column, factored) }
+  expect_near(target, transposed(answer))
+
+  target = transposed(plain_product(upper_of(factored), answer))
+  for edit column in target { solve_upper_column(edit column, factored) }
+  expect_near(target, transposed(answer))
+
+  target = plain_product(answer, lower_of(factored))
+  for edit row in target { divide_by_lower(edit row, factored) }
   expect_near(target, answer)
 
   target = plain_product(answer, upper_of(factored))
