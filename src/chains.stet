@@ -27,7 +27,11 @@ pub type Finder { count: Size, heaviest: List<Choice>, choices: List<List<Choice
 pub fn Finder.new(economy: Economy, count: Size) -> Finder {
   heaviest = heaviest_choices(economy)
   choices = parallel.filled_by(heaviest.size, buyer => {
-    var others = best_purchases(economy.needs.map(row => row[buyer]), heaviest, count)
+    var others = best_purchases(
+      List.filled_by(heaviest.size, supplier => economy.needs.at(supplier, buyer)),
+      heaviest,
+      count,
+    )
     others.push(Choice { step: :end, weight: economy.direct[buyer] })
     others.retain(choice => choice.step != heaviest[buyer].step)
     others.sort_by(choice => -choice.weight)
@@ -49,11 +53,11 @@ fn heaviest_choices(economy: Economy) -> List<Choice> {
       is some(at) {
     supplier = open.remove(at)
     supplier_weight = heaviest[supplier].weight
-    needs = economy.needs[supplier]
     for buyer in open {
-      weight = needs[buyer] * supplier_weight
+      need = economy.needs.at(supplier, buyer)
+      weight = need * supplier_weight
       if weight > heaviest[buyer].weight {
-        heaviest[buyer] = Choice { step: :buy(supplier, needs[buyer]), weight }
+        heaviest[buyer] = Choice { step: :buy(supplier, need), weight }
       }
     }
   }

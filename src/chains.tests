@@ -3,7 +3,7 @@ import ./examples
 import ./plain
 
 fn find(direct: List<F64>, needs: List<List<F64>>, spending: [F64], count: Size) -> List<Chain> {
-  Finder.new(Economy.new(direct, needs), count).find(examples.budget(spending))
+  Finder.new(Economy.new(direct, examples.needs_of(needs)), count).find(examples.budget(spending))
 }
 
 test "chains go round a loop until they would round to nothing" {

@@ -6,8 +6,7 @@
 import math
 import parallel
 import ./lu
-import ./purchases { Needs }
-import ./tiles
+import ./needs { Needs }
 
 // The least by which purchases have to shrink at each tier. Loops that never die away can seem to,
 // by a rounding error, so "any amount" wouldn't do. This also bounds the error in a footprint.
@@ -30,10 +29,10 @@ pub type Economy {
 }
 
 pub fn Economy.new(take direct: List<F64>, take needs: Needs) -> Economy {
-  require needs.size == direct.size
+  require needs.size() == direct.size
 
   factors =
-    lu.factor(direct.size, (row, column) => { F64(Int(row == column)) - needs[row][column] })
+    lu.factor(direct.size, (row, column) => { F64(Int(row == column)) - needs.at(row, column) })
 
   // A pivot is 1 less what comes back to its industry through the earlier ones. So the loops die
   // away exactly if all the pivots are positive, which is the Hawkins-Simon condition.
@@ -63,8 +62,8 @@ pub fn Economy.new(take direct: List<F64>, take needs: Needs) -> Economy {
 fn shrinks(needs: Needs, scale: [F64]) -> Bool {
   parallel
     .filled_by(scale.size, supplier => {
-      scale[supplier] > 0.0
-        and math.dot(needs[supplier], scale) <= (1.0 - least_decay) * scale[supplier]
+      row = List.filled_by(scale.size, buyer => needs.at(supplier, buyer))
+      scale[supplier] > 0.0 and math.dot(row, scale) <= (1.0 - least_decay) * scale[supplier]
     })
     .all(is_smaller => is_smaller)
 }
@@ -72,14 +71,7 @@ fn shrinks(needs: Needs, scale: [F64]) -> Bool {
 // Returns, for each of the first tiers, what it emits for a unit that's spent on each industry.
 pub fn Economy.tier_intensities(self, count: TierCount) -> List<List<F64>> {
   var tiers: List<List<F64>> = [@direct]
-  while tiers.size < count {
-    var next = List.filled(@direct.size, 0.0)
-    for supplier, intensity in tiers[tiers.size - 1] {
-      tiles.add_multiple(edit next, intensity, @needs[supplier])
-    }
-
-    tiers.push(next)
-  }
+  while tiers.size < count { tiers.append(@needs.upstream([tiers[tiers.size - 1]])) }
 
   tiers
 }

@@ -1,9 +1,12 @@
 import random
+import ./examples
 
-fn economy_of(needs: Needs) -> Economy { Economy.new(List.filled(needs.size, 1.0), needs) }
+fn economy_of(needs: List<List<F64>>) -> Economy {
+  Economy.new(List.filled(needs.size, 1.0), examples.needs_of(needs))
+}
 
 // Every industry spends `share` of its output on the others, so that's what a tier passes on.
-fn spending_share(share: F64, size: Size, seed: Int) -> Needs {
+fn spending_share(share: F64, size: Size, seed: Int) -> List<List<F64>> {
   var rng = random.new(seed), needs = List.filled(size, List.filled(size, 0.0))
   for buyer in 0..size {
     weights = List.filled_by(size, _ => (0.01 + rng.float()).powi(8))
@@ -14,7 +17,7 @@ fn spending_share(share: F64, size: Size, seed: Int) -> Needs {
 }
 
 test "steel needs power, and power needs steel" {
-  economy = Economy.new([2.0, 3.0], [[0.0, 0.25], [0.5, 0.0]])
+  economy = Economy.new([2.0, 3.0], examples.needs_of([[0.0, 0.25], [0.5, 0.0]]))
   expect economy.intensities == [4.0, 4.0]
   expect economy.tier_intensities(3) == [[2.0, 3.0], [1.5, 0.5], [0.25, 0.375]]
 }

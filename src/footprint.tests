@@ -11,7 +11,9 @@ fn department(amounts: [Int]) -> Department {
   Department { name: "", covered, uncovered: [] }
 }
 
-fn steel_and_power() -> Economy { Economy.new([2.0, 3.0], [[0.0, 0.25], [0.5, 0.0]]) }
+fn steel_and_power() -> Economy {
+  Economy.new([2.0, 3.0], examples.needs_of([[0.0, 0.25], [0.5, 0.0]]))
+}
 
 test "a footprint, worked by hand" {
   // The chains are 1400, 1050, 175, 131.25, 21.875 and so on, which come to 2800.
@@ -46,7 +48,7 @@ fn expect_plain_figures(seed: Int, size: Size, department_count: Size, detail: D
   })
 
   matrix = List.filled_by(size, i => List.filled_by(size, j => F64(Int(i == j)) - needs[i][j]))
-  economy = Economy.new(direct, needs)
+  economy = Economy.new(direct, examples.needs_of(needs))
   footprints = trace_all(economy, amounts.map(budget => department(budget)), detail)
   expect footprints.size == department_count
   for at, footprint in footprints {
@@ -85,7 +87,7 @@ test "numbers of wildly different sizes are answered or refused" (seed: u16) {
     direct = List.filled_by(size, _ => wild_number(edit rng))
     needs = List.filled_by(size, _ => List.filled_by(size, _ => wild_number(edit rng)))
     budget = List.filled_by(size, _ => rng.below(2) * 10.pow(rng.below(17)))
-    economy = Economy.new(direct, needs) catch _ { continue }
+    economy = Economy.new(direct, examples.needs_of(needs)) catch _ { continue }
     footprints = trace_all(economy, [department(budget)], Detail {
       tiers: 4,
       chains: 8,

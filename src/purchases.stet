@@ -6,36 +6,40 @@ import unicode
 import csv/split
 import ./industries { Industries, Industry }
 import ./input { Mistake }
-
-// `needs[supplier][buyer]` is what the buyer spends at the supplier for each unit of its own
-// output. Both are positions in the list of industries, whatever their order in the file.
-pub type Needs = List<List<F64>>
+import ./needs { Needs, Sales, blocks_of }
 
 type Header { line: Int, buyers: List<Size> }
 type Piece { text: Str, lines_before: Int }
-type SupplierRow { line: Int, supplier: Size, needs: List<F64> }
+type SupplierRow { line: Int, supplier: Size, sales: Sales }
 
 pub fn read(text: Str, industries: Industries, piece_bytes: Size = 1 << 20) -> Needs {
   header = read_header(text, industries)
   pieces = parallel.map(cut(text, piece_bytes), piece => read_piece(piece, header, industries))
 
-  var needs = List.filled(industries.all.size, List<F64>())
-  for rows in take pieces {
-    for row in take rows {
-      if not needs[row.supplier].is_empty() {
-        name = industries.all[row.supplier].name
-        fail Mistake { line: row.line, reason: "\"{name}\" has two rows" }
-      }
+  var rows = List<SupplierRow>()
+  for piece in take pieces { rows.append(piece) }
+  assemble(rows, industries)
+}
 
-      needs[row.supplier] = take row.needs
+// Puts the rows in the order of the list of industries.
+fn assemble(take rows: List<SupplierRow>, industries: Industries) -> Needs {
+  var has_row = List.filled(industries.all.size, false)
+  var sales = List<Sales>.filled(industries.all.size, :needs([]))
+  for row in take rows {
+    if has_row[row.supplier] {
+      name = industries.all[row.supplier].name
+      fail Mistake { line: row.line, reason: "\"{name}\" has two rows" }
     }
+
+    has_row[row.supplier] = true
+    sales[row.supplier] = take row.sales
   }
 
-  if needs.find_where(row => row.is_empty()) is some(missing) {
+  if has_row.find(false) is some(missing) {
     fail Mistake { line: none, reason: "\"{industries.all[missing].name}\" has no row" }
   }
 
-  needs
+  Needs.new(industries.all.map(industry => industry.output), sales)
 }
 
 // The header's first cell is the table's corner, and may say anything.
@@ -100,7 +104,7 @@ fn read_row(cells: [Text], line: Int, buyers: [Size], industries: Industries) ->
     needs[buyer] = read_need(cell, line, industries.all[supplier], industries.all[buyer])
   }
 
-  SupplierRow { line, supplier, needs }
+  SupplierRow { line, supplier, sales: :needs(blocks_of(needs)) }
 }
 
 fn read_need(cell: Str, line: Int, supplier: Industry, buyer: Industry) -> F64 {

@@ -1,9 +1,10 @@
+import ./examples
 import ./industries as listing
 
 // Reads a table in one piece, and in pieces as small as a row.
-fn read_table(text: Str) -> Needs {
+fn read_table(text: Str) -> List<List<F64>> {
   listed = listing.read("industry,output,emissions_kg\nA,100,1\n\"B\nb\",200,1\nIdle,0,0")
-  read(text, listed, each(1, 20, 1000))
+  examples.rows_of(read(text, listed, each(1, 20, 1000)))
 }
 
 const header = "supplier,A,\"B\nb\",Idle\n"
