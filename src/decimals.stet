@@ -67,6 +67,27 @@ pub fn Scanner.cell(self, text: [u8], column: Size) -> [u8] {
   text[@bounds[column] + 1..@bounds[column + 1]]
 }
 
+// Replaces each `unread` code by that of `number_in(column)`. Stops and returns false at a number
+// that has none.
+pub fn fill_unread<E>(edit blocks: [[Code; lanes]], number_in: fn(Size) -> F64 fails E) -> Bool {
+  if not has_unread(blocks) { return true }
+  for block, edit codes in blocks {
+    for lane, edit code in codes {
+      if code != unread { continue }
+      (digits, exponent) = number_in(block * lanes + lane).decimal_digits() else return false
+      code = code_of(digits, exponent) else return false
+    }
+  }
+
+  true
+}
+
+simd fn has_unread(blocks: [[Code; lanes]]) -> Bool {
+  var found: u16 = 0
+  for codes in blocks { found |= masks.bitmask_x16(lane => codes[lane] == unread) }
+  found != 0
+}
+
 // Notes where each cell ends, and copies its window. Returns whether there are `count` cells.
 simd fn find_cells(
   text: [u8],

@@ -7,6 +7,7 @@ import ./footprint { Detail }
 import ./industries { Industries }
 import ./input { Mistake }
 import ./mass
+import ./pieces { Sizes, Unusual }
 import ./purchases
 import ./report
 import ./spending
@@ -42,6 +43,22 @@ fn load<T: Owned>(file: cli.File, read: fn(Str) -> T fails Mistake) -> T {
   }
 }
 
+// Returns none if anything is amiss, or if it's a pipe, which could only be read once.
+fn load_quickly<T: Owned>(file: cli.File, read: fn(Sizes, io.File) -> T fails Unusual) -> T? {
+  {
+    stat = try io.stat(file.path())
+    if stat.kind is not :file { return none }
+    opened = io.open(file.path())
+    opened.fail_if_changed(() => read(Sizes { file: opened.size() }, opened))
+  } catch _ {
+    return none
+  }
+}
+
+fn read_at(file: io.File, at: Int, edit into: [u8]) -> Int {
+  file.read_at(at, edit into) catch _ { fail Unusual {} }
+}
+
 fn explain(refusal: Refusal, listed: Industries) -> Text {
   match refusal {
     :endless_loop(industry) => {
@@ -54,7 +71,9 @@ fn explain(refusal: Refusal, listed: Industries) -> Text {
 fn run(options: Options) {
   listed = load(options.industries, text => industries.read(text))
   departments = load(options.spending, text => spending.read(text, listed))
-  needs = load(options.purchases, text => purchases.read(text, listed))
+  needs = load_quickly(options.purchases, (sizes, file) => {
+    purchases.read_quickly(sizes, (at, edit into) => read_at(file, at, edit into), listed)
+  }) else load(options.purchases, text => purchases.read(text, listed))
 
   // Needs are ratios of money to money, so only the emissions depend on the tables' unit.
   direct = listed.all.map(industry => industry.direct / F64(options.unit))

@@ -39,7 +39,10 @@ pub fn Needs.block_count(self) -> Size { @per_output.size }
 
 pub fn Needs.at(self, supplier: Int, buyer: Int) -> F64 {
   match @rows[supplier] {
-    :amounts(codes) => decimals.exact(codes[buyer / lanes][buyer % lanes]) / @outputs[buyer]
+    :amounts(codes) => {
+      code = codes[buyer / lanes][buyer % lanes]
+      if code == 0 { 0.0 } else { decimals.exact(code) / @outputs[buyer] }
+    }
     :needs(blocks) => blocks[buyer / lanes][buyer % lanes]
   }
 }

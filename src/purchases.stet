@@ -4,25 +4,27 @@ import csv
 import parallel
 import unicode
 import csv/split
+import ./decimals { Code, Scanner }
 import ./industries { Industries, Industry }
 import ./input { Mistake }
-import ./needs { Needs, Sales, blocks_of }
+import ./needs { Needs, Sales, blocks_of, can_divide_amounts, lanes }
+import ./pieces { Lines, Sizes, Unusual }
 
 type Header { line: Int, buyers: List<Size> }
 type Piece { text: Str, lines_before: Int }
-type SupplierRow { line: Int, supplier: Size, sales: Sales }
+type SupplierRow { line: Int?, supplier: Size, sales: Sales }
 
 pub fn read(text: Str, industries: Industries, piece_bytes: Size = 1 << 20) -> Needs {
   header = read_header(text, industries)
-  pieces = parallel.map(cut(text, piece_bytes), piece => read_piece(piece, header, industries))
-
-  var rows = List<SupplierRow>()
-  for piece in take pieces { rows.append(piece) }
-  assemble(rows, industries)
+  parts = parallel.map(cut(text, piece_bytes), piece => read_piece(piece, header, industries))
+  assemble(parts, industries)
 }
 
 // Puts the rows in the order of the list of industries.
-fn assemble(take rows: List<SupplierRow>, industries: Industries) -> Needs {
+fn assemble(take parts: List<List<SupplierRow>>, industries: Industries) -> Needs {
+  var rows = List<SupplierRow>()
+  for part in take parts { rows.append(part) }
+
   var has_row = List.filled(industries.all.size, false)
   var sales = List<Sales>.filled(industries.all.size, :needs([]))
   for row in take rows {
@@ -66,15 +68,15 @@ fn position_of(cell: Str, line: Int, industries: Industries) -> Size {
 }
 
 fn cut(text: Str, piece_bytes: Size) -> List<Piece> {
-  var pieces = List<Piece>(), start = 0, lines_before = 0
+  var parts = List<Piece>(), start = 0, lines_before = 0
   for end in split.split_offsets(text.bytes, piece_bytes) + [text.size] {
     piece = text[start..end]
-    pieces.push(Piece { text: piece, lines_before })
+    parts.push(Piece { text: piece, lines_before })
     lines_before += piece.count("\n")
     start = end
   }
 
-  pieces
+  parts
 }
 
 fn read_piece(piece: Piece, header: Header, industries: Industries) -> List<SupplierRow> {
@@ -123,4 +125,101 @@ fn read_need(cell: Str, line: Int, supplier: Industry, buyer: Industry) -> F64 {
   }
 
   need
+}
+
+// `awkward_columns` are those of buyers whose output is zero, or too extreme to divide amounts by.
+type Layout { buyers: List<Size>, is_in_order: Bool, awkward_columns: List<Int> }
+
+// Gives what `read` does, or fails with `Unusual`.
+pub fn read_quickly(
+  sizes: Sizes,
+  read_at: concurrent fn(Int, edit [u8]) -> Int fails Unusual,
+  industries: Industries,
+) -> Needs {
+  header = read_header(pieces.first_line(sizes, read_at), industries) catch _ { fail Unusual {} }
+  buyers = header.buyers
+  awkward_columns = List.filled_by(buyers.size, column => column).filter(column => {
+    not can_divide_amounts(industries.all[buyers[column]].output)
+  })
+
+  layout = Layout { buyers, is_in_order: buyers.is_sorted(), awkward_columns }
+  parts = pieces.fold(sizes, read_at, List<SupplierRow>(), (edit rows, lines) => {
+    var scanner = Scanner.new(buyers.size)
+    lines.each(line => rows.push(scan_row(line, edit scanner, layout, industries)))
+  })
+
+  assemble(parts, industries) catch _ { fail Unusual {} }
+}
+
+fn scan_row(
+  line: Lines,
+  edit scanner: Scanner,
+  layout: Layout,
+  industries: Industries,
+) -> SupplierRow {
+  name = first_cell(line.bytes[line.start..line.end]) else fail Unusual {}
+  supplier = position_of(csv.rows(name, ',')[0][0], 0, industries) catch _ { fail Unusual {} }
+  var codes = scanner.scan(line.bytes, line.start + name.size, line.end) else fail Unusual {}
+  is_short = decimals.fill_unread(
+    edit codes,
+    column => scan_amount(scanner.cell(line.bytes, column)),
+  ) and layout.awkward_columns.all(column => codes[column / lanes][column % lanes] == 0)
+
+  if industries.all[supplier].is_idle() and codes.any(block => block != [Code(0); lanes]) {
+    fail Unusual {}
+  }
+
+  if is_short {
+    return SupplierRow { line: none, supplier, sales: :amounts(in_order(codes, layout)) }
+  }
+
+  var needs = List.filled(codes.size, [0.0; lanes])
+  for column, buyer in layout.buyers {
+    code = codes[column / lanes][column % lanes]
+    if code == 0 { continue }
+    amount = if code == decimals.unread {
+      scan_amount(scanner.cell(line.bytes, column))
+    } else {
+      decimals.exact(code)
+    }
+
+    if amount == 0.0 { continue }
+    need = amount / industries.all[buyer].output
+    if not need.is_finite() { fail Unusual {} }
+    needs[buyer / lanes][buyer % lanes] = need
+  }
+
+  SupplierRow { line: none, supplier, sales: :needs(needs) }
+}
+
+// Returns a line as far as its first comma outside quotes, including that.
+fn first_cell(line: [u8]) -> Str? {
+  // The CSV reader would drop this, though it's part of the name.
+  if line.starts_with(pieces.byte_order_mark) { return none }
+  var is_quoted = false
+  for at, byte in line {
+    if byte == '"' { is_quoted = not is_quoted }
+    if byte == ',' and not is_quoted { return line[..at + 1].utf8() }
+  }
+
+  none
+}
+
+fn scan_amount(cell: [u8]) -> F64 {
+  is_quoted = cell.size >= 2 and cell[0] == '"' and cell[cell.size - 1] == '"'
+  digits = (if is_quoted { cell[1..cell.size - 1] } else { cell }).trim_chars(" ")
+  if digits.is_empty() { return 0.0 }
+  amount = digits.to_float() else fail Unusual {}
+  if amount < 0.0 { fail Unusual {} }
+  amount.abs()
+}
+
+fn in_order(take codes: List<[Code; lanes]>, layout: Layout) -> List<[Code; lanes]> {
+  if layout.is_in_order { return codes }
+  var ordered = List.filled(codes.size, [Code(0); lanes])
+  for column, buyer in layout.buyers {
+    ordered[buyer / lanes][buyer % lanes] = codes[column / lanes][column % lanes]
+  }
+
+  ordered
 }

@@ -1,3 +1,4 @@
+import random
 import ./examples
 import ./industries as listing
 
@@ -47,4 +48,60 @@ test "a mistake in a row has its line, whichever piece it's in" {
 fn mistake_in(text: Str) -> Mistake? {
   _ = read_table(text) catch mistake { return mistake }
   none
+}
+
+const quick_industries =
+  "industry,output,emissions_kg\nA,3,1\n\"B, \"\"b\"\"\",7,1\nIdle,0,0\nTiny,1e-310,0"
+
+// Returns whether the quick reader took the table. If it did, it has to agree with the other.
+fn is_read_quickly(table: [u8], piece: Size) -> Bool {
+  listed = listing.read(quick_industries)
+  sizes = Sizes { file: table.size, piece, read: 1 + piece / 2 }
+  needs = read_quickly(
+    sizes,
+    (at, edit into) => examples.read_at(table, at, edit into),
+    listed,
+  ) catch _ {
+    return false
+  }
+
+  text = table.utf8() else panic("it took a file that isn't UTF-8")
+  expect examples.rows_of(needs) == examples.rows_of(read(text, listed))
+  true
+}
+
+fn any_table(edit rng: random.Rng) -> Text {
+  amounts = [
+    "", "0", "-0", "12", " 0.25 ", "\"7\"", "3.141593e-05", "1e-7", "0.12345678901234567", "1e-60",
+  ]
+
+  var names: List<Text> = ["A", "\"B, \"\"b\"\"\"", " Idle", "Tiny"]
+  if rng.below(2) == 0 { rng.shuffle(edit names) }
+  buyers = copy names
+  rng.shuffle(edit names)
+  rows = names.map(supplier => {
+    cells = buyers.map(buyer => if supplier == " Idle" or buyer == " Idle" {
+      amounts[rng.below(3)]
+    } else if buyer == "Tiny" {
+      ["0", "0", "1e-40", "1e-312"][rng.below(4)]
+    } else {
+      amounts[rng.below(amounts.size)]
+    })
+
+    "{["\n", "\r\n", "\n\n"][rng.below(3)]}{supplier},{cells.join(",")}"
+  })
+
+  "\u{feff}supplier,{buyers.join(",")}{rows.join("")}{"\n".repeat(rng.below(2))}"
+}
+
+test "the quick reader takes a valid table, and reads it as the other does" (seed: u32) {
+  var rng = random.new(seed)
+  expect is_read_quickly(any_table(edit rng), 1 + rng.below(300))
+}
+
+test "the quick reader lets no damage through" (seed: u32) {
+  var rng = random.new(seed)
+  for _ in 0..20 {
+    _ = is_read_quickly(examples.damaged(any_table(edit rng), edit rng), 1 + rng.below(300))
+  }
 }

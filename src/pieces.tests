@@ -1,0 +1,30 @@
+import ./examples
+
+test "every line is visited once, whole and in order" (breaks: List<Bool>, piece: u8, read: u8) {
+  text = breaks.map(is_break => if is_break { "\n" } else { "abc" }).join("")
+  sizes = Sizes { file: text.size, piece: 1 + piece % 20, read: 1 + read % 20 }
+  header = first_line(sizes, (at, edit into) => examples.read_at(text, at, edit into))
+  runs = fold(
+    sizes,
+    (at, edit into) => examples.read_at(text, at, edit into),
+    List<Text>(),
+    (edit seen, lines) => {
+      expect lines.start >= margin and lines.end + margin <= lines.bytes.size
+      if lines.end > lines.start { seen.push(lines.bytes[lines.start..lines.end].utf8_lossy()) }
+    },
+  ).flatten()
+
+  expect header == text.first_bytes(text.find_or_end('\n') + 1)
+  expect header + runs.join("") == text
+  for at in 1..runs.size { expect runs[at - 1].ends_with("\n") }
+}
+
+test "a carriage return is only dropped before a line feed" {
+  text = "a\r\n\r\n\nb\rc\nd\r"
+  var seen = List<Text>()
+  Lines { bytes: text.bytes, start: 0, end: text.size }.each(line => {
+    seen.push(text[line.start..line.end])
+  })
+
+  expect seen == ["a", "b\rc", "d\r"]
+}
