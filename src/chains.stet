@@ -3,8 +3,8 @@
 // Loops make the chains endless in number. But once the heaviest chain from each industry is known,
 // the next heaviest of all is always one detour from a chain that's already been found. So the
 // search never follows a dead end, and misses nothing.
-import parallel
 import ./budgets { Purchase }
+import ./choices as ranking { Choice }
 import ./economy { Economy }
 
 // Each industry is bought from by the one before it, and the first by the department. `kg` is what
@@ -14,74 +14,12 @@ pub data Chain { industries: List<Int>, kg: F64 }
 // A lighter chain would round to nothing.
 const lightest_kg = 0.5
 
-// How a chain goes on from an industry. `amount` is for each unit of that industry's output.
-type Step = end | buy(supplier: Int, amount: F64)
-
-// `weight` is that of the heaviest chain that begins with the step, for each unit of output.
-type Choice { step: Step, weight: F64 }
-
-// For each industry, `heaviest` has its best choice, and `choices` its `count` best, in order.
-pub type Finder { count: Size, heaviest: List<Choice>, choices: List<List<Choice>> }
+// `choices` has each industry's, best first.
+pub type Finder { count: Size, choices: List<List<Choice>> }
 
 // Prepares to find `count` chains at a time. All departments share this work.
 pub fn Finder.new(economy: Economy, count: Size) -> Finder {
-  heaviest = heaviest_choices(economy)
-  choices = parallel.filled_by(heaviest.size, buyer => {
-    var others = best_purchases(
-      List.filled_by(heaviest.size, supplier => economy.needs.at(supplier, buyer)),
-      heaviest,
-      count,
-    )
-    others.push(Choice { step: :end, weight: economy.direct[buyer] })
-    others.retain(choice => choice.step != heaviest[buyer].step)
-    others.sort_by(choice => -choice.weight)
-
-    // A tie mustn't displace the first choice, because only those are sure to lead to an end.
-    others.insert(0, heaviest[buyer])
-    others
-  })
-
-  Finder { count, heaviest, choices }
-}
-
-// Dijkstra's algorithm, with products in place of sums. An industry can need more than a unit from
-// a supplier, but not when both are measured by the economy's scale, so that sets the order.
-fn heaviest_choices(economy: Economy) -> List<Choice> {
-  var heaviest = economy.direct.map(weight => Choice { step: :end, weight })
-  var open = List.filled_by(heaviest.size, industry => industry)
-  while open.find_max_by(industry => heaviest[industry].weight * economy.scale[industry])
-      is some(at) {
-    supplier = open.remove(at)
-    supplier_weight = heaviest[supplier].weight
-    for buyer in open {
-      need = economy.needs.at(supplier, buyer)
-      weight = need * supplier_weight
-      if weight > heaviest[buyer].weight {
-        heaviest[buyer] = Choice { step: :buy(supplier, need), weight }
-      }
-    }
-  }
-
-  heaviest
-}
-
-// Returns the `count` best of these purchases from each industry, heaviest first.
-fn best_purchases(amounts: [F64], heaviest: [Choice], count: Size) -> List<Choice> {
-  var best = List<Choice>(), to_beat = 0.0
-  for supplier, amount in amounts {
-    weight = amount * heaviest[supplier].weight
-    if weight <= to_beat { continue }
-    best.push(Choice { step: :buy(supplier, amount), weight })
-    if best.size > 2 * count {
-      best.sort_by(choice => -choice.weight)
-      to_beat = best[count].weight
-      best.truncate(count)
-    }
-  }
-
-  best.sort_by(choice => -choice.weight)
-  best.truncate(count)
-  best
+  Finder { count, choices: ranking.rank(economy, count) }
 }
 
 // A chain that shares the first `shared_size` industries of the found chain number `parent`, where
@@ -95,12 +33,11 @@ fn is_heavier(a: Detour, b: Detour) -> Bool { a.kg > b.kg }
 pub fn Finder.find(self, budget: [Purchase]) -> List<Chain> {
   var first_choices = budget.map(purchase => Choice {
     step: :buy(purchase.supplier, purchase.amount),
-    weight: purchase.amount * @heaviest[purchase.supplier].weight,
+    weight: purchase.amount * @choices[purchase.supplier][0].weight,
   })
 
   first_choices.retain(choice => choice.weight > 0.0)
-  first_choices.sort_by(choice => -choice.weight)
-  first_choices.truncate(@count)
+  ranking.keep_best(edit first_choices, @count)
 
   var found = List<Chain>(), detours = Heap<Detour>()
   if first_choices.first() is some(first) {

@@ -75,3 +75,5 @@ pub fn Economy.tier_intensities(self, count: TierCount) -> List<List<F64>> {
 
   tiers
 }
+
+pub fn Economy.exact_scale(self) -> List<F64> { @scale }

@@ -1,0 +1,57 @@
+import random
+import ./examples
+
+// Dijkstra's algorithm over the whole table, and then a sort of each buyer's whole column.
+fn plain_rank(direct: [F64], needs: [List<F64>], scale: [F64], count: Size) -> List<List<Choice>> {
+  var heaviest = direct.map(weight => Choice { step: :end, weight })
+  var open = List.filled_by(direct.size, industry => industry)
+  while open.find_max_by(industry => heaviest[industry].weight * scale[industry]) is some(at) {
+    supplier = open.remove(at)
+    for buyer in open {
+      weight = needs[supplier][buyer] * heaviest[supplier].weight
+      if weight > heaviest[buyer].weight {
+        heaviest[buyer] = Choice { step: :buy(supplier, needs[supplier][buyer]), weight }
+      }
+    }
+  }
+
+  List.filled_by(direct.size, buyer => {
+    purchases = List.filled_by(direct.size, supplier => Choice {
+      step: :buy(supplier, needs[supplier][buyer]),
+      weight: needs[supplier][buyer] * heaviest[supplier].weight,
+    })
+
+    var others = purchases.filter(choice => choice.weight > 0.0).sorted_by(choice => -choice.weight)
+    others.truncate(count)
+    others.push(Choice { step: :end, weight: direct[buyer] })
+    others.retain(choice => choice.step != heaviest[buyer].step)
+    [heaviest[buyer]] + others.sorted_by(choice => -choice.weight)
+  })
+}
+
+// With few `levels`, many choices tie. `units` gives each industry's money a size of its own.
+fn expect_plain_ranking(seed: Int, size: Size, count: Size, levels: Int) {
+  var rng = random.new(seed)
+  units = List.filled_by(size, _ => [1.0, 1.0, 64.0][rng.below(3)])
+  direct = units.map(unit => F64(rng.below(2) * rng.below(levels)).powi(4) / unit)
+  sparseness = [1, 2, 1 + size / 3][rng.below(3)]
+  needs = units.map(supplier => units.map(buyer => {
+    level = if rng.below(sparseness) == 0 { rng.below(levels) } else { 0 }
+    F64(level) / F64(levels * size) * supplier / buyer
+  }))
+
+  economy = Economy.new(direct, examples.needs_of(needs))
+  expect rank(economy, count) == plain_rank(direct, needs, economy.exact_scale(), count)
+}
+
+test "small tables are ranked as the plain search ranks them, ties and all" (
+  seed: u32,
+  size: u8,
+  count: u8,
+) {
+  expect_plain_ranking(seed, 1 + size % 20, 2 + count % 10, [3, 1000][seed % 2])
+}
+
+test "so are tables that are large enough to have floors" {
+  expect_plain_ranking(each(0..8), 130, each(2, 7), each(3, 1000))
+}
