@@ -1,4 +1,4 @@
-// A table of purchases whose supply loops are known to die away, factored and ready to solve.
+// A table of purchases whose supply loops are known to die away, and its solution.
 //
 // With A for the needs and d for the direct emissions, spending y calls for the outputs x that
 // solve (I - A) x = y. Its footprint is d·x, of which tier k emits d·A^(k-1) y. The footprint is
@@ -7,6 +7,7 @@ import math
 import parallel
 import ./lu
 import ./needs { Needs }
+import ./refinement { Solution }
 
 // The least by which purchases have to shrink at each tier. Loops that never die away can seem to,
 // by a rounding error, so "any amount" wouldn't do. This also bounds the error in a footprint.
@@ -18,21 +19,62 @@ pub type Refusal =
   | endless_loop(industry: Int)  // The industry is on such a loop.
   | overflow
 
-// `scale` has a positive number for each industry, and A times it is smaller in every place. That
-// is the evidence that the loops die away. `intensities` has the kilograms, over all tiers, behind
-// a unit that's spent on each industry.
+// Up to this many industries, exact factors are as quick as rough ones.
+const most_for_exact = 400
+
+// For a unit that's spent on each industry, `tiers` has the kilograms that each of the first tiers
+// emits, and `intensities` those of all tiers. `scale` has a positive number for each industry, and
+// a need times its buyer's is always less than its supplier's.
 pub type Economy {
   pub readonly direct: List<F64>,
   pub readonly needs: Needs,
-  pub readonly scale: List<F64>,
+  pub readonly tiers: List<List<F64>>,
   pub readonly intensities: List<F64>,
+  pub readonly scale: List<F64>,
+  is_refined: Bool,
 }
 
-pub fn Economy.new(take direct: List<F64>, take needs: Needs) -> Economy {
+pub fn Economy.new(
+  take direct: List<F64>,
+  take needs: Needs,
+  tier_count: TierCount = 1,
+) -> Economy {
   require needs.size() == direct.size
 
-  factors =
-    lu.factor(direct.size, (row, column) => { F64(Int(row == column)) - needs.at(row, column) })
+  refined = if direct.size > most_for_exact {
+    refinement.solve(direct, needs, tier_count)
+  } else {
+    none
+  }
+
+  is_refined = refined is not none
+  solution = refined else solve_exactly(direct, needs)
+  var tiers = solution.tiers
+  while tiers.size < tier_count { tiers.append(needs.upstream([tiers[tiers.size - 1]])) }
+  Economy {
+    direct,
+    needs,
+    tiers,
+    intensities: solution.intensities,
+    scale: solution.scale,
+    is_refined,
+  }
+}
+
+// Returns a scale that doesn't depend on how the table was solved. It may take a new factoring.
+pub fn Economy.exact_scale(self) -> List<F64> {
+  if not @is_refined { return @scale }
+  factors = factor_exactly(@needs)
+  factors.solve(factors.solve(@direct.map(_ => 1.0)))
+}
+
+fn factor_exactly(needs: Needs) -> lu.Factors {
+  lu.factor(needs.size(), (row, column) => F64(Int(row == column)) - needs.at(row, column))
+}
+
+// A times this solution's scale is smaller in every place, which shows that the loops die away.
+fn solve_exactly(direct: [F64], needs: Needs) -> Solution {
+  factors = factor_exactly(needs)
 
   // A pivot is 1 less what comes back to its industry through the earlier ones. So the loops die
   // away exactly if all the pivots are positive, which is the Hawkins-Simon condition.
@@ -53,8 +95,7 @@ pub fn Economy.new(take direct: List<F64>, take needs: Needs) -> Economy {
     fail Refusal.endless_loop(pivots.find_min_by(pivot => pivot) else panic("there's an industry"))
   }
 
-  intensities = factors.solve_transposed(direct)
-  Economy { direct, needs, scale, intensities }
+  Solution { intensities: factors.solve_transposed(direct), scale, tiers: [direct] }
 }
 
 // Checks the evidence against the table itself. These sums have no negative terms, so unlike a
@@ -67,13 +108,3 @@ fn shrinks(needs: Needs, scale: [F64]) -> Bool {
     })
     .all(is_smaller => is_smaller)
 }
-
-// Returns, for each of the first tiers, what it emits for a unit that's spent on each industry.
-pub fn Economy.tier_intensities(self, count: TierCount) -> List<List<F64>> {
-  var tiers: List<List<F64>> = [@direct]
-  while tiers.size < count { tiers.append(@needs.upstream([tiers[tiers.size - 1]])) }
-
-  tiers
-}
-
-pub fn Economy.exact_scale(self) -> List<F64> { @scale }

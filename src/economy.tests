@@ -17,9 +17,9 @@ fn spending_share(share: F64, size: Size, seed: Int) -> List<List<F64>> {
 }
 
 test "steel needs power, and power needs steel" {
-  economy = Economy.new([2.0, 3.0], examples.needs_of([[0.0, 0.25], [0.5, 0.0]]))
+  economy = Economy.new([2.0, 3.0], examples.needs_of([[0.0, 0.25], [0.5, 0.0]]), 3)
   expect economy.intensities == [4.0, 4.0]
-  expect economy.tier_intensities(3) == [[2.0, 3.0], [1.5, 0.5], [0.25, 0.375]]
+  expect economy.tiers == [[2.0, 3.0], [1.5, 0.5], [0.25, 0.375]]
 }
 
 test "a loop that passes on all that it gets, or more, is refused" {

@@ -2,7 +2,7 @@
 import parallel
 import ./budgets
 import ./chains { Chain, Finder }
-import ./economy { Economy, TierCount }
+import ./economy { Economy }
 import ./mass { Kilograms, Mass }
 import ./spending { Department }
 
@@ -23,15 +23,16 @@ pub type Footprint { pub readonly tiers: List<Tier>, pub readonly total: Kilogra
 // The company's footprint is more than `mass.max_kg`.
 pub data TooLarge {}
 
-// How many tiers to show by themselves, and how many chains to list for a department.
-pub data Detail { tiers: TierCount, chains: Size }
-
-// Returns a footprint for each department.
-pub fn trace_all(economy: Economy, departments: [Department], detail: Detail) -> List<Footprint> {
+// Returns a footprint for each department, which lists at most `chain_count` chains.
+pub fn trace_all(
+  economy: Economy,
+  departments: [Department],
+  chain_count: Size,
+) -> List<Footprint> {
   spent = parallel.map(departments, department => budgets.of(department))
   totals = budgets.weigh(spent, economy.intensities)
-  tiers = parallel.map(economy.tier_intensities(detail.tiers), tier => budgets.weigh(spent, tier))
-  finder = Finder.new(economy, detail.chains)
+  tiers = parallel.map(economy.tiers, tier => budgets.weigh(spent, tier))
+  finder = Finder.new(economy, chain_count)
   footprints = parallel.filled_by(spent.size, at => {
     total = Mass.of(totals[at]) else fail TooLarge {}
     split_footprint(total, tiers.map(tier => tier[at]), finder.find(spent[at]))

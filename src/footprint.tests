@@ -12,13 +12,13 @@ fn department(amounts: [Int]) -> Department {
 }
 
 fn steel_and_power() -> Economy {
-  Economy.new([2.0, 3.0], examples.needs_of([[0.0, 0.25], [0.5, 0.0]]))
+  Economy.new([2.0, 3.0], examples.needs_of([[0.0, 0.25], [0.5, 0.0]]), 2)
 }
 
 test "a footprint, worked by hand" {
   // The chains are 1400, 1050, 175, 131.25, 21.875 and so on, which come to 2800.
-  [footprint] = trace_all(steel_and_power(), [department([700, 0])], Detail { tiers: 2, chains: 4 })
-    else panic("there's one department")
+  [footprint] =
+    trace_all(steel_and_power(), [department([700, 0])], 4) else panic("there's one department")
 
   expect footprint.total == 2800
   expect footprint.tiers.map(tier => (tier.total, tier.remainder))
@@ -28,15 +28,12 @@ test "a footprint, worked by hand" {
 
 test "a footprint that's too large to count is refused, for a department or for the company" {
   large = department([200_000_000_000_000, 0])
-  detail = Detail { tiers: 1, chains: 1 }
-  expect trace_all(steel_and_power(), [large], detail) succeeds
-  expect trace_all(steel_and_power(), [large, large], detail) fails TooLarge {}
-  expect trace_all(
-    steel_and_power(),
-    [department([0, 300_000_000_000_000])],
-    detail,
-  ) fails TooLarge {}
+  expect trace_all(steel_and_power(), [large], 1) succeeds
+  expect trace_all(steel_and_power(), [large, large], 1) fails TooLarge {}
+  expect trace_all(steel_and_power(), [department([0, 300_000_000_000_000])], 1) fails TooLarge {}
 }
+
+data Detail { tiers: Size, chains: Size }
 
 // Follows the money down the tiers, where the program follows the emissions up them.
 fn expect_plain_figures(seed: Int, size: Size, department_count: Size, detail: Detail) {
@@ -48,8 +45,8 @@ fn expect_plain_figures(seed: Int, size: Size, department_count: Size, detail: D
   })
 
   matrix = List.filled_by(size, i => List.filled_by(size, j => F64(Int(i == j)) - needs[i][j]))
-  economy = Economy.new(direct, examples.needs_of(needs))
-  footprints = trace_all(economy, amounts.map(budget => department(budget)), detail)
+  economy = Economy.new(direct, examples.needs_of(needs), detail.tiers)
+  footprints = trace_all(economy, amounts.map(budget => department(budget)), detail.chains)
   expect footprints.size == department_count
   for at, footprint in footprints {
     spent = amounts[at].map(amount => F64(amount))
@@ -87,13 +84,8 @@ test "numbers of wildly different sizes are answered or refused" (seed: u16) {
     direct = List.filled_by(size, _ => wild_number(edit rng))
     needs = List.filled_by(size, _ => List.filled_by(size, _ => wild_number(edit rng)))
     budget = List.filled_by(size, _ => rng.below(2) * 10.pow(rng.below(17)))
-    economy = Economy.new(direct, examples.needs_of(needs)) catch _ { continue }
-    footprints = trace_all(economy, [department(budget)], Detail {
-      tiers: 4,
-      chains: 8,
-    }) catch TooLarge(_) {
-      continue
-    }
+    economy = Economy.new(direct, examples.needs_of(needs), 4) catch _ { continue }
+    footprints = trace_all(economy, [department(budget)], 8) catch TooLarge(_) { continue }
 
     spent = budget.map(amount => F64(amount))
     for chain in footprints[0].chains() {

@@ -3,7 +3,7 @@ import cli
 import io
 import system
 import ./economy { Economy, Refusal, TierCount }
-import ./footprint { Detail }
+import ./footprint
 import ./industries { Industries }
 import ./input { Mistake }
 import ./mass
@@ -77,12 +77,13 @@ fn run(options: Options) {
 
   // Needs are ratios of money to money, so only the emissions depend on the tables' unit.
   direct = listed.all.map(industry => industry.direct / F64(options.unit))
-  economy = Economy.new(direct, needs) catch refusal {
+  economy = Economy.new(direct, needs, options.tiers) catch refusal {
     fail Failure.refused("{options.purchases}: {explain(refusal, listed)}")
   }
 
-  detail = Detail { tiers: options.tiers, chains: options.chains }
-  footprints = footprint.trace_all(economy, departments, detail) catch footprint.TooLarge(_) {
+  footprints = footprint.trace_all(
+    economy, departments, options.chains,
+  ) catch footprint.TooLarge(_) {
     fail Failure.refused(
       "the footprint is over {mass.max_kg.with_commas()} kg, which is too large to count"
     )

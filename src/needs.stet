@@ -81,7 +81,7 @@ const part_count = 32
 
 // For each list of what the suppliers emit for a unit, returns what they emit for a unit of each
 // buyer's output. The lists share one pass over the table.
-pub fn Needs.upstream<n>(self, intensities: [List<F64>; n]) -> List<List<F64>> {
+pub fn Needs.upstream<n>(self, intensities: [[F64]; n]) -> List<List<F64>> {
   part_size = max(@size().ceil_div(part_count), 64)
   parts = parallel.filled_by(@size().ceil_div(part_size), part => {
     @upstream_part(intensities, part * part_size, min((part + 1) * part_size, @size()))
@@ -101,7 +101,7 @@ pub fn Needs.upstream<n>(self, intensities: [List<F64>; n]) -> List<List<F64>> {
 
 simd fn Needs.upstream_part<n>(
   self,
-  intensities: [List<F64>; n],
+  intensities: [[F64]; n],
   start: Size,
   end: Size,
 ) -> List<[Block; n]> {

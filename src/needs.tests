@@ -18,7 +18,7 @@ test "both kinds of row give the plain needs and sums" (seed: u16, count: u8) {
 
   needs = Needs.new(outputs, rows)
   intensities = [outputs.map(_ => rng.float()), outputs.map(_ => rng.float())]
-  sums = needs.upstream(intensities)
+  sums = needs.upstream([intensities[0], intensities[1]])
   for buyer, column in plain.transposed(expected) {
     expect List.filled_by(outputs.size, supplier => needs.at(supplier, buyer)) == column
     for which, sum in sums {

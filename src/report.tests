@@ -1,6 +1,6 @@
 import ./economy { Economy }
 import ./examples
-import ./footprint as tracing { Detail }
+import ./footprint as tracing
 import ./spending { Order }
 
 fn report_on(departments: [Department]) -> Text {
@@ -9,8 +9,8 @@ fn report_on(departments: [Department]) -> Text {
     Industry { name: "Power", output: 1.0, direct: 3.0 },
   ]
 
-  economy = Economy.new([2.0, 3.0], examples.needs_of([[0.0, 0.25], [0.5, 0.0]]))
-  footprints = tracing.trace_all(economy, departments, Detail { tiers: 2, chains: 3 })
+  economy = Economy.new([2.0, 3.0], examples.needs_of([[0.0, 0.25], [0.5, 0.0]]), 2)
+  footprints = tracing.trace_all(economy, departments, 3)
   render(industries, departments, footprints)
 }
 

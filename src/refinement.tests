@@ -1,0 +1,66 @@
+import math
+import random
+import ./byte_tiles { side }
+import ./examples
+import ./plain
+
+// Every industry spends `share` of its output, most of it at a few suppliers.
+fn uneven_table(size: Size, share: F64, edit rng: random.Rng) -> List<List<F64>> {
+  plain.transposed(List.filled_by(size, _ => {
+    weights = List.filled_by(size, _ => F64(min(rng.below(3), 1)) * rng.float().powi(20))
+    sum = math.sum(weights) + 1e-300
+    weights.map(weight => share * weight / sum)
+  }))
+}
+
+fn plain_intensities(direct: [F64], table: [List<F64>]) -> List<F64> {
+  var matrix = plain.transposed(table).map(row => row.map(need => -need))
+  for at, edit row in matrix { row[at] += 1.0 }
+  plain.eliminate(matrix, direct)
+}
+
+fn expect_plain_answers(size: Size, share: F64, seed: Int) {
+  var rng = random.new(seed)
+  table = uneven_table(size, share, edit rng)
+  direct = List.filled_by(size, _ => 1e-3 + rng.float().powi(5))
+  solution = solve(direct, examples.needs_of(table), 2) else panic("it gave up")
+  plain.expect_within_tolerance(solution.intensities, plain_intensities(direct, table))
+  for at in 1..solution.tiers.size {
+    expected = plain.transposed(table).map(column => plain.dot(column, solution.tiers[at - 1]))
+    plain.expect_within_tolerance(solution.tiers[at], expected)
+  }
+}
+
+test "it matches plain elimination at each edge of a tile" {
+  set_time_limit(120s)
+  expect_plain_answers(each(1, side - 1, side, side + 1, 2 * side + 5), 0.7, 1)
+}
+
+test "it matches plain elimination when the loops die away slowly" {
+  expect_plain_answers(side + 60, 0.99, 2)
+}
+
+// Refinement would hide a slip in the factors, and only be slower for it.
+test "the rough factors alone are right to a percent" {
+  set_time_limit(120s)
+  var rng = random.new(3)
+  table = uneven_table(2 * side + 100, 0.8, edit rng)
+  direct = table.map(_ => rng.float())
+  factors = rough_lu.factor(examples.needs_of(table)) else panic("the pivots are positive")
+  rough = factors.solve_transposed(direct)
+  for at, expected in plain_intensities(direct, table) {
+    expect rough[at].is_near(expected, 0.01 * expected)
+  }
+}
+
+test "an industry with tiny emissions behind it, or none, is as exact as any other" {
+  table: List<List<F64>> = [[0.5, 1e-20, 0.0], [0.1, 0.5, 0.0], [0.1, 0.1, 0.5]]
+  solution = solve([1.0, 0.0, 0.0], examples.needs_of(table), 1) else panic("it gave up")
+  plain.expect_within_tolerance(solution.intensities, [2.0, 4e-20, 0.0])
+}
+
+test "it gives up on a table that might be refused, even if nothing emits" {
+  var rng = random.new(4)
+  table = uneven_table(each(20, side + 20), each(1.0 - 1e-7, 1.0, 1.5, 1e200), edit rng)
+  expect solve(table.map(_ => 0.0), examples.needs_of(table), 1) is none
+}

@@ -1,0 +1,98 @@
+// Blocked LU factoring of I - A, with the factors rounded to bytes. A solve with them is right to
+// two or three digits, and `refinement` makes up the rest.
+//
+// In tiles, I - A = (I - L)(D - U), where no entry of L or U is negative. Each tile is made once,
+// in Crout's order, from A's tile and those that are already rounded. So only bytes are ever
+// stored.
+import ./byte_tiles { Left, Right, Row, Tile, side }
+import ./needs { Needs, lanes }
+
+// A diagonal tile of D, with L's tiles to its left and U's above it. D's inverse is I + `feedback`.
+type Arm { left: List<Left> = [], above: List<Right> = [], feedback: Box<Tile>? = none }
+
+pub type Factors { size: Size, arms: List<Arm> }
+
+// Returns none if a pivot isn't positive.
+pub fn factor(needs: Needs) -> Factors? {
+  require needs.size() > 0
+
+  var arms = List.filled(needs.size().ceil_div(side), Arm {})
+  arms[0].close(needs, 0)
+  for step in 0..arms.size {
+    feedback = [Right.of(try arms[step].feedback)]
+    extend_arms(edit arms[step + 1..], arms[step], feedback, needs)
+  }
+
+  Factors { size: needs.size(), arms }
+}
+
+// Gives each open arm its next two tiles. That completes the first, which is closed meanwhile.
+fn extend_arms(edit open: [Arm], pivot: Arm, feedback: [Right], needs: Needs) {
+  step = pivot.left.size
+  open.parallel_each((at, edit arm) => {
+    position = step + 1 + at
+    arm.left.reserve_exact(position - step)
+    arm.above.reserve_exact(position - step)
+
+    var tile = [[F32(0); side]; side]
+    load(edit tile, needs, position, step)
+    byte_tiles.add_products(edit tile, arm.left, pivot.above)
+    byte_tiles.add_products(edit tile, [Left.of(tile)], feedback)
+    arm.left.push(Left.of(tile))
+
+    load(edit tile, needs, step, position)
+    byte_tiles.add_products(edit tile, pivot.left, arm.above)
+    arm.above.push(Right.of(tile))
+    if at == 0 { arm.close(needs, position) }
+  })
+}
+
+fn Arm.close(edit self, needs: Needs, position: Size) {
+  var tile = [[F32(0); side]; side]
+  load(edit tile, needs, position, position)
+  byte_tiles.add_products(edit tile, @left, @above)
+  if byte_tiles.sum_powers(edit tile) { @feedback = Box.of(tile) }
+}
+
+// A is padded to whole tiles with zeros.
+simd fn load(edit tile: Tile, needs: Needs, down: Size, across: Size) {
+  first_block = across * (side / lanes)
+  for at, edit row in tile {
+    supplier = down * side + at
+    for block in 0..side / lanes {
+      needs.prefetch(supplier + 4, first_block + block)
+      is_inside = supplier < needs.size() and first_block + block < needs.block_count()
+      entries = if is_inside { needs.block(supplier, first_block + block) } else { [0.0; lanes] }
+      for lane in 0..lanes { row[block * lanes + lane] = F32(entries[lane]) }
+    }
+  }
+}
+
+// Returns roughly the x for which x (I - A) = `right_side`.
+pub fn Factors.solve_transposed(self, right_side: [F64]) -> List<F64> {
+  require right_side.size == @size
+
+  // This keeps the numbers within an F32's range.
+  var unit = F64.smallest_normal()
+  for value in right_side { unit = max(unit, value.abs()) }
+
+  var stack = List.filled(@arms.size, [F32(0); side])
+  for at, value in right_side { stack[at / side][at % side] = F32(value / unit) }
+  for step, arm in @arms {
+    feedback = arm.feedback else panic("every arm is closed")
+    byte_tiles.add_rows(edit stack[step], copy stack[step], feedback)
+    solved = copy stack[step]
+    stack[step + 1..].parallel_each((at, edit part) => {
+      byte_tiles.add_right_rows(edit part, solved, @arms[step + 1 + at].above[step])
+    })
+  }
+
+  for step, arm in reverse @arms {
+    solved = copy stack[step]
+    stack[..step].parallel_each(
+      (at, edit part) => byte_tiles.add_left_rows(edit part, solved, arm.left[at])
+    )
+  }
+
+  List.filled_by(@size, at => F64(stack[at / side][at % side]) * unit)
+}
