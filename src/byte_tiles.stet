@@ -34,7 +34,7 @@ pub type Right {
 pub simd fn Left.of(tile: Tile) -> Left {
   var left = Left { bytes: [[0; side]; side], scales: [0.0; side], height: 0 }
   for at, row in tile {
-    var largest = [F32(0); lanes], sums = [F32(0); lanes], rounded_sums = [i32(0); lanes]
+    var largest = [F32(0); lanes], sums = [F32(0); lanes], rounded_sums = [F32(0); lanes]
     for vector in 0..side / lanes {
       for lane in 0..lanes {
         entry = row[vector * lanes + lane]
@@ -48,15 +48,17 @@ pub simd fn Left.of(tile: Tile) -> Left {
     gain = 255.0 / peak
     edit bytes = left.bytes[at]
     for vector in 0..side / lanes {
+      var levels = [i32(0); lanes]
       for lane in 0..lanes {
-        level = nearest(row[vector * lanes + lane], gain, 255)
-        bytes[vector * lanes + lane] = u8(level)
-        rounded_sums[lane] += level
+        levels[lane] = nearest(row[vector * lanes + lane], gain, 255)
       }
+
+      for lane in 0..lanes { rounded_sums[lane] += F32(levels[lane]) }
+      for lane in 0..lanes { bytes[vector * lanes + lane] = u8(levels[lane]) }
     }
 
     left.scales[at] =
-      across_lanes(sums, (a, b) => a + b) / F32(across_lanes(rounded_sums, (a, b) => a + b))
+      across_lanes(sums, (a, b) => a + b) / across_lanes(rounded_sums, (a, b) => a + b)
     left.height = at + 1
   }
 
@@ -125,40 +127,63 @@ inline fn across_lanes<T: Plain>(values: [T; lanes], join: fn(T, T) -> T) -> T {
 }
 
 // Adds the matrix product of each pair of tiles to `target`.
-pub simd fn add_products(edit target: Tile, lefts: [Left], rights: [Right]) {
+pub fn add_products(edit target: Tile, lefts: [Left], rights: [Right]) {
   require lefts.size == rights.size
 
   for pair, left in lefts {
     right = rights[pair]
     next = min(pair + 1, lefts.size - 1)
-    for strip in 0..side / block_columns {
-      if strip * block_columns >= right.width { break }
-      for down in 0..side / block_rows {
-        if down * block_rows >= left.height { break }
-        prefetch_share(lefts[next], rights[next], strip * (side / block_rows) + down)
-        add_block(edit target, left, right, down * block_rows, strip)
+    for across in 0..right.width.ceil_div(block_columns) {
+      upcoming = Upcoming {
+        rows: lefts[next].bytes.chunk(across, block_columns),
+        strip: rights[next].strips[across],
       }
+
+      add_strip(edit target, across, left, right.strips[across], right.scales, upcoming)
     }
   }
 }
 
-// A product has 96 blocks, and each fetches its share of the next pair of tiles.
-inline fn prefetch_share(left: Left, right: Right, block: Int) {
-  for part in 0..2 { left.bytes.prefetch(2 * block + part) }
-  if block < side / 4 {
-    for strip in right.strips { strip.prefetch(block) }
+// The part of the next pair of tiles to fetch while a strip is multiplied.
+type Upcoming { rows: [[u8; side]], strip: [[Quad; block_vectors]] }
+
+// `strip` is a slice because the loop over an array would be unrolled, which halves the speed.
+simd fn add_strip(
+  edit target: Tile,
+  across: Size,
+  left: Left,
+  strip: [[Quad; block_vectors]],
+  scales: Row,
+  upcoming: Upcoming,
+) {
+  require across < side / block_columns, strip.size <= side / 4, left.height <= side
+
+  for down in 0..(left.height + block_rows - 1) / block_rows {
+    for part in 0..2 {
+      upcoming.rows.prefetch(2 * down + part)
+      upcoming.strip.prefetch(2 * down + part)
+    }
+
+    add_block(edit target, down * block_rows, across, left, strip, scales)
   }
 }
 
-inline fn add_block(edit target: Tile, left: Left, right: Right, first_row: Int, strip: Int) {
+inline fn add_block(
+  edit target: Tile,
+  first_row: Int,
+  across: Int,
+  left: Left,
+  strip: [[Quad; block_vectors]],
+  scales: Row,
+) {
   var sums = [[[i32(0); lanes]; block_vectors]; block_rows]
-  for k in 0..side / 4 {
+  for k, quads in strip {
     for row in 0..block_rows {
       var a = [u8(0); 4 * lanes]
       for at in 0..4 * lanes { a[at] = left.bytes[first_row + row][4 * k + at % 4] }
       for vector in 0..block_vectors {
         var b = [i8(0); 4 * lanes]
-        for at in 0..4 * lanes { b[at] = right.strips[strip][k][vector][at] }
+        for at in 0..4 * lanes { b[at] = quads[vector][at] }
 
         // This loop is one instruction. A sum is at most 192 * 255 * 127, so it never wraps.
         for lane in 0..lanes {
@@ -176,8 +201,8 @@ inline fn add_block(edit target: Tile, left: Left, right: Right, first_row: Int,
     row_scale = left.scales[first_row + row]
     for vector in 0..block_vectors {
       for lane in 0..lanes {
-        column = strip * block_columns + vector * lanes + lane
-        product = F32(sums[row][vector][lane]) * right.scales[column]
+        column = across * block_columns + vector * lanes + lane
+        product = F32(sums[row][vector][lane]) * scales[column]
         target[first_row + row][column] =
           product.mul_add(row_scale, target[first_row + row][column])
       }
@@ -187,8 +212,10 @@ inline fn add_block(edit target: Tile, left: Left, right: Right, first_row: Int,
 
 // Replaces a tile S by S + S^2 + S^3 + ..., by Gauss-Jordan elimination. Returns false if that
 // doesn't converge.
-pub simd fn sum_powers(edit tile: Tile) -> Bool {
-  for step in 0..side {
+pub simd fn sum_powers(edit tile: [Row]) -> Bool {
+  require tile.size <= side
+
+  for step in 0..tile.size {
     pivot = 1.0 - tile[step][step]
     if not (pivot > 0.0) { return false }
     var pivot_row = [F32(0); side]
@@ -209,7 +236,7 @@ pub simd fn sum_powers(edit tile: Tile) -> Bool {
 }
 
 // Each of these three adds up a tile's rows, times their weights, and adds that to `target`.
-pub simd fn add_rows(edit target: Row, weights: Row, tile: Tile) {
+pub simd fn add_rows(edit target: Row, weights: Row, tile: [Row]) {
   for at, row in tile {
     for column in 0..side {
       target[column] = weights[at].mul_add(row[column], target[column])

@@ -6,7 +6,7 @@ import arrays
 import masks
 import parallel
 import ./economy { Economy }
-import ./needs { Block, Needs, blocks_ahead, blocks_of, lanes, rows_together }
+import ./needs { Block, Needs, blocks_of, lanes, rows_together }
 
 // How a chain goes on from an industry. `amount` is for each unit of that industry's output.
 pub type Step = end | buy(supplier: Int, amount: F64)
@@ -14,7 +14,7 @@ pub type Step = end | buy(supplier: Int, amount: F64)
 // `weight` is that of the heaviest chain that begins with the step, for each unit of output.
 pub data Choice { step: Step, weight: F64 }
 
-// Far more than the factor by which `Needs.block` can be out.
+// Far more than the factor by which a block of needs can be out.
 const slack = 1.0 + 1e-13
 
 // Returns each industry's choices, best first. They include its `count` best purchases.
@@ -175,15 +175,14 @@ simd fn find_buyers(
 ) {
   buyers.clear()
   generous = weight * slack
-  for block, bars in to_beat {
-    needs.prefetch(supplier + 2, first_block + block)
-    amounts = needs.block(supplier, first_block + block)
+  needs.visit_blocks(supplier, first_block, to_beat.size, (block, amounts) => {
+    bars = to_beat[block]
     var found = u64(masks.bitmask_x16(lane => amounts[lane] * generous > bars[lane]))
     while found != 0 {
       buyers.push(block * lanes + masks.first_set_bit(found))
       found = masks.clear_first_set_bit(found)
     }
-  }
+  })
 }
 
 // Returns a weight for each buyer that `count` of its purchases are above, or else zero. Suppliers
@@ -209,22 +208,18 @@ simd fn best_of_group(needs: Needs, weights: [F64], start: Size, stride: Size) -
   var best = List.filled(needs.block_count(), [0.0; lanes]), first = start
   while first < weights.size {
     // Past the end, the first row is read again.
-    var suppliers = [first; rows_together], row_weights = [0.0; rows_together]
+    var suppliers = [Int(first); rows_together], row_weights = [0.0; rows_together]
     for row in 0..rows_together {
       if first + row * stride < weights.size { suppliers[row] = first + row * stride }
       row_weights[row] = weights[suppliers[row]]
     }
 
-    for block, edit largest in best {
-      for row in 0..rows_together {
-        needs.prefetch(suppliers[row], block + blocks_ahead)
-        amounts = needs.block(suppliers[row], block)
-        for lane in 0..lanes {
-          weight = amounts[lane] * row_weights[row]
-          largest[lane] = if weight > largest[lane] { weight } else { largest[lane] }
-        }
+    needs.fold_rows(suppliers, edit best, (edit largest, row, amounts) => {
+      for lane in 0..lanes {
+        weight = amounts[lane] * row_weights[row]
+        largest[lane] = if weight > largest[lane] { weight } else { largest[lane] }
       }
-    }
+    })
 
     first += rows_together * stride
   }

@@ -1,5 +1,6 @@
 // The command. It's the only module that reads files or prints.
 import cli
+import cores
 import io
 import system
 import ./economy { Economy, Refusal, TierCount }
@@ -101,6 +102,7 @@ fn report_error(exit_code: u8, message: Str) -> u8 {
 }
 
 fn main() -> u8 {
+  cores.use_huge_pages()
   options = cli.read<Options>("emissions") catch e { return cli.report(e) }
   run(options) catch failure {
     return match failure {

@@ -48,33 +48,81 @@ pub fn Needs.at(self, supplier: Int, buyer: Int) -> F64 {
 }
 
 // Returns the needs of a block of buyers, which may differ from `at`'s in their last three bits.
-pub inline fn Needs.block(self, supplier: Int, block: Int) -> Block {
-  var needs = [0.0; lanes]
+inline fn Needs.block(self, supplier: Int, block: Int) -> Block {
   match @rows[supplier] {
-    :amounts(blocks) => {
-      (codes, per_output) = (blocks[block], @per_output[block])
-      var wide = [u64(0); lanes]
-      for lane in 0..lanes { wide[lane] = codes[lane] }
-      for lane in 0..lanes { needs[lane] = decimals.near(wide[lane]) * per_output[lane] }
-    }
-    :needs(blocks) => needs = blocks[block]
+    :amounts(blocks) => decode(blocks[block], @per_output[block])
+    :needs(blocks) => blocks[block]
   }
+}
 
+inline fn decode(codes: [Code; lanes], per_output: Block) -> Block {
+  var wide = [u64(0); lanes], needs = [0.0; lanes]
+  for lane in 0..lanes { wide[lane] = codes[lane] }
+  for lane in 0..lanes { needs[lane] = decimals.near(wide[lane]) * per_output[lane] }
   needs
 }
 
-pub inline fn Needs.prefetch(self, supplier: Int, block: Int) {
-  row = @rows.get(supplier) else return
-  match row {
-    :amounts(blocks) => blocks.prefetch(block)
-    :needs(blocks) => blocks.prefetch(block)
+// Visits `count` blocks of a row, numbered from 0, and fetches those of a row that's soon to come.
+pub inline fn Needs.visit_blocks(
+  self,
+  supplier: Int,
+  first: Size,
+  count: Size,
+  visit: fn(Int, Block),
+) {
+  upcoming = @rows[min(supplier + 3, @rows.size - 1)]
+  if @rows[supplier] is :amounts(row) and upcoming is :amounts(upcoming_row) {
+    (blocks, per_output) = (row[first..][..count], @per_output[first..][..count])
+    for at in 0..count {
+      upcoming_row.prefetch(first + at)
+      visit(at, decode(blocks[at], per_output[at]))
+    }
+  } else {
+    for at in 0..count { visit(at, @block(supplier, first + at)) }
   }
 }
 
 // Rows that are read side by side, which keeps more of memory busy, and how far ahead to fetch
 // them.
 pub const rows_together = 4
-pub const blocks_ahead = 16
+const blocks_ahead = 16
+
+// Calls `add` with each block of these suppliers' rows, and the total for that block.
+pub inline fn Needs.fold_rows<T: Plain>(
+  self,
+  suppliers: [Int; rows_together],
+  edit totals: [T],
+  add: fn(edit T, Int, Block),
+) {
+  (:amounts(a), :amounts(b), :amounts(c), :amounts(d)) = (
+    @rows[suppliers[0]],
+    @rows[suppliers[1]],
+    @rows[suppliers[2]],
+    @rows[suppliers[3]],
+  ) else {
+    for block, edit total in totals {
+      for row in 0..rows_together { add(edit total, row, @block(suppliers[row], block)) }
+    }
+
+    return
+  }
+
+  size = totals.size
+  (first, second, third, fourth) = (a[..size], b[..size], c[..size], d[..size])
+  for block, per_output in @per_output[..size] {
+    var total = copy totals[block]
+    add(edit total, 0, stream(first, block, per_output))
+    add(edit total, 1, stream(second, block, per_output))
+    add(edit total, 2, stream(third, block, per_output))
+    add(edit total, 3, stream(fourth, block, per_output))
+    totals[block] = total
+  }
+}
+
+inline fn stream(blocks: [[Code; lanes]], block: Int, per_output: Block) -> Block {
+  blocks.prefetch(block + blocks_ahead)
+  decode(blocks[block], per_output)
+}
 
 // Suppliers are shared among the cores in this many parts, whatever the number of cores.
 const part_count = 32
@@ -107,30 +155,22 @@ simd fn Needs.upstream_part<n>(
 ) -> List<[Block; n]> {
   var totals = List.filled(@block_count(), [[0.0; lanes]; n])
   for first in start..end by rows_together {
-    // Past the end, the last row is read again with a weight of zero.
-    var weights = [[0.0; n]; rows_together]
-    for row in 0..min(rows_together, end - first) {
+    // Past the end, the first row is read again with a weight of zero.
+    var suppliers = [first; rows_together], weights = [[0.0; n]; rows_together]
+    for row in 0..rows_together {
+      if first + row >= end { continue }
+      suppliers[row] = first + row
       for which in 0..n { weights[row][which] = intensities[which][first + row] }
     }
 
-    for block, edit total in totals {
-      var sums = [[0.0; lanes]; n]
-      for row in 0..rows_together {
-        supplier = min(first + row, end - 1)
-        @prefetch(supplier, block + blocks_ahead)
-        needs = @block(supplier, block)
-        for which in 0..n {
-          weight = weights[row][which]
-          for lane in 0..lanes {
-            sums[which][lane] = weight.mul_add(needs[lane], sums[which][lane])
-          }
+    @fold_rows(suppliers, edit totals, (edit sums, row, needs) => {
+      for which in 0..n {
+        weight = weights[row][which]
+        for lane in 0..lanes {
+          sums[which][lane] = weight.mul_add(needs[lane], sums[which][lane])
         }
       }
-
-      for which in 0..n {
-        for lane in 0..lanes { total[which][lane] += sums[which][lane] }
-      }
-    }
+    })
   }
 
   totals

@@ -17,9 +17,9 @@ pub fn solve(direct: [F64], needs: Needs, tier_count: Size) -> Solution? {
   evidence = factors.solve_transposed(direct.map(_ => 1.0))
   var intensities = factors.solve_transposed(direct), tiers: List<List<F64>> = [direct]
   for round in 0..most_rounds {
-    // A pass over the table takes little longer with a second list.
+    // A pass over the table takes little longer with more lists.
     var upstream = if round == 0 {
-      needs.upstream([intensities, evidence])
+      needs.upstream([intensities, evidence, direct])
     } else if tiers.size < tier_count {
       needs.upstream([intensities, tiers[tiers.size - 1]])
     } else {
@@ -32,6 +32,7 @@ pub fn solve(direct: [F64], needs: Needs, tier_count: Size) -> Solution? {
     implied = List.filled_by(direct.size, at => direct[at] + upstream[0][at])
     shortfalls = List.filled_by(direct.size, at => implied[at] - intensities[at])
     if is_settled(intensities, shortfalls) {
+      tiers.truncate(tier_count)
       return Solution { intensities: implied, scale: evidence.map(weight => 1.0 / weight), tiers }
     }
 

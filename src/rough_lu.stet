@@ -57,14 +57,14 @@ fn Arm.close(edit self, needs: Needs, position: Size) {
 // A is padded to whole tiles with zeros.
 simd fn load(edit tile: Tile, needs: Needs, down: Size, across: Size) {
   first_block = across * (side / lanes)
-  for at, edit row in tile {
-    supplier = down * side + at
-    for block in 0..side / lanes {
-      needs.prefetch(supplier + 4, first_block + block)
-      is_inside = supplier < needs.size() and first_block + block < needs.block_count()
-      entries = if is_inside { needs.block(supplier, first_block + block) } else { [0.0; lanes] }
-      for lane in 0..lanes { row[block * lanes + lane] = F32(entries[lane]) }
-    }
+  block_count = min(side / lanes, needs.block_count() - first_block)
+  row_count = min(side, needs.size() - down * side)
+  if row_count < side or block_count < side / lanes { tile.fill([0.0; side]) }
+  for at, edit row in tile[..row_count] {
+    needs.visit_blocks(down * side + at, first_block, block_count, (block, entries) => {
+      edit part = row.chunk(block, lanes)
+      for lane in 0..lanes { part[lane] = F32(entries[lane]) }
+    })
   }
 }
 
