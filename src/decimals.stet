@@ -30,10 +30,10 @@ pub inline fn near(code: u64) -> F64 {
   F64(Int(code >> exponent_bits)) * fine_powers[Int(code & 7)] * coarse_powers[Int((code >> 3) & 7)]
 }
 
-// Stands for a cell that a `Scanner` has left to its caller. No number has this code.
+// Stands for a cell that `scan` has left to its caller. No number has this code.
 pub const unread: Code = 1
 
-// A `Scanner` looks at this many bytes on each side of its cells, whatever they are.
+// `scan` looks at this many bytes on each side of its cells, whatever they are.
 pub const margin = 64
 
 // A cell is read from the `window_size` bytes that end with it, and `lanes` cells at a time.
@@ -44,33 +44,37 @@ const lanes = 16
 // bytes, so that the answer is easy to predict.
 const burst = 10
 
-// Reads lines of `count` numbers with commas between them. A cell lies between two of the `bounds`.
-pub type Scanner { count: Size, bounds: List<Int>, windows: List<u8> }
+// About this many windows are copied before any is read, so they stay in the level 1 cache.
+const batch = 512
 
-pub fn Scanner.new(count: Size) -> Scanner {
-  room = count + lanes
-  Scanner { count, bounds: List.filled(room + 1, 0), windows: List.filled(room * window_size, 0) }
-}
+// Returns the codes of the cells in `text[start..end]`, padded with zeros, or none if there aren't
+// `count` of them. A cell is `unread` unless it's empty, or looks like 12, 0.034 or 5.6e-07.
+pub fn scan(text: [u8], start: Size, end: Size, count: Size) -> List<[Code; lanes]>? {
+  require margin <= start <= end <= text.size - margin, text[start - 1] == ','
 
-// Returns the codes of the cells in `text[start..end]`, padded with zeros, or none if there are too
-// many or too few. A cell is `unread` unless it's empty, or looks like 12, 0.034 or 5.6e-07.
-pub fn Scanner.scan(edit self, text: [u8], start: Size, end: Size) -> List<[Code; lanes]>? {
-  require margin <= start <= end <= text.size - margin
+  var windows = [u8(0); (batch + 64 + lanes) * window_size]
+  var blocks = List<[Code; lanes]>(), at = start, waiting: Size = 0
+  blocks.reserve_exact(count.ceil_div(lanes))
+  while at <= end {
+    (at, waiting) = copy_windows(text, at, end, edit windows, waiting)
+    ready = waiting - waiting % lanes
+    read_windows(windows[..ready * window_size], edit blocks)
+    waiting -= ready
+    windows.copy_items(ready * window_size, 0, waiting * window_size)
+  }
 
-  if not find_cells(text, start, end, @count, edit @bounds, edit @windows) { return none }
-  for extra in 1..lanes { @bounds[@count + extra] = end + extra }
-  read_windows(@bounds, @windows, @count.ceil_div(lanes))
-}
+  if blocks.size * lanes + waiting != count { return none }
+  if waiting > 0 {
+    windows[waiting * window_size..lanes * window_size].fill(',')
+    read_windows(windows[..lanes * window_size], edit blocks)
+  }
 
-// Returns a cell of the line that was last scanned.
-pub fn Scanner.cell(self, text: [u8], column: Size) -> [u8] {
-  text[@bounds[column] + 1..@bounds[column + 1]]
+  blocks
 }
 
 // Replaces each `unread` code by that of `number_in(column)`. Stops and returns false at a number
 // that has none.
 pub fn fill_unread<E>(edit blocks: [[Code; lanes]], number_in: fn(Size) -> F64 fails E) -> Bool {
-  if not has_unread(blocks) { return true }
   for block, edit codes in blocks {
     for lane, edit code in codes {
       if code != unread { continue }
@@ -82,25 +86,26 @@ pub fn fill_unread<E>(edit blocks: [[Code; lanes]], number_in: fn(Size) -> F64 f
   true
 }
 
-simd fn has_unread(blocks: [[Code; lanes]]) -> Bool {
+pub simd fn has_unread(blocks: [[Code; lanes]]) -> Bool {
   var found: u16 = 0
   for codes in blocks { found |= masks.bitmask_x16(lane => codes[lane] == unread) }
   found != 0
 }
 
-// Notes where each cell ends, and copies its window. Returns whether there are `count` cells.
-simd fn find_cells(
+// Adds a batch of windows to the `waiting` ones. Returns where it stopped, and how many there are.
+simd fn copy_windows(
   text: [u8],
   start: Size,
   end: Size,
-  count: Size,
-  edit bounds: [Int],
   edit windows: [u8],
-) -> Bool {
-  bounds[0] = start - 1
-  var found: Size = 0
-  for at in start..end + 1 by 64 {
-    nearby = text[at - window_size..][..window_size + 64]
+  waiting: Size,
+) -> (Size, Size) {
+  require margin <= start, end <= text.size - margin
+  require windows.size >= (batch + 64 + lanes) * window_size
+
+  var at = start, found = waiting
+  while at <= end and found < batch {
+    nearby = text[at - window_size..at + 64]
     var ends = masks.bitmask_x64(k => nearby[window_size + k] == ',')
     if end - at < 64 {
       last = u64(1) << (end - at)
@@ -109,103 +114,132 @@ simd fn find_cells(
 
     var next = found
     found += ends.count_ones()
-    if found > count { return false }
     while ends != 0 {
-      edit new_bounds = bounds[next + 1..][..burst]
-      edit new_windows = windows[next * window_size..][..burst * window_size]
+      edit copies = windows[next * window_size..(next + burst) * window_size]
       for k in 0..burst {
         offset = masks.first_set_bit(ends)
-        new_bounds[k] = at + offset
-        new_windows.chunk(k, window_size).copy_from(nearby[offset..offset + window_size])
+        copies.chunk(k, window_size).copy_from(nearby[offset..offset + window_size])
         ends = masks.clear_first_set_bit(ends)
       }
 
       next += burst
     }
+
+    at += 64
   }
 
-  found == count
+  (at, found)
 }
 
-simd fn read_windows(bounds: [Int], windows: [u8], block_count: Size) -> List<[Code; lanes]> {
-  var blocks = List<[Code; lanes]>()
-  blocks.reserve_exact(block_count)
-  for block in 0..block_count {
-    edges = bounds[block * lanes..][..lanes + 1]
+simd fn read_windows(windows: [u8], edit blocks: List<[Code; lanes]>) {
+  first = blocks.size
+  blocks.grow_by(windows.size / (lanes * window_size), [0; lanes])
+  for block, edit codes in blocks[first..] {
     bytes = windows.chunk(block, lanes * window_size)
-    var words = [u64(0); 2 * lanes], sizes = [u64(0); lanes], codes = [Code(0); lanes]
-    for word in 0..2 * lanes { words[word] = bytes.load_le64(8 * word) }
-    for lane in 0..lanes { sizes[lane] = u64(edges[lane + 1] - edges[lane] - 1) }
-    for lane in 0..lanes {
-      codes[lane] = read_window(words[2 * lane], words[2 * lane + 1], sizes[lane])
+    var words = [u32(0); 4 * lanes], commas = [u8(0); 2 * lanes]
+    for word in 0..4 * lanes { words[word] = bytes.load_le32(4 * word) }
+    for part in 0..4 {
+      commas.store_le64(8 * part, masks.bitmask_x64(k => bytes[64 * part + k] == ','))
     }
 
-    blocks.push(codes)
-  }
+    var sizes = [u32(0); lanes]
+    for lane in 0..lanes {
+      sizes[lane] = u32((u32(commas.load_le16(2 * lane)) << 16).leading_zeros())
+    }
 
-  blocks
+    for lane in 0..lanes {
+      codes[lane] = read_window(
+        words[4 * lane],
+        words[4 * lane + 1],
+        words[4 * lane + 2],
+        words[4 * lane + 3],
+        sizes[lane],
+      )
+    }
+  }
 }
 
-const each_byte: u64 = 0x0101_0101_0101_0101
-const all_bits = u64.max_value()
+const each_byte: u32 = 0x0101_0101
+const all_bits = u32.max_value()
 
-// Reads the last `size` of 16 bytes, which are given as two little-endian words. It has no loops,
+// Reads the last `size` of 16 bytes, which are given as four little-endian words. It has no loops,
 // and each `if` only picks a value, so that it can run in a vector's lane.
-inline fn read_window(first_word: u64, last_word: u64, size: u64) -> Code {
-  // Digits become their values, and whatever came before the cell becomes leading zeros.
-  outside = all_bits >> Int(8 * (size & 7))
-  var front = first_word ^ ('0' * each_byte), back = last_word ^ ('0' * each_byte)
-  front = if size < 8 { 0 } else { front & ~outside }
-  back = if size < 8 { back & ~outside } else { back }
+inline fn read_window(first: u32, second: u32, third: u32, last: u32, size: u32) -> Code {
+  a = digits_in(first, size, 12)
+  b = digits_in(second, size, 8)
+  c = digits_in(third, size, 4)
+  d = digits_in(last, size, 0)
 
-  // An exponent is the last four bytes, and is shifted out.
-  marker = ((back >> 32) ^ 0x3030) | 0x20
-  is_negative = marker & 0xffff == 'e' + 256 * '-'
-  has_exponent = is_negative | (marker & 0xffff == 'e' + 256 * '+')
-  exponent_digits = if has_exponent { back >> 48 } else { 0 }
-  magnitude = Int(10 * (exponent_digits & 0xff) + (exponent_digits >> 8))
-  back = if has_exponent { (back <<% 32) | (front >> 32) } else { back }
-  front = if has_exponent { front <<% 32 } else { front }
+  // An exponent is the whole of the last word. What comes before it is `far near high low`.
+  marker = (d | 0x20) <<% 16
+  is_negative = marker == (u32('e' ^ 0x10) << 16) | (u32('-' ^ '0') << 24)
+  has_exponent = is_negative | (marker == (u32('e' ^ 0x10) << 16) | (u32('+' ^ '0') << 24))
+  exponent = if has_exponent { d >> 16 } else { 0 }
+  far = if has_exponent { 0 } else { a }
+  near = if has_exponent { a } else { b }
+  high = if has_exponent { b } else { c }
+  low = if has_exponent { c } else { d }
 
-  // A point has bit 4 set, which no digit has. If it's in the back word, the digits before it move
-  // up to close the gap. Nothing may be left in front but zeros, or a point that wasn't in the
-  // back.
-  marks = back & (0x10 * each_byte)
-  is_in_back = marks != 0
-  has_point = is_in_back | (front != 0)
-  bits_after = (if is_in_back { marks } else { front }).leading_zeros() & 56
-  moved = if is_in_back { all_bits >> bits_after } else { 0 }
-  digits = (back & ~moved) | (((back <<% 8) | (front >> 56)) & moved)
-  point = if is_in_back { back & moved & ~(moved >> 8) } else { front }
-  places = if has_point {
-    bits_after / 8 + (if is_in_back { 0 } else { 8 })
-  } else {
-    0
-  }
+  // A point has bit 4 set, which no digit has. With no point, there are 128 bits after it.
+  var after = bits_after_point(far)
+  after = bits_after_point(near) + (if has_no_point(near) { after } else { 0 })
+  after = bits_after_point(high) + (if has_no_point(high) { after } else { 0 })
+  after = bits_after_point(low) + (if has_no_point(low) { after } else { 0 })
+  point = (u32('.' ^ '0') << 24) >> Int(after & 24)
+  through_point = all_bits >> Int(after & 24)
+  low_digits = if after < 32 { low ^ point } else { low }
+  high_digits = if after / 32 == 1 { high ^ point } else { high }
+  near_digits = if after / 32 == 2 { near ^ point } else { near }
+  far_digits = if after / 32 == 3 { far ^ point } else { far }
 
-  number = whole_number(digits)
-  power = (if is_negative { -magnitude } else { magnitude }) - places - least_exponent
-  faults = non_digits(digits)
-    | non_digits(exponent_digits)
-    | (if has_point { point ^ ((u64('.' ^ '0') << 56) >> bits_after) } else { 0 })
-    | (if is_in_back { front <<% 8 } else { 0 })
+  // If it's among the last eight bytes, the digits before it move up to close the gap. Only zeros
+  // may be left in front of those eight.
+  low_moved = if after < 32 { through_point } else { 0 }
+  high_moved = if after < 32 { all_bits } else if after < 64 { through_point } else { 0 }
+  ones = (low & ~low_moved) | (((low <<% 8) | (high >> 24)) & low_moved)
+  myriads = (high & ~high_moved) | (((high <<% 8) | (near >> 24)) & high_moved)
+  false_point =
+    (if after < 32 { low_digits } else { high_digits }) & (u32(0xff00_0000) >> Int(after & 24))
+  leftover = far_digits | (if after < 64 { (near <<% 8) | false_point } else { near_digits })
+
+  number = whole_number(myriads) * 10_000 + whole_number(ones)
+  magnitude = i32(10 * (exponent & 0xff) + (exponent >> 8))
+  places = i32((after / 8) % 16)
+  power = u32.wrap((if is_negative { -magnitude } else { magnitude }) - places - least_exponent)
+
+  symbols: u32 = (if has_exponent { 4 } else { 0 }) + (if after < 128 { 1 } else { 0 })
+  faults = leftover
+    | non_digits(ones)
+    | non_digits(myriads)
+    | non_digits(exponent)
     | (size / window_size)
     | (number / digits_limit)
+    | (power >> exponent_bits)
+    | (if size == symbols { size } else { 0 })
 
-  symbols: u64 = (if has_exponent { 4 } else { 0 }) + (if has_point { 1 } else { 0 })
-  is_valid = (faults == 0) & (power >= 0) & (power < 64) & ((size > symbols) | (size == 0))
-  code = if number == 0 { 0 } else { (number << exponent_bits) | u64(power & 63) }
-  u32.wrap(if is_valid { code } else { u64(unread) })
+  code = if number == 0 { 0 } else { (number <<% exponent_bits) | power }
+  if faults == 0 { code } else { unread }
+}
+
+// Turns a word's digits into their values, and whatever came before the cell into leading zeros.
+// The word is followed by `later` bytes of the window.
+inline fn digits_in(word: u32, size: u32, later: u32) -> u32 {
+  partial = (word ^ ('0' * each_byte)) & ~(all_bits >> Int(8 * (size % 4)))
+  if size >= later + 4 { word ^ ('0' * each_byte) } else if size >= later { partial } else { 0 }
+}
+
+inline fn has_no_point(digits: u32) -> Bool { digits & (0x10 * each_byte) == 0 }
+
+inline fn bits_after_point(digits: u32) -> u32 {
+  u32((digits & (0x10 * each_byte)).leading_zeros())
 }
 
 // Returns 0 unless a byte is above 9.
-inline fn non_digits(bytes: u64) -> u64 {
-  (((bytes & (0x0f * each_byte)) + 6 * each_byte) | bytes) & (0xf0 * each_byte)
-}
+inline fn non_digits(bytes: u32) -> u32 { ((bytes +% 6 * each_byte) | bytes) & (0xf0 * each_byte) }
 
-// Joins eight digits, one to a byte, by twos and then by fours.
-inline fn whole_number(digits: u64) -> u64 {
-  twos = (digits & 0x000f_000f_000f_000f) * 10 + ((digits >> 8) & 0x000f_000f_000f_000f)
-  fours = (twos & 0xff_0000_00ff) * 100 + ((twos >> 16) & 0xff_0000_00ff)
-  (fours & 0xffff) * 10_000 + (fours >> 32)
+// Joins four digits, one to a byte. Each product adds neighbors, and what it carries out isn't
+// used.
+inline fn whole_number(digits: u32) -> u32 {
+  twos = ((digits *% (1 + (10 << 8))) >> 8) & 0xff_00ff
+  (twos *% (1 + (100 << 16))) >> 16
 }

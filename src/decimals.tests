@@ -16,10 +16,8 @@ test "a number that doesn't fit has no code" {
 // The margins look like cells, and must be ignored.
 fn scan_line(line: Str, count: Size) -> List<Code>? {
   padding = "1e-,.".repeat(margin)
-  var scanner = Scanner.new(count)
-  text = "{padding}{line}{padding}"
-  blocks = try scanner.scan(text, padding.size, padding.size + line.size)
-  expect List.filled_by(count, at => scanner.cell(text, at).utf8_lossy()).join(",") == line
+  start = padding.size + 1
+  blocks = try scan("{padding},{line}{padding}", start, start + line.size, count)
   blocks.flat_map(block => block.list())
 }
 
@@ -82,7 +80,7 @@ fn any_cell(edit rng: random.Rng) -> Text {
 
 test "a cell that's read has the value that the library gives it" (seed: u32) {
   var rng = random.new(seed)
-  cells = List.filled_by(1 + rng.below(300), _ => any_cell(edit rng))
+  cells = List.filled_by(1 + rng.below(700), _ => any_cell(edit rng))
   codes = scan_line(cells.join(","), cells.size) else panic("the count is right")
   for at, cell in cells {
     if codes[at] == unread { continue }

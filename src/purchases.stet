@@ -4,7 +4,7 @@ import csv
 import parallel
 import unicode
 import csv/split
-import ./decimals { Code, Scanner }
+import ./decimals { Code }
 import ./industries { Industries, Industry }
 import ./input { Mistake }
 import ./needs { Needs, Sales, blocks_of, can_divide_amounts, lanes }
@@ -144,26 +144,23 @@ pub fn read_quickly(
 
   layout = Layout { buyers, is_in_order: buyers.is_sorted(), awkward_columns }
   parts = pieces.fold(sizes, read_at, List<SupplierRow>(), (edit rows, lines) => {
-    var scanner = Scanner.new(buyers.size)
-    lines.each(line => rows.push(scan_row(line, edit scanner, layout, industries)))
+    lines.each(line => rows.push(scan_row(line, layout, industries)))
   })
 
   assemble(parts, industries) catch _ { fail Unusual {} }
 }
 
-fn scan_row(
-  line: Lines,
-  edit scanner: Scanner,
-  layout: Layout,
-  industries: Industries,
-) -> SupplierRow {
+fn scan_row(line: Lines, layout: Layout, industries: Industries) -> SupplierRow {
   name = first_cell(line.bytes[line.start..line.end]) else fail Unusual {}
   supplier = position_of(csv.rows(name, ',')[0][0], 0, industries) catch _ { fail Unusual {} }
-  var codes = scanner.scan(line.bytes, line.start + name.size, line.end) else fail Unusual {}
-  is_short = decimals.fill_unread(
-    edit codes,
-    column => scan_amount(scanner.cell(line.bytes, column)),
-  ) and layout.awkward_columns.all(column => codes[column / lanes][column % lanes] == 0)
+  start = line.start + name.size
+  var codes = decimals.scan(line.bytes, start, line.end, layout.buyers.size) else fail Unusual {}
+  has_unread = decimals.has_unread(codes)
+  cells: List<[u8]> = if has_unread { line.bytes[start..line.end].split(',').list() } else { [] }
+  has_codes =
+    not has_unread or decimals.fill_unread(edit codes, column => scan_amount(cells[column]))
+  is_short =
+    has_codes and layout.awkward_columns.all(column => codes[column / lanes][column % lanes] == 0)
 
   if industries.all[supplier].is_idle() and codes.any(block => block != [Code(0); lanes]) {
     fail Unusual {}
@@ -177,11 +174,7 @@ fn scan_row(
   for column, buyer in layout.buyers {
     code = codes[column / lanes][column % lanes]
     if code == 0 { continue }
-    amount = if code == decimals.unread {
-      scan_amount(scanner.cell(line.bytes, column))
-    } else {
-      decimals.exact(code)
-    }
+    amount = if code == decimals.unread { scan_amount(cells[column]) } else { decimals.exact(code) }
 
     if amount == 0.0 { continue }
     need = amount / industries.all[buyer].output
