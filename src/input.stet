@@ -13,15 +13,18 @@ pub fn csv_mistake(error: csv.ParseError) -> Mistake {
 // may have those in any order and any case, and may have others too.
 pub fn each_row(text: Str, columns: [Str], visit: fn(Int, [Str]) fails Mistake) fails Mistake {
   var reader = csv.named_reader(text, ',') catch e { fail csv_mistake(e) }
-  reader.rename_columns(name => unicode.trim(name).lower_ascii()) catch e { fail csv_mistake(e) }
-  positions = columns.map(column => {
-    reader.names.find_where(name => name == column)
-      else fail Mistake { line: none, reason: "the header has no column \"{column}\"" }
-  })
-
+  positions = find_columns(edit reader, columns)
   while reader.next() catch e { fail csv_mistake(e) } {
     visit(reader.line, positions.map(position => unicode.trim(reader.row[position])))
   }
+}
+
+pub fn find_columns(edit reader: csv.Reader, columns: [Str]) -> List<Int> {
+  reader.rename_columns(name => unicode.trim(name).lower_ascii()) catch e { fail csv_mistake(e) }
+  columns.map(column => {
+    reader.names.find_where(name => name == column)
+      else fail Mistake { line: none, reason: "the header has no column \"{column}\"" }
+  })
 }
 
 // Reads a finite number that isn't negative.

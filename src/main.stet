@@ -50,7 +50,7 @@ fn load_quickly<T: Owned>(file: cli.File, read: fn(Sizes, io.File) -> T fails Un
     stat = try io.stat(file.path())
     if stat.kind is not :file { return none }
     opened = io.open(file.path())
-    opened.fail_if_changed(() => read(Sizes { file: opened.size() }, opened))
+    opened.fail_if_changed(() => read(Sizes.of(opened.size()), opened))
   } catch _ {
     return none
   }
@@ -71,7 +71,10 @@ fn explain(refusal: Refusal, listed: Industries) -> Text {
 
 fn run(options: Options) {
   listed = load(options.industries, text => industries.read(text))
-  departments = load(options.spending, text => spending.read(text, listed))
+  departments = load_quickly(options.spending, (sizes, file) => {
+    spending.read_quickly(sizes, (at, edit into) => read_at(file, at, edit into), listed)
+  }) else load(options.spending, text => spending.read(text, listed))
+
   needs = load_quickly(options.purchases, (sizes, file) => {
     purchases.read_quickly(sizes, (at, edit into) => read_at(file, at, edit into), listed)
   }) else load(options.purchases, text => purchases.read(text, listed))

@@ -9,7 +9,12 @@ import ./decimals { margin }
 pub data Unusual {}
 
 // The size of a file, of the pieces that cores take, and of the reads that they make.
-pub data Sizes { file: Size, piece: Size = 4 << 20, read: Size = 1 << 18 }
+pub data Sizes { file: Size, piece: Size, read: Size }
+
+// A read fits in the level 2 cache.
+pub fn Sizes.of(file: Size) -> Sizes {
+  Sizes { file, piece: file.ceil_div(16).clamp(1 << 18, 1 << 23), read: 1 << 18 }
+}
 
 // Whole lines, which are `bytes[start..end]`. There's a margin on each side of them.
 pub data Lines { bytes: [u8], start: Size, end: Size }

@@ -1,6 +1,12 @@
 // Reads what each department spent, and matches it with industries.
+import csv
+import parallel
+import unicode
 import ./industries { Industries }
 import ./input { Mistake }
+import ./pieces { Lines, Sizes, Unusual }
+
+const columns: [Str; 3] = ["department", "industry", "amount"]
 
 pub type Money = Decimal(2)
 
@@ -15,7 +21,7 @@ pub data Department { name: Text, covered: List<Order>, uncovered: List<Expense>
 // Returns the departments in the order that they first appear.
 pub fn read(text: Str, industries: Industries) -> List<Department> {
   var totals = Map<Text, Map<Text, Money>>(), turnover: Money = 0
-  input.each_row(text, ["department", "industry", "amount"], (line, cells) => {
+  input.each_row(text, columns, (line, cells) => {
     if cells[0].is_empty() { fail Mistake { line, reason: "the department has no name" } }
     amount = Money.read(cells[2]) else fail Mistake {
       line,
@@ -33,14 +39,17 @@ pub fn read(text: Str, industries: Industries) -> List<Department> {
   })
 
   totals.map((name, amounts) => {
-    expenses = amounts.map((industry, amount) => Expense { industry, amount })
-    if expenses.first_where(expense => expense.amount < 0) is some(refund) {
-      reason = "\"{name}\" got back more than it spent on \"{refund.industry}\""
-      fail Mistake { line: none, reason }
-    }
-
-    match_expenses(name, expenses, industries)
+    settle(name, amounts.map((industry, amount) => Expense { industry, amount }), industries)
   })
+}
+
+fn settle(name: Str, expenses: [Expense], industries: Industries) -> Department {
+  if expenses.first_where(expense => expense.amount < 0) is some(refund) {
+    reason = "\"{name}\" got back more than it spent on \"{refund.industry}\""
+    fail Mistake { line: none, reason }
+  }
+
+  match_expenses(name, expenses, industries)
 }
 
 fn match_expenses(name: Str, expenses: [Expense], industries: Industries) -> Department {
@@ -68,4 +77,94 @@ fn match_expenses(name: Str, expenses: [Expense], industries: Industries) -> Dep
 fn covering(industries: Industries, name: Str) -> Size? {
   position = try industries.find(name)
   if industries.all[position].is_idle() { none } else { position }
+}
+
+// A row of the file. `name` is an industry's position, or past those, one of the unlisted names.
+type Entry { name: Size, amount: Money }
+
+// The rows of a part of the file. `turnover` is in cents, and counts refunds as spending.
+type Ledger {
+  entries: Map<Text, List<Entry>> = Map(),
+  unlisted: Map<Text, Size> = Map(),
+  turnover: i128 = 0,
+}
+
+type Layout { cell_count: Size, department: Int, industry: Int, amount: Int }
+
+// Gives what `read` does, or fails with `Unusual`.
+pub fn read_quickly(
+  sizes: Sizes,
+  read_at: concurrent fn(Int, edit [u8]) -> Int fails Unusual,
+  industries: Industries,
+) -> List<Department> {
+  layout = read_layout(pieces.first_line(sizes, read_at)) catch _ { fail Unusual {} }
+  ledgers = pieces.fold(sizes, read_at, Ledger {}, (edit ledger, lines) => {
+    ledger.add_lines(lines, layout, industries)
+  })
+
+  if ledgers.sum(ledger => ledger.turnover) > Int.max_value() { fail Unusual {} }
+
+  // Each ledger has its own numbers for the unlisted names.
+  var departments = Set<Text>(), unlisted = Map<Text, Size>()
+  renumbering = ledgers.map(ledger => {
+    for name, _ in ledger.entries { departments.add(name) }
+    ledger.unlisted.map((name, _) => number_of(name, edit unlisted))
+  })
+
+  names = industries.all.map(industry => industry.name) + unlisted.keys()
+  parallel.map(departments.keys(), department => {
+    var totals = Map<Int, Money>()
+    for at, ledger in ledgers {
+      entries = ledger.entries.get(department) else continue
+      for entry in entries {
+        past = entry.name - industries.all.size
+        name = if past < 0 { entry.name } else { industries.all.size + renumbering[at][past] }
+        totals.get_or_insert(name, 0) += entry.amount
+      }
+    }
+
+    settle(
+      department,
+      totals.map((name, amount) => Expense { industry: names[name], amount }),
+      industries,
+    )
+  }) catch _ {
+    fail Unusual {}
+  }
+}
+
+fn read_layout(header: Str) -> Layout {
+  var reader = csv.named_reader(header, ',')
+  positions = input.find_columns(edit reader, columns)
+  Layout {
+    cell_count: reader.names.size,
+    department: positions[0],
+    industry: positions[1],
+    amount: positions[2],
+  }
+}
+
+fn Ledger.add_lines(edit self, lines: Lines, layout: Layout, industries: Industries) {
+  text = lines.bytes[lines.start..lines.end].utf8() else fail Unusual {}
+
+  // The CSV reader would drop this, though it's part of a cell.
+  if text.starts_with(pieces.byte_order_mark) { fail Unusual {} }
+  var reader = csv.reader(text, ',')
+  while reader.next() catch _ { fail Unusual {} } {
+    if reader.row.size != layout.cell_count { fail Unusual {} }
+    department = unicode.trim(reader.row[layout.department])
+    industry = unicode.trim(reader.row[layout.industry])
+    amount = Money.read(unicode.trim(reader.row[layout.amount])) else fail Unusual {}
+    if department.is_empty() { fail Unusual {} }
+
+    name =
+      industries.find(industry) else (industries.all.size + number_of(industry, edit @unlisted))
+    @entries.get_or_insert(department, []).push(Entry { name, amount })
+    @turnover += i128(amount.units).abs()
+  }
+}
+
+// Numbers names from 0, in the order that they're first seen.
+fn number_of(name: Str, edit numbers: Map<Text, Size>) -> Size {
+  numbers.get_or_insert(name, numbers.size)
 }

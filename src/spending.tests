@@ -1,3 +1,5 @@
+import random
+import ./examples
 import ./industries as listing
 
 fn read_rows(rows: Str) -> List<Department> {
@@ -45,4 +47,53 @@ test "every cent in the file is either covered or uncovered" (rows: List<(Bool, 
     == rows.sum(((_, kind, cents)) => if kind % 4 < 2 { Int(cents) } else { 0 })
   expect departments.sum(team => team.uncovered.sum(expense => expense.amount.units))
     == rows.sum(((_, kind, cents)) => if kind % 4 < 2 { 0 } else { Int(cents) })
+}
+
+// Returns whether the quick reader took the file. If it did, it has to agree with the other.
+fn is_read_quickly(file: [u8], piece: Size) -> Bool {
+  listed = listing.read("industry,output,emissions_kg\nSteel,1,1\n\"Iron, cast\",1,1\nIdle,0,0")
+  sizes = Sizes { file: file.size, piece, read: 1 + piece / 2 }
+  departments = read_quickly(
+    sizes,
+    (at, edit into) => examples.read_at(file, at, edit into),
+    listed,
+  ) catch _ {
+    return false
+  }
+
+  expect departments == read(file.utf8() else panic("it took a file that isn't UTF-8"), listed)
+  true
+}
+
+fn any_file(edit rng: random.Rng) -> Text {
+  names = ["Steel", " Steel\u{a0}", "\"Iron, cast\"", "Idle", "Tea", "", "Café"]
+  rows = List.filled_by(rng.below(20), _ => {
+    who = "{names[rng.below(names.size)]},\"a \"\"note\"\"\",D{rng.below(4)}"
+    refund = if rng.below(3) == 0 { "{who},-1\r\n\n" } else { "" }
+    "{who},{Money.units(100 + rng.below(500))}\n{refund}"
+  })
+
+  "\u{feff}Industry,note, department,amount\n{rows.join("")}"
+}
+
+test "the quick reader takes a valid file, and reads it as the other does" (seed: u32) {
+  var rng = random.new(seed)
+  expect is_read_quickly(any_file(edit rng), 1 + rng.below(300))
+}
+
+test "the quick reader lets no damage through" (seed: u32) {
+  var rng = random.new(seed)
+  for _ in 0..20 {
+    _ = is_read_quickly(examples.damaged(any_file(edit rng), edit rng), 1 + rng.below(300))
+  }
+}
+
+test "the quick reader isn't misled by a cell of several lines, or by huge amounts" {
+  rows = each(
+    "A,\"x\nB,Steel,5\ny\",1\n",
+    "A,Steel,90000000000000000\nB,Other,90000000000000000",
+    "A,Steel,92233720368547758.07",
+  )
+
+  _ = is_read_quickly("department,industry,amount\n{rows}", each(1, 10, 100))
 }
