@@ -93,8 +93,8 @@ fn run(options: Options) {
     )
   }
 
-  text = report.render(listed.all, departments, footprints)
-  io.with_stdout(add => add(text)) catch e {
+  pages = report.render(listed.all, departments, footprints)
+  io.with_stdout(add => for page in pages { add(page) }) catch e {
     fail Failure.write_failed("the report is incomplete: {e.text()}")
   }
 }

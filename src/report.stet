@@ -1,23 +1,31 @@
 // Lays out the report: a summary of the company, and then a section for each department.
+import parallel
 import printf
 import unicode
 import ./footprint { Footprint, Totals, company_totals }
 import ./industries { Industry }
 import ./spending { Department, Expense, Money }
 
-pub fn render(industries: [Industry], departments: [Department], footprints: [Footprint]) -> Text {
+// Returns the report in parts, which are to be printed in order.
+pub fn render(
+  industries: [Industry],
+  departments: [Department],
+  footprints: [Footprint],
+) -> List<Text> {
   require departments.size == footprints.size
 
-  var report = "Supply chain emissions, in kg\n\n" + summary(departments, footprints)
-  for at, department in departments {
-    report.add("\n== {printf.replace_control_chars(department.name)} ==\n")
-    report.add("\n{tier_table(footprints[at])}\n{chain_table(footprints[at], industries)}")
-    if not department.uncovered.is_empty() {
-      report.add("\n{uncovered_table(department.uncovered)}")
-    }
-  }
+  parallel.filled_by(1 + departments.size, part => if part == 0 {
+    "Supply chain emissions, in kg\n\n" + summary(departments, footprints)
+  } else {
+    section(departments[part - 1], footprints[part - 1], industries)
+  })
+}
 
-  report
+fn section(department: Department, footprint: Footprint, industries: [Industry]) -> Text {
+  var text = "\n== {printf.replace_control_chars(department.name)} ==\n"
+  text.add("\n{tier_table(footprint)}\n{chain_table(footprint, industries)}")
+  if not department.uncovered.is_empty() { text.add("\n{uncovered_table(department.uncovered)}") }
+  text
 }
 
 const totals_header: List<Text> = ["Listed chains", "Remainder", "Total"]

@@ -11,7 +11,7 @@ fn report_on(departments: [Department]) -> Text {
 
   economy = Economy.new([2.0, 3.0], examples.needs_of([[0.0, 0.25], [0.5, 0.0]]), 2)
   footprints = tracing.trace_all(economy, departments, 3)
-  render(industries, departments, footprints)
+  render(industries, departments, footprints).join("")
 }
 
 test "the whole layout" {
