@@ -215,24 +215,35 @@ inline fn add_block(
 pub simd fn sum_powers(edit tile: [Row]) -> Bool {
   require tile.size <= side
 
-  for step in 0..tile.size {
-    pivot = 1.0 - tile[step][step]
-    if not (pivot > 0.0) { return false }
-    var pivot_row = [F32(0); side]
-    for column, entry in tile[step] {
-      pivot_row[column] = if entry < negligible { 0.0 } else { entry / pivot }
+  // Several steps share each pass over the tile, which is too large for the level 1 cache.
+  for first in 0..tile.size by 8 {
+    var pivot_rows = List<Row>()
+    for original in tile[first..].first_items(8) {
+      var row = copy original
+      eliminate(edit row, first, pivot_rows)
+      pivot = 1.0 - row[first + pivot_rows.size]
+      if not (pivot > 0.0) { return false }
+      for edit entry in row {
+        entry = if entry < negligible { 0.0 } else { entry / pivot }
+      }
+
+      pivot_rows.push(row)
     }
 
-    for edit row in tile {
-      multiple = row[step]
-      if multiple < negligible { continue }
-      for column in 0..side {
-        row[column] = multiple.mul_add(pivot_row[column], row[column])
-      }
-    }
+    for edit row in tile { eliminate(edit row, first, pivot_rows) }
   }
 
   true
+}
+
+inline fn eliminate(edit row: Row, first: Size, pivot_rows: [Row]) {
+  for at, pivot_row in pivot_rows {
+    multiple = row[first + at]
+    if multiple < negligible { continue }
+    for column in 0..side {
+      row[column] = multiple.mul_add(pivot_row[column], row[column])
+    }
+  }
 }
 
 // Each of these three adds up a tile's rows, times their weights, and adds that to `target`.

@@ -4,6 +4,7 @@
 // In tiles, I - A = (I - L)(D - U), where no entry of L or U is negative. Each tile is made once,
 // in Crout's order, from A's tile and those that are already rounded. So only bytes are ever
 // stored.
+import parallel
 import ./byte_tiles { Left, Right, Row, Tile, side }
 import ./needs { Needs, lanes }
 
@@ -31,20 +32,36 @@ fn extend_arms(edit open: [Arm], pivot: Arm, feedback: [Right], needs: Needs) {
   step = pivot.left.size
   open.parallel_each((at, edit arm) => {
     position = step + 1 + at
-    arm.left.reserve_exact(position - step)
-    arm.above.reserve_exact(position - step)
+    _ = parallel.both_complete(
+      () => extend_left(edit arm.left, position, pivot.above, feedback, needs),
+      () => extend_above(edit arm.above, position, pivot.left, needs),
+    )
 
-    var tile = [[F32(0); side]; side]
-    load(edit tile, needs, position, step)
-    byte_tiles.add_products(edit tile, arm.left, pivot.above)
-    byte_tiles.add_products(edit tile, [Left.of(tile)], feedback)
-    arm.left.push(Left.of(tile))
-
-    load(edit tile, needs, step, position)
-    byte_tiles.add_products(edit tile, pivot.left, arm.above)
-    arm.above.push(Right.of(tile))
     if at == 0 { arm.close(needs, position) }
   })
+}
+
+fn extend_left(
+  edit left: List<Left>,
+  position: Size,
+  above: [Right],
+  feedback: [Right],
+  needs: Needs,
+) {
+  var tile = [[F32(0); side]; side]
+  load(edit tile, needs, position, left.size)
+  byte_tiles.add_products(edit tile, left, above)
+  byte_tiles.add_products(edit tile, [Left.of(tile)], feedback)
+  left.reserve_exact(position - left.size)
+  left.push(Left.of(tile))
+}
+
+fn extend_above(edit above: List<Right>, position: Size, left: [Left], needs: Needs) {
+  var tile = [[F32(0); side]; side]
+  load(edit tile, needs, above.size, position)
+  byte_tiles.add_products(edit tile, left, above)
+  above.reserve_exact(position - above.size)
+  above.push(Right.of(tile))
 }
 
 fn Arm.close(edit self, needs: Needs, position: Size) {
@@ -54,12 +71,11 @@ fn Arm.close(edit self, needs: Needs, position: Size) {
   if byte_tiles.sum_powers(edit tile) { @feedback = Box.of(tile) }
 }
 
-// A is padded to whole tiles with zeros.
+// Copies a part of A into a tile of zeros.
 simd fn load(edit tile: Tile, needs: Needs, down: Size, across: Size) {
   first_block = across * (side / lanes)
   block_count = min(side / lanes, needs.block_count() - first_block)
   row_count = min(side, needs.size() - down * side)
-  if row_count < side or block_count < side / lanes { tile.fill([0.0; side]) }
   for at, edit row in tile[..row_count] {
     needs.visit_blocks(down * side + at, first_block, block_count, (block, entries) => {
       edit part = row.chunk(block, lanes)
