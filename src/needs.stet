@@ -125,7 +125,7 @@ inline fn stream(blocks: [[Code; lanes]], block: Int, per_output: Block) -> Bloc
 }
 
 // Suppliers are shared among the cores in this many parts, whatever the number of cores.
-const part_count = 32
+const part_count = 16
 
 // For each list of what the suppliers emit for a unit, returns what they emit for a unit of each
 // buyer's output. The lists share one pass over the table.

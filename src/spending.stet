@@ -80,11 +80,12 @@ fn covering(industries: Industries, name: Str) -> Size? {
 }
 
 // A row of the file. `name` is an industry's position, or past those, one of the unlisted names.
-type Entry { name: Size, amount: Money }
+type Entry { department: u32, name: u32, amount: Money }
 
 // The rows of a part of the file. `turnover` is in cents, and counts refunds as spending.
 type Ledger {
-  entries: Map<Text, List<Entry>> = Map(),
+  entries: List<Entry> = [],
+  departments: Map<Text, Size> = Map(),
   unlisted: Map<Text, Size> = Map(),
   turnover: i128 = 0,
 }
@@ -98,16 +99,17 @@ pub fn read_quickly(
   industries: Industries,
 ) -> List<Department> {
   layout = read_layout(pieces.first_line(sizes, read_at)) catch _ { fail Unusual {} }
-  ledgers = pieces.fold(sizes, read_at, Ledger {}, (edit ledger, lines) => {
+  var ledgers = pieces.fold(sizes, read_at, Ledger {}, (edit ledger, lines) => {
     ledger.add_lines(lines, layout, industries)
   })
 
   if ledgers.sum(ledger => ledger.turnover) > Int.max_value() { fail Unusual {} }
+  ledgers.parallel_each((_, edit ledger) => ledger.entries.sort_by_int(entry => entry.department))
 
-  // Each ledger has its own numbers for the unlisted names.
+  // Each ledger has its own numbers for the departments and the unlisted names.
   var departments = Set<Text>(), unlisted = Map<Text, Size>()
   renumbering = ledgers.map(ledger => {
-    for name, _ in ledger.entries { departments.add(name) }
+    for name, _ in ledger.departments { departments.add(name) }
     ledger.unlisted.map((name, _) => number_of(name, edit unlisted))
   })
 
@@ -115,8 +117,7 @@ pub fn read_quickly(
   parallel.map(departments.keys(), department => {
     var totals = Map<Int, Money>()
     for at, ledger in ledgers {
-      entries = ledger.entries.get(department) else continue
-      for entry in entries {
+      for entry in ledger.entries_of(department) {
         past = entry.name - industries.all.size
         name = if past < 0 { entry.name } else { industries.all.size + renumbering[at][past] }
         totals.get_or_insert(name, 0) += entry.amount
@@ -159,9 +160,17 @@ fn Ledger.add_lines(edit self, lines: Lines, layout: Layout, industries: Industr
 
     name =
       industries.find(industry) else (industries.all.size + number_of(industry, edit @unlisted))
-    @entries.get_or_insert(department, []).push(Entry { name, amount })
+    number = number_of(department, edit @departments)
+    @entries.push(Entry { department: u32(number), name: u32(name), amount })
     @turnover += i128(amount.units).abs()
   }
+}
+
+// The entries have to have been sorted by department.
+fn Ledger.entries_of(self, department: Str) -> [Entry] {
+  number = @departments.get(department) else return []
+  rest = @entries[@entries.partition_point(entry => entry.department < number)..]
+  rest[..rest.find_where(entry => entry.department != number) else rest.size]
 }
 
 // Numbers names from 0, in the order that they're first seen.
