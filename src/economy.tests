@@ -57,3 +57,29 @@ test "an industry may buy more than it sells, if the loop still dies away" {
 test "numbers that overflow aren't blamed on a loop" {
   expect economy_of([[0.0, 1e200, 0.0], [0.0, 0.0, 1e200], [0.0, 0.0, 0.0]]) fails :overflow
 }
+
+test "a large table is refined to the exact solver's answers" {
+  set_time_limit(120s)
+  needs = examples.needs_of(spending_share(0.7, most_for_exact + 1, 1))
+  direct = List.filled_by(needs.size(), at => F64(at % 7))
+  economy = Economy.new(direct, needs, 12)
+  exact = solve_exactly(direct, needs)
+  expect economy.is_refined and economy.exact_scale() == exact.scale
+  for at, intensity in exact.intensities {
+    expect economy.intensities[at].is_near(intensity, 1e-13 * intensity)
+  }
+
+  // The first tiers came with the refinement, and the rest after it.
+  expect economy.tiers.size == 12 and economy.tiers[0] == direct
+  for at in 1..12 {
+    expect [economy.tiers[at]] == needs.upstream([economy.tiers[at - 1]])
+  }
+}
+
+test "a large table that's near the limit is left to the exact solver" {
+  set_time_limit(120s)
+  size = most_for_exact + 1
+  expect economy_of(spending_share(1.0, size, 2)) fails :endless_loop(_)
+  economy = economy_of(spending_share(0.99999, size, 2))
+  expect not economy.is_refined and economy.intensities.all(kg => kg.is_near(1e5, 1e-3))
+}
