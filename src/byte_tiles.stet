@@ -1,5 +1,6 @@
 // Square tiles of numbers that aren't negative, rounded to a byte each. A processor multiplies
-// bytes eight times as fast as F64s, and nearly half of the program's time is spent here.
+// bytes eight times as fast as F64s.
+import ./margins { Margins }
 
 pub const side = 192
 
@@ -7,17 +8,17 @@ pub type Row = [F32; side]
 pub type Tile = [Row; side]
 
 // A product is summed in blocks of 24 vectors. With the operands, that fills AVX-512's registers.
-const lanes = 16
+pub const lanes = 16
 const block_rows = 6
 const block_vectors = 4
 const block_columns = block_vectors * lanes
 
 // A row or a column with nothing larger counts as zero. That keeps products of scales from becoming
 // subnormal, which is slow.
-const negligible: F32 = 1e-15
+pub const negligible: F32 = 1e-15
 
 // The left factor of a product. Each row has its own scale, and those from `height` on are zero.
-pub type Left { bytes: [[u8; side]; side], scales: Row, height: Size }
+pub type Left { bytes: [[u8; side]; side], scales: Row, height: Size, sums: Margins }
 
 // Four rows of a vector's columns, with each column's four bytes together.
 type Quad = [i8; 4 * lanes]
@@ -28,11 +29,18 @@ pub type Right {
   strips: [[[Quad; block_vectors]; side / 4]; side / block_columns],
   scales: Row,
   width: Size,
+  sums: Margins,
 }
 
 // Small entries round to zero. So that they aren't lost, each scale restores its row's sum.
 pub simd fn Left.of(tile: Tile) -> Left {
-  var left = Left { bytes: [[0; side]; side], scales: [0.0; side], height: 0 }
+  var left = Left {
+    bytes: [[0; side]; side],
+    scales: [0.0; side],
+    height: 0,
+    sums: margins.sums(tile),
+  }
+
   for at, row in tile {
     var largest = [F32(0); lanes], sums = [F32(0); lanes], rounded_sums = [F32(0); lanes]
     for vector in 0..side / lanes {
@@ -70,6 +78,7 @@ pub simd fn Right.of(tile: Tile) -> Right {
     strips: [[[[0; 4 * lanes]; block_vectors]; side / 4]; side / block_columns],
     scales: [0.0; side],
     width: 0,
+    sums: margins.sums(tile),
   }
 
   for vector in 0..side / lanes {
@@ -119,20 +128,28 @@ inline fn nearest(entry: F32, gain: F32, top: Int) -> i32 {
   i32(entry.mul_add(gain, 0.5).to_int_clamped(0, top))
 }
 
-inline fn across_lanes<T: Plain>(values: [T; lanes], join: fn(T, T) -> T) -> T {
+pub inline fn across_lanes<T: Plain>(values: [T; lanes], join: fn(T, T) -> T) -> T {
   var eight = [values[0]; 8], four = [values[0]; 4]
   for lane in 0..8 { eight[lane] = join(values[lane], values[lane + 8]) }
   for lane in 0..4 { four[lane] = join(eight[lane], eight[lane + 4]) }
   join(join(four[0], four[1]), join(four[2], four[3]))
 }
 
-// Adds the matrix product of each pair of tiles to `target`.
+// Adds the matrix product of each pair of tiles to `target`, as finely as bytes could hold the sum.
 pub fn add_products(edit target: Tile, lefts: [Left], rights: [Right]) {
   require lefts.size == rights.size
 
+  peaks = margins.peaks(target)
+  var faint = Margins.zero(), strong = List<Int>()
   for pair, left in lefts {
+    if not faint.add_if_faint(left.sums, rights[pair].sums, peaks) { strong.push(pair) }
+  }
+
+  faint.spread_over(edit target)
+  for at, pair in strong {
+    left = lefts[pair]
     right = rights[pair]
-    next = min(pair + 1, lefts.size - 1)
+    next = strong[min(at + 1, strong.size - 1)]
     for across in 0..right.width.ceil_div(block_columns) {
       upcoming = Upcoming {
         rows: lefts[next].bytes.chunk(across, block_columns),

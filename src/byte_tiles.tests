@@ -54,3 +54,37 @@ test "powers that don't shrink have no sum" {
   tile[1][1] = each(F32(1), F32.infinity(), F32.nan())
   expect not sum_powers(edit tile)
 }
+
+fn scaled(take tile: Tile, factor: F32) -> Tile {
+  for edit row in tile {
+    for edit entry in row { entry *= factor }
+  }
+
+  tile
+}
+
+test "a faint product keeps its sums, and each entry to a step of a byte" {
+  (left, right) = (scaled(random_tile(5, side), 0.01), random_tile(6, side))
+  before = random_tile(7, side)
+  var after = copy before, faint = Margins.zero()
+  expect faint.add_if_faint(margins.sums(left), margins.sums(right), margins.peaks(before))
+  add_products(edit after, [Left.of(left)], [Right.of(right)])
+  for at in [0, 100, side - 1] {
+    expected = plain_rows(left[at], right)
+    added = List.filled_by(side, column => after[at][column] - before[at][column])
+    expect added.sum().is_near(expected.sum(), 0.01 * expected.sum())
+    for column, entry in expected { expect added[column].is_near(entry, 1.0 / F32(255 * side)) }
+  }
+}
+
+test "a product isn't faint if it matters to just one row or column" {
+  (left, right) = (scaled(random_tile(5, side), 0.01), random_tile(6, side))
+  var target = random_tile(7, side), faint = Margins.zero()
+  if each(false, true) {
+    target[70] = [1e-6; side]
+  } else {
+    for edit row in target { row[70] = 1e-6 }
+  }
+
+  expect not faint.add_if_faint(margins.sums(left), margins.sums(right), margins.peaks(target))
+}

@@ -64,3 +64,22 @@ test "it gives up on a table that might be refused, even if nothing emits" {
   table = uneven_table(each(20, side + 20), each(1.0 - 1e-7, 1.0, 1.5, 1e200), edit rng)
   expect solve(table.map(_ => 0.0), examples.needs_of(table), 1) is none
 }
+
+// Three regions of a tile each. Between them, needs are `trade` times as large.
+fn regional_table(trade: F64, edit rng: random.Rng) -> List<List<F64>> {
+  List.filled_by(3 * side, supplier => List.filled_by(3 * side, buyer => {
+    rng.float().powi(4) * 3.0 / F64(side)
+      * (if supplier / side == buyer / side { 1.0 } else { trade })
+  }))
+}
+
+test "it matches plain elimination when trade between regions makes faint products" {
+  set_time_limit(120s)
+  var rng = random.new(5)
+  table = regional_table(each(0.01, 1e-7), edit rng)
+
+  // The last region emits nothing itself, so all of its intensities come by trade.
+  direct = List.filled_by(table.size, at => if at < 2 * side { rng.float() } else { 0.0 })
+  solution = solve(direct, examples.needs_of(table), 1) else panic("it gave up")
+  plain.expect_within_tolerance(solution.intensities, plain_intensities(direct, table))
+}
