@@ -2,7 +2,6 @@
 //
 // Vectors pass over the table and set aside the few purchases that might matter. Only those are
 // then worked out exactly, so the vectors' last bits never change an answer.
-import arrays
 import masks
 import parallel
 import ./economy { Economy }
@@ -224,7 +223,13 @@ simd fn best_of_group(needs: Needs, weights: [F64], start: Size, stride: Size) -
     first += rows_together * stride
   }
 
-  best.map(block => arrays.map(block, weight => u16(weight.bits() >> 48)))
+  best.map(block => prefixes_of(block))
+}
+
+inline fn prefixes_of(block: Block) -> Prefixes {
+  var prefixes = [u16(0); lanes]
+  for lane in 0..lanes { prefixes[lane] = u16(block[lane].bits() >> 48) }
+  prefixes
 }
 
 // Finds the largest prefix that `count` of the groups reach, a bit at a time.
@@ -243,5 +248,7 @@ simd fn floor_of(groups: [Prefixes], count: Size) -> Block {
     }
   }
 
-  arrays.map(found, prefix => F64.from_bits(u64(prefix) << 48) / slack)
+  var floors = [0.0; lanes]
+  for lane in 0..lanes { floors[lane] = F64.from_bits(u64(found[lane]) << 48) / slack }
+  floors
 }
