@@ -82,9 +82,11 @@ fn covering(industries: Industries, name: Str) -> Size? {
 // A row of the file. `name` is an industry's position, or past those, one of the unlisted names.
 type Entry { department: u32, name: u32, amount: Money }
 
-// The rows of a part of the file. `turnover` is in cents, and counts refunds as spending.
+// The rows of a part of the file. `turnover` is in cents, and counts refunds as spending. Once
+// the entries are grouped, department n has those from `starts[n]` up to `starts[n + 1]`.
 type Ledger {
   entries: List<Entry> = [],
+  starts: List<Int> = [],
   departments: Map<Text, Size> = Map(),
   unlisted: Map<Text, Size> = Map(),
   turnover: i128 = 0,
@@ -104,7 +106,7 @@ pub fn read_quickly(
   })
 
   if ledgers.sum(ledger => ledger.turnover) > Int.max_value() { fail Unusual {} }
-  ledgers.parallel_each((_, edit ledger) => ledger.entries.sort_by_int(entry => entry.department))
+  ledgers.parallel_each((_, edit ledger) => ledger.group())
 
   // Each ledger has its own numbers for the departments and the unlisted names.
   var departments = Set<Text>(), unlisted = Map<Text, Size>()
@@ -166,11 +168,16 @@ fn Ledger.add_lines(edit self, lines: Lines, layout: Layout, industries: Industr
   }
 }
 
-// The entries have to have been sorted by department.
+// Puts each department's entries together, and keeps their order.
+fn Ledger.group(edit self) {
+  @entries.sort_by_int(entry => entry.department)
+  @starts = List.filled(@departments.size + 1, 0)
+  for at, entry in @entries { @starts[entry.department + 1] = at + 1 }
+}
+
 fn Ledger.entries_of(self, department: Str) -> [Entry] {
   number = @departments.get(department) else return []
-  rest = @entries[@entries.partition_point(entry => entry.department < number)..]
-  rest[..rest.find_where(entry => entry.department != number) else rest.size]
+  @entries[@starts[number]..@starts[number + 1]]
 }
 
 // Numbers names from 0, in the order that they're first seen.
