@@ -4,6 +4,7 @@
 - **What do the files look like?** The spec doesn't say. They are three CSV files, and the purchases are a square table, as statistics offices publish them. Each industry also needs its total output, which the spec doesn't mention, since purchases alone don't give emissions per unit of money.
 - **May a purchase or an emission be negative?** Some published tables have a few, for scrap or for forests. They are refused, because a chain could then outweigh its total, and "heaviest" would have no clear meaning.
 - **What is "within tolerance"?** One part in a hundred million, before rounding to whole kilograms.
+- **Must the LU factors themselves be exact?** The spec only asks that of the results. So a large table's factors are rough, and the answer is refined with them to full precision. Only exact factors ever refuse a table.
 - **What about loops that die away, but only just?** Rounding can't tell those from loops that never do. A table is also refused if the purchases that reach some industry have gone through more than a million tiers on average.
 
 ## Rules that must always hold
@@ -23,6 +24,7 @@
 - A department whose refunds under one name are more than it spent there is refused, since that would be a negative footprint.
 - The headers of the industries and the spending may be in any order and any case, and other columns are ignored.
 - A footprint is rounded to the nearest kilogram. Its tiers, and then each tier's chains and remainder, are rounded by largest remainder, so that they add up. So `--chains` never changes a tier's total, but may move a chain by a kilogram. The other figures are sums of those.
+- A figure that falls exactly on half a gram may be taken to either gram, by the order in which it was summed. That can move a kilogram between two tiers, but doesn't depend on the number of cores.
 - A chain of less than half a kilogram is never listed, so there may be fewer than were asked for.
 - Departments are in the order that they first appear. Chains and uncovered spending are largest first.
 - A company footprint of more than 10^15 kg is refused, since whole kilograms can't be counted much further.
