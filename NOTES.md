@@ -27,4 +27,5 @@
 - A figure that falls exactly on half a gram may be taken to either gram, by the order in which it was summed. That can move a kilogram between two tiers, but doesn't depend on the number of cores.
 - A chain of less than half a kilogram is never listed, so there may be fewer than were asked for.
 - Departments are in the order that they first appear. Chains and uncovered spending are largest first.
+- A table is refused as too large if a unit of spending could call for about 10^291 units of output, since the money on a chain could then overflow.
 - A company footprint of more than 10^15 kg is refused, since whole kilograms can't be counted much further.

@@ -13,6 +13,9 @@ import ./refinement { Solution }
 // by a rounding error, so "any amount" wouldn't do. This also bounds the error in a footprint.
 const least_decay = 1e-6
 
+// More than a company can spend, since its cents are counted in 64 bits.
+const most_spending = 1e17
+
 pub type TierCount = Int where it >= 1
 
 pub type Refusal =
@@ -89,8 +92,9 @@ fn solve_exactly(direct: [F64], needs: Needs) -> Solution {
   outputs = factors.solve(List.filled(direct.size, 1.0))
   scale = factors.solve(outputs)
 
-  // This bounds every product that's later formed from the table alone.
-  if not (math.dot(direct, outputs) * math.sum(scale)).is_finite() { fail Refusal.overflow }
+  // This bounds every product that's later formed from the table, and the money on any chain.
+  largest = max(math.dot(direct, outputs), most_spending) * math.sum(scale)
+  if not largest.is_finite() { fail Refusal.overflow }
   if not shrinks(needs, scale) {
     fail Refusal.endless_loop(pivots.find_min_by(pivot => pivot) else panic("there's an industry"))
   }

@@ -58,6 +58,16 @@ test "numbers that overflow aren't blamed on a loop" {
   expect economy_of([[0.0, 1e200, 0.0], [0.0, 0.0, 1e200], [0.0, 0.0, 0.0]]) fails :overflow
 }
 
+// The footprint would be small, but the money on its second tier would be more than a float holds.
+test "a table is refused if spending on it could overflow, however little it emits" {
+  expect Economy.new([0.0, 1e-305], examples.needs_of([[0.0, 0.0], [1e300, 0.0]])) fails :overflow
+  expect Economy.new([5.2e-301, 0.0], examples.needs_of([
+    [0.0, 2.4e299],
+    [0.0, 2.2e-162],
+  ])) fails :overflow
+  expect Economy.new([0.0, 1e-295], examples.needs_of([[0.0, 0.0], [1e290, 0.0]])) succeeds
+}
+
 test "a large table is refined to the exact solver's answers" {
   set_time_limit(120s)
   needs = examples.needs_of(spending_share(0.7, most_for_exact + 1, 1))
