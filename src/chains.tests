@@ -1,5 +1,5 @@
 import random
-import ./examples
+import ./examples { Storage }
 import ./plain
 
 fn find(direct: List<F64>, needs: List<List<F64>>, spending: [F64], count: Size) -> List<Chain> {
@@ -63,4 +63,48 @@ test "asking for fewer chains gives the first of a longer list" (seed: u16, want
   count = Int(wanted % 8)
   expect find(direct, needs, spending, count)
     == find(direct, needs, spending, 40).first_items(count)
+}
+
+fn expect_heaviest(seed: Int, size: Size, count: Size, storage: Storage) {
+  var rng = random.new(seed)
+  table = examples.uneven_table(size, 0.8, edit rng)
+  needs = table.rows()
+  direct = needs.map(_ => rng.float().powi(3))
+  finder = Finder.new(Economy.new(direct, table.stored(storage)), count)
+
+  // With only a few suppliers, a department's chains have to go deep into the table.
+  for _ in 0..10 {
+    var spending = List.filled(size, 0.0)
+    for _ in 0..=rng.below(3) { spending[rng.below(size)] = 1e9 * (0.1 + rng.float()) }
+    found = finder.find(examples.budget(spending))
+    listed = Set.of(found.map(chain => chain.industries))
+    expect listed.size == found.size and found.size <= count
+    for chain in found {
+      expect chain.kg == plain.chain_kg(direct, needs, spending, chain.industries)
+    }
+
+    // The search multiplies in another order, so chains that tie may differ in their last bits.
+    bar = if found.size == count { found[count - 1].kg * (1.0 + 1e-12) } else { 0.5 }
+    expect found.all(chain => chain.kg * (1.0 + 2e-12) >= bar)
+    expect plain.chains_above(direct, needs, spending, bar).filter(chain => not listed.has(chain))
+      == []
+  }
+}
+
+test "the heaviest chains are found among unequal outputs, however the rows are stored" (
+  seed: u16,
+  size: u8,
+  count: u8,
+  storage: Storage,
+) {
+  expect_heaviest(seed, 1 + size % 60, 1 + count % 20, storage)
+}
+
+// Each core's strip has several blocks, and with 10 chains there are floors. The larger table is
+// solved by refinement.
+test "so are those of large tables" {
+  set_time_limit(120s)
+  (size, count, storage) =
+    each((300, 100, Storage.four_bytes), (300, 10, :mixed), (450, 10, :four_bytes))
+  expect_heaviest(1, size, count, storage)
 }

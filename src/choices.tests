@@ -1,5 +1,5 @@
 import random
-import ./examples
+import ./examples { Storage, Table }
 
 // Dijkstra's algorithm over the whole table, and then a sort of each buyer's whole column.
 fn plain_rank(direct: [F64], needs: [List<F64>], scale: [F64], count: Size) -> List<List<Choice>> {
@@ -30,18 +30,18 @@ fn plain_rank(direct: [F64], needs: [List<F64>], scale: [F64], count: Size) -> L
 }
 
 // With few `levels`, many choices tie. `units` gives each industry's money a size of its own.
-fn expect_plain_ranking(seed: Int, size: Size, count: Size, levels: Int) {
+fn expect_plain_ranking(seed: Int, size: Size, count: Size, levels: Int, storage: Storage) {
   var rng = random.new(seed)
-  units = List.filled_by(size, _ => [1.0, 1.0, 64.0][rng.below(3)])
-  direct = units.map(unit => F64(rng.below(2) * rng.below(levels)).powi(4) / unit)
+  units = List.filled_by(size, _ => [1, 1, 64][rng.below(3)])
+  direct = units.map(unit => F64(rng.below(2) * rng.below(levels)).powi(4) / F64(unit))
   sparseness = [1, 2, 1 + size / 3][rng.below(3)]
-  needs = units.map(supplier => units.map(buyer => {
-    level = if rng.below(sparseness) == 0 { rng.below(levels) } else { 0 }
-    F64(level) / F64(levels * size) * supplier / buyer
+  amounts = units.map(unit => units.map(_ => {
+    if rng.below(sparseness) == 0 { rng.below(levels) * unit } else { 0 }
   }))
 
-  economy = Economy.new(direct, examples.needs_of(needs))
-  expect rank(economy, count) == plain_rank(direct, needs, economy.exact_scale(), count)
+  table = Table { amounts, outputs: units.map(unit => F64(levels * size * unit)) }
+  economy = Economy.new(direct, table.stored(storage))
+  expect rank(economy, count) == plain_rank(direct, table.rows(), economy.exact_scale(), count)
 }
 
 test "small tables are ranked as the plain search ranks them, ties and all" (
@@ -49,9 +49,9 @@ test "small tables are ranked as the plain search ranks them, ties and all" (
   size: u8,
   count: u8,
 ) {
-  expect_plain_ranking(seed, 1 + size % 20, 2 + count % 10, [3, 1000][seed % 2])
+  expect_plain_ranking(seed, 1 + size % 20, 2 + count % 10, [3, 1000][seed % 2], each(Storage.all))
 }
 
 test "so are tables that are large enough to have floors" {
-  expect_plain_ranking(each(0..8), 130, each(2, 7), each(3, 1000))
+  expect_plain_ranking(each(0..8), 130, each(2, 7), each(3, 1000), each(Storage.all))
 }

@@ -1,7 +1,8 @@
 // Inputs that the tests of several modules share.
 import random
 import ./budgets { Budget, Purchase }
-import ./needs { Needs, blocks_of }
+import ./decimals
+import ./needs { Needs, blocks_of, lanes }
 
 // `amounts` has a number for every industry.
 pub fn budget(amounts: [F64]) -> Budget {
@@ -13,6 +14,44 @@ pub fn budget(amounts: [F64]) -> Budget {
 // `rows` has a row for each supplier, with the need of each buyer.
 pub fn needs_of(rows: [List<F64>]) -> Needs {
   Needs.new(rows.map(_ => 1.0), rows.map(row => :needs(blocks_of(row))))
+}
+
+// A table as a file has it. `amounts` has a row for each supplier, with what each buyer spent.
+pub data Table { amounts: List<List<Int>>, outputs: List<F64> }
+
+// Ordinary files give four-byte rows, and a long number makes its row a full one.
+pub type Storage = four_bytes | full | mixed
+
+pub fn Table.rows(self) -> List<List<F64>> {
+  @amounts.map(row => List.filled_by(row.size, buyer => F64(row[buyer]) / @outputs[buyer]))
+}
+
+pub fn Table.stored(self, storage: Storage) -> Needs {
+  rows = @rows()
+  Needs.new(@outputs, List.filled_by(rows.size, supplier => {
+    if storage is :full or (storage is :mixed and supplier % 7 == 2) {
+      return :needs(blocks_of(rows[supplier]))
+    }
+
+    var codes = List.filled(rows.size.ceil_div(lanes), [u32(0); lanes])
+    for buyer, amount in @amounts[supplier] {
+      codes[buyer / lanes][buyer % lanes] = decimals.code_of(amount, 0) else panic("that fits")
+    }
+
+    :amounts(codes)
+  }))
+}
+
+// Industries differ in size by up to a thousand times. Each spends about `share` of its output, and
+// most of that at a few suppliers.
+pub fn uneven_table(size: Size, share: F64, edit rng: random.Rng) -> Table {
+  scales = List.filled_by(size, _ => 10.0.pow(4.0 + 3.0 * rng.float()))
+  amounts = List.filled_by(size, _ => {
+    scales.map(scale => (scale * rng.float().powi(40)).to_int_clamped(0, 10_000_000))
+  })
+
+  outputs = List.filled_by(size, buyer => F64(1 + amounts.sum(row => row[buyer])) / share)
+  Table { amounts, outputs }
 }
 
 pub fn rows_of(needs: Needs) -> List<List<F64>> {

@@ -51,6 +51,29 @@ pub fn all_chains(size: Size, longest: Size) -> List<List<Int>> {
   all
 }
 
+// Every chain that's heavier than `kg`. No need may be above 1, so that a flow never grows.
+pub fn chains_above(
+  direct: [F64],
+  needs: [List<F64>],
+  spending: [F64],
+  kg: F64,
+) -> List<List<Int>> {
+  require needs.all(row => row.all(need => need <= 1.0))
+
+  dirtiest = direct.max_by(rate => rate) else return []
+  var open = List.filled_by(spending.size, first => (List.filled(1, first), spending[first]))
+  var heavier = List<List<Int>>()
+  while open.pop() is some((chain, flow)) {
+    buyer = chain[chain.size - 1]
+    if flow * direct[buyer] > kg { heavier.push(chain) }
+    for supplier, row in needs {
+      if flow * row[buyer] * dirtiest > kg { open.push((chain + [supplier], flow * row[buyer])) }
+    }
+  }
+
+  heavier
+}
+
 pub fn dot(left: [F64], right: [F64]) -> F64 {
   var sum = 0.0
   for at, value in left { sum += value * right[at] }

@@ -11,6 +11,7 @@ rng = random.Random(1)
 
 # Each supplier's row is one list of amounts, turned by a place, which is quick to write.
 amounts = [int(10 ** (6 * rng.random() ** 4)) for _ in range(size)]
+largest_first = sorted(range(size), key=lambda offset: -amounts[offset])
 whole = [rng.randint(5, 7) for _ in range(size)]
 outputs = [int(sum(amounts) * rng.uniform(1.5, 3)) for _ in range(size)]
 emissions = [
@@ -20,6 +21,9 @@ emissions = [
 budgets = [
     {rng.randrange(size): rng.randrange(10**7) for _ in range(200)} for _ in range(department_count)
 ]
+
+# Those departments' heaviest chains are all in tier 1. With one supplier, they have to go deeper.
+budgets += [{rng.randrange(size): 10**9} for _ in range(20)]
 
 with open("industries.csv", "w") as file:
     file.write("industry,output,emissions_kg\n")
@@ -34,8 +38,8 @@ with open("spending.csv", "w") as file:
         file.writelines(f"D{at},I{industry},{amount}\n" for industry, amount in budget.items())
 
 
-def run(**settings):
-    command = [os.environ["PROGRAM"], "industries.csv", "purchases.csv", "spending.csv"]
+def run(*options, **settings):
+    command = [os.environ["PROGRAM"], "industries.csv", "purchases.csv", "spending.csv", *options]
     return subprocess.check_output(command, text=True, env=os.environ | settings)
 
 
@@ -58,12 +62,39 @@ def chain_kg(budget, chain):
     return flow * emissions[chain[-1]] / outputs[chain[-1]]
 
 
+def chains_above(budget, kg):
+    """Yields every chain that's heavier than kg. A flow never grows, since no need is above 1."""
+    dirtiest = max(map(operator.truediv, emissions, outputs))
+    unfinished = [([industry], amount) for industry, amount in budget.items()]
+    while unfinished:
+        chain, flow = unfinished.pop()
+        buyer = chain[-1]
+        if flow * emissions[buyer] / outputs[buyer] > kg:
+            yield chain
+        for offset in largest_first:
+            passed_on = flow * amounts[offset] / outputs[buyer]
+            if passed_on * dirtiest <= kg:
+                break
+            unfinished.append((chain + [(buyer - offset) % size], passed_on))
+
+
+def check_chains(budget, listed, count):
+    """Checks each chain's weight, and that none is repeated and no heavier one is left out."""
+    chains = [[int(name[1:]) for name in names.split(" <- ")] for _, _, names in listed]
+    assert len(set(map(tuple, chains))) == len(chains) == count, listed
+    for (kg, tier, _), chain in zip(listed, chains):
+        assert len(chain) == int(tier) and abs(int(kg) - chain_kg(budget, chain)) < 1.001, chain
+    lightest = min(chain_kg(budget, chain) for chain in chains)
+    for chain in chains_above(budget, lightest * (1 + 1e-12)):
+        assert chain in chains, f"{chain} is left out"
+
+
 start = time.monotonic()
 report = run()
-print(f"{size} industries and {department_count} departments in {time.monotonic() - start:.1f} s")
+print(f"{size} industries and {len(budgets)} departments in {time.monotonic() - start:.1f} s")
 
 _, summary, *sections = report.split("\n\n")
-assert len(sections) == 3 * department_count
+assert len(sections) == 3 * len(budgets)
 for at, (budget, figures) in enumerate(zip(budgets, check_totals(summary))):
     title, tiers, chains = sections[3 * at : 3 * at + 3]
     assert title == f"== D{at} =="
@@ -71,10 +102,12 @@ for at, (budget, figures) in enumerate(zip(budgets, check_totals(summary))):
     assert check_totals(tiers)[-1] == figures, title
 
     *listed, remainder, total = rows(chains)
-    assert len(listed) == 10, title
     assert [sum(int(row[0]) for row in listed), int(remainder[0]), int(total[0])] == figures, title
-    for kg, tier, names in listed:
-        chain = [int(name[1:]) for name in names.split(" <- ")]
-        assert len(chain) == int(tier) and abs(int(kg) - chain_kg(budget, chain)) < 1.001, title
+    check_chains(budget, listed, 10)
+
+deeper = run("--chains", "100").split("\n\n")[4::3]
+assert len(deeper) == len(budgets)
+for budget, chains in zip(budgets, deeper):
+    check_chains(budget, rows(chains)[:-2], 100)
 
 assert run(STET_CORES="1") == report, "the report depends on the number of cores"
