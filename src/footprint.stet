@@ -20,6 +20,9 @@ pub type Tier {
 pub type Footprint { pub readonly tiers: List<Tier>, pub readonly total: Kilograms }
   claim @tiers.sum(tier => tier.total) == @total
 
+// The share by which a footprint may be out. All of that error can end up in its smallest tier.
+const tolerance = 1e-8
+
 // The company's footprint is more than `mass.max_kg`.
 pub data TooLarge {}
 
@@ -50,16 +53,16 @@ fn split_footprint(total: Mass, tier_kgs: [F64], chains: [Chain]) -> Footprint {
   var tiers = List<Tier>()
   for at, tier_mass in masses {
     in_tier = chains.filter(chain => min(chain.industries.size, masses.size) == at + 1)
-    tiers.push(split_tier(tier_mass, in_tier))
+    tiers.push(split_tier(tier_mass, in_tier, tolerance * F64(total.kg)))
   }
 
   Footprint { tiers, total: total.kg }
 }
 
-fn split_tier(total: Mass, chains: [Chain]) -> Tier {
+fn split_tier(total: Mass, chains: [Chain], doubt_kg: F64) -> Tier {
   claim result.total == total.kg
 
-  masses = total.split(chains.map(chain => chain.kg))
+  masses = total.split(chains.map(chain => chain.kg), doubt_kg)
   var listed = List<ListedChain>()
   for at, chain in chains {
     listed.push(ListedChain { industries: chain.industries, kg: masses[at].kg })

@@ -33,6 +33,16 @@ test "a footprint that's too large to count is refused, for a department or for 
   expect trace_all(steel_and_power(), [department([0, 300_000_000_000_000])], 1) fails TooLarge {}
 }
 
+// At 10^14 kg, floats are 16 grams apart, so the second tier can come out lighter than its chain.
+test "a tiny tier of a huge footprint still has room for its chains" {
+  need = each(6e-15, 6.3e-15, 7.1e-15, 33e-15)
+  economy = Economy.new([1.0, 1.0], examples.needs_of([[0.0, 0.0], [need, 0.0]]), each(1, 5))
+  footprint = trace_all(economy, [department([100_000_000_000_000, 0])], 10)[0]
+  expect footprint.chains().map(chain => chain.industries) == [[0], [0, 1]]
+  expect footprint.chains().map(chain => F64(chain.kg)) == [1e14, (1e14 * need).round()]
+  expect footprint.totals().remainder == 0
+}
+
 data Detail { tiers: Size, chains: Size }
 
 // Follows the money down the tiers, where the program follows the emissions up them.

@@ -24,15 +24,16 @@ pub fn Mass.of(kg: F64) -> Mass? {
 }
 
 // Returns a mass for each of these parts, which are in kilograms, and then one for the rest.
-pub fn Mass.split(self, parts: [F64]) -> List<Mass> {
+// `doubt_kg` is how far this mass may be out, if it was taken from a far larger one.
+pub fn Mass.split(self, parts: [F64], doubt_kg: F64 = 0.0) -> List<Mass> {
   claim result.size == parts.size + 1
   claim result.sum(part => part.kg) == @kg
 
-  apportion(@kg, split_grams(@grams, parts))
+  apportion(@kg, split_grams(@grams, parts, doubt_kg))
 }
 
 // Rounds the running total and not each part, so that the errors of many parts don't pile up.
-fn split_grams(whole: Grams, parts: [F64]) -> List<Grams> {
+fn split_grams(whole: Grams, parts: [F64], doubt_kg: F64) -> List<Grams> {
   claim result.size == parts.size + 1 and result.sum() == whole
 
   var grams = List<Grams>(), running_kg = 0.0, used: Grams = 0
@@ -41,7 +42,7 @@ fn split_grams(whole: Grams, parts: [F64]) -> List<Grams> {
 
     // The whole was worked out by another route, so the parts may pass it, but only by a hair.
     running_kg += part
-    if not (part >= 0.0 and 1000.0 * running_kg <= 1.000001 * F64(whole) + 2.0) {
+    if not (part >= 0.0 and 1000.0 * (running_kg - doubt_kg) <= 1.000001 * F64(whole) + 2.0) {
       panic("the parts of a mass don't fit in it")
     }
 

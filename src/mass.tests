@@ -1,3 +1,6 @@
+import sim
+import tasks
+
 fn split(whole: F64, parts: [F64]) -> List<Int> {
   mass = Mass.of(whole) else panic("that's in range")
   mass.split(parts).map(part => Int(part.kg))
@@ -17,6 +20,15 @@ test "the parts that are nearest their next kilogram are rounded up" {
 
 test "parts that pass their whole by a rounding error leave nothing over" {
   expect split(1e12, [0.5e12, 0.5e12 + 0.01]) == [500_000_000_000, 500_000_000_000, 0]
+}
+
+test "parts that pass their whole by more than that stop the program" {
+  sim.allow_panics(1)
+  mass = Mass.of(1000.0) else panic("that's in range")
+  (second, doubt_kg) = each((500.004, 0.0), (500.104, 0.1), (-0.001, 0.1), (F64.nan(), 0.1))
+  expect tasks.isolated(() => mass.split([500.0, second], doubt_kg)) fails tasks.StopReport { .. }
+  expect mass.split([500.0, 500.002 + doubt_kg], doubt_kg).map(part => Int(part.kg))
+    == [500, 500, 0]
 }
 
 test "many parts that all round the same way don't starve the last ones" {
