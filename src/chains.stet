@@ -31,6 +31,9 @@ fn is_heavier(a: Detour, b: Detour) -> Bool { a.kg > b.kg }
 
 // Returns the heaviest chains, heaviest first.
 pub fn Finder.find(self, budget: [Purchase]) -> List<Chain> {
+  claim result.size <= @count
+  claim every chain in result { chain.industries.size >= 1 }
+
   var first_choices = budget.map(purchase => Choice {
     step: :buy(purchase.supplier, purchase.amount),
     weight: purchase.amount * @choices[purchase.supplier][0].weight,
@@ -50,6 +53,8 @@ pub fn Finder.find(self, budget: [Purchase]) -> List<Chain> {
   while found.size < @count
       and detours.pop(is_heavier) is some(detour)
       and detour.kg >= lightest_kg {
+    invariant found.size <= @count and every chain in found { chain.industries.size >= 1 }
+
     found.push(@follow(detour, found, first_choices, edit detours))
   }
 
@@ -64,6 +69,9 @@ fn Finder.follow(
   first_choices: [Choice],
   edit detours: Heap<Detour>,
 ) -> Chain {
+  proved require every choice in first_choices { choice.step is not :end }
+  claim result.industries.size >= 1
+
   var industries = List<Int>(), flow = detour.flow, rank = detour.rank
   if detour.shared_size > 0 {
     industries.extend(found[detour.parent].industries[..detour.shared_size])

@@ -1,6 +1,6 @@
 // Works out each department's footprint, and splits it into tiers and chains of whole kilograms.
 import parallel
-import ./budgets
+import ./budgets { Purchase }
 import ./chains { Chain, Finder }
 import ./economy { Economy }
 import ./mass { Kilograms, Mass }
@@ -26,32 +26,123 @@ const tolerance = 1e-8
 // The company's footprint is more than `mass.max_kg`.
 pub data TooLarge {}
 
+// Whether the footprint has this budget's total and tiers, and just these chains.
+spec fn is_footprint_of(
+  footprint: Footprint,
+  budget: [Purchase],
+  economy: Economy,
+  found: [Chain],
+) -> Bool {
+  tier_kgs = economy.tiers.map(tier => budgets.weight_of(budget, tier))
+  Mass.of(budgets.weight_of(budget, economy.intensities)) is some(total)
+    and is_split_of(footprint, total, tier_kgs)
+    and lists_each_once(footprint.tiers, found)
+}
+
+spec fn is_split_of(footprint: Footprint, total: Mass, tier_kgs: [F64]) -> Bool {
+  footprint.total == total.kg
+    and footprint.tiers.size == tier_kgs.size + 1
+    and footprint.tiers.map(tier => tier.total) == total.split(tier_kgs).map(part => part.kg)
+}
+
+// Whether each chain is listed in the tier of its length, or in the last if it's longer, and
+// nothing else is. The count shows that none falls outside all the tiers.
+spec fn lists_each_once(tiers: [Tier], found: [Chain]) -> Bool {
+  tiers.sum(tier => tier.chains.size) == found.size and every at, tier in tiers {
+    lists_just(tier, found.filter(chain => min(chain.industries.size, tiers.size) == at + 1))
+  }
+}
+
+spec fn lists_just(tier: Tier, chains: [Chain]) -> Bool {
+  tier.chains.size == chains.size
+    and every at, chain in chains { tier.chains[at].industries == chain.industries }
+}
+
 // Returns a footprint for each department, which lists at most `chain_count` chains.
 pub fn trace_all(
   economy: Economy,
   departments: [Department],
   chain_count: Size,
 ) -> List<Footprint> {
+  claim if succeeds { result.size == departments.size }
+  claim if succeeds {
+    every at, department in departments {
+      is_footprint_of(
+        result[at],
+        budgets.of(department),
+        economy,
+        Finder.new(economy, chain_count).find(budgets.of(department)),
+      )
+    }
+  }
+
+  claim if succeeds { result.sum(footprint => footprint.total) <= mass.max_kg }
+
   spent = parallel.map(departments, department => budgets.of(department))
-  totals = budgets.weigh(spent, economy.intensities)
+  totals = count_kilograms(budgets.weigh(spent, economy.intensities))
   tiers = parallel.map(economy.tiers, tier => budgets.weigh(spent, tier))
   finder = Finder.new(economy, chain_count)
   footprints = parallel.filled_by(spent.size, at => {
-    total = Mass.of(totals[at]) else fail TooLarge {}
-    split_footprint(total, tiers.map(tier => tier[at]), finder.find(spent[at]))
+    split_footprint(totals[at], tiers.map(tier => tier[at]), finder.find(spent[at]))
   })
 
-  if footprints.sum(footprint => i128(footprint.total)) > mass.max_kg { fail TooLarge {} }
+  prove every at, department in departments { identical(spent[at], budgets.of(department)) }
+  prove every at, budget in spent {
+    identical(
+      tiers.map(tier => tier[at]),
+      economy.tiers.map(tier => budgets.weight_of(budget, tier)),
+    )
+  }
+
+  prove every at, footprint in footprints {
+    is_split_of(footprint, totals[at], tiers.map(tier => tier[at]))
+  }
+
+  prove every at, footprint in footprints {
+    lists_each_once(footprint.tiers, finder.find(spent[at]))
+  }
+
+  prove every at, footprint in footprints {
+    is_footprint_of(footprint, spent[at], economy, finder.find(spent[at]))
+  }
+
+  prove footprints.map(footprint => footprint.total) == totals.map(total => total.kg)
   footprints
+}
+
+// Rounds the departments' footprints.
+fn count_kilograms(kgs: [F64]) -> List<Mass> {
+  claim succeeds
+    == ((every kg in kgs { Mass.of(kg) is not none })
+      and kgs.sum(kg => Mass.of(kg)?.kg else 0) <= mass.max_kg)
+  claim if succeeds {
+    result.size == kgs.size and every at, kg in kgs { Mass.of(kg) == result[at] }
+  }
+
+  claim if succeeds { result.sum(total => total.kg) <= mass.max_kg }
+
+  totals = kgs.map(kg => Mass.of(kg) else fail TooLarge {})
+  if totals.sum(total => i128(total.kg)) > mass.max_kg { fail TooLarge {} }
+  totals
 }
 
 // Tiers are rounded before chains, so that listing more chains never changes a tier's total.
 fn split_footprint(total: Mass, tier_kgs: [F64], chains: [Chain]) -> Footprint {
-  claim result.total == total.kg
+  proved require every chain in chains { chain.industries.size >= 1 }
+  claim result.total == total.kg and is_split_of(result, total, tier_kgs)
+  claim lists_each_once(result.tiers, chains)
 
   masses = total.split(tier_kgs)
   var tiers = List<Tier>()
   for at, tier_mass in masses {
+    invariant tiers.size == at and every done in 0..at { tiers[done].total == masses[done].kg }
+    invariant tiers.sum(tier => tier.total) == masses[..at].sum(part => part.kg)
+    invariant tiers.sum(tier => tier.chains.size)
+      == chains.count(chain => min(chain.industries.size, masses.size) <= at)
+    invariant every done, tier in tiers {
+      lists_just(tier, chains.filter(chain => min(chain.industries.size, masses.size) == done + 1))
+    }
+
     in_tier = chains.filter(chain => min(chain.industries.size, masses.size) == at + 1)
     tiers.push(split_tier(tier_mass, in_tier, tolerance * F64(total.kg)))
   }
@@ -60,7 +151,7 @@ fn split_footprint(total: Mass, tier_kgs: [F64], chains: [Chain]) -> Footprint {
 }
 
 fn split_tier(total: Mass, chains: [Chain], doubt_kg: F64) -> Tier {
-  claim result.total == total.kg
+  claim result.total == total.kg and lists_just(result, chains)
 
   masses = total.split(chains.map(chain => chain.kg), doubt_kg)
   var listed = List<ListedChain>()
