@@ -9,8 +9,17 @@ pub data Industry { name: Text, output: F64, direct: F64 }
 pub fn Industry.is_idle(self) -> Bool { @output == 0.0 }
 
 pub type Industries { pub readonly all: List<Industry> = [], positions: Map<Text, Size> = Map() }
+  claim every at, industry in @all { @positions.get(industry.name) == at }
+  claim every name, at in @positions { at < @all.size and @all[at].name == name }
 
-pub fn Industries.find(self, name: Str) -> Size? { @positions.get(name) }
+pub fn Industries.find(self, name: Str) -> Size? {
+  claim if result is some(at) { at < @all.size and @all[at].name == name }
+  claim every at, industry in @all {
+    if industry.name == name { result == at }
+  }
+
+  @positions.get(name)
+}
 
 pub fn read(text: Str) -> Industries {
   var industries = Industries {}

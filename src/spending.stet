@@ -2,7 +2,7 @@
 import csv
 import parallel
 import unicode
-import ./industries { Industries }
+import ./industries { Industries, Industry }
 import ./input { Mistake }
 import ./pieces { Lines, Sizes, Unusual }
 
@@ -18,9 +18,101 @@ pub data Order { industry: Size, amount: Money }
 
 pub data Department { name: Text, covered: List<Order>, uncovered: List<Expense> }
 
+// A line of the file, for claims to refer to. The program never stores one.
+pub data Row { department: Text, industry: Text, amount: Money }
+
+pub spec fn cents_if(is_counted: Bool, amount: Money) -> Int {
+  if is_counted { amount.units } else { 0 }
+}
+
+pub spec fn cents_in(rows: [Row], department: Text, industry: Text) -> Int {
+  rows.sum(row => cents_if(row.department == department and row.industry == industry, row.amount))
+}
+
+pub spec fn cents_for(expenses: [Expense], industry: Text) -> Int {
+  expenses.sum(expense => cents_if(expense.industry == industry, expense.amount))
+}
+
+// Whether every row's department is there once, and has just what its own rows come to.
+spec fn accounts_for(departments: [Department], rows: [Row], industries: [Industry]) -> Bool {
+  (every row in rows {
+    any department in departments { department.name == row.department }
+  })
+    and (every at in 0..departments.size {
+      every other in 0..at { departments[other].name != departments[at].name }
+    })
+    and every department in departments { is_account_of(department, rows, industries) }
+}
+
+spec fn is_account_of(department: Department, rows: [Row], industries: [Industry]) -> Bool {
+  is_matched(department, industries) and is_never_negative(department) and every industry: Text {
+    department.cents_for(industry, industries) == cents_in(rows, department.name, industry)
+  }
+}
+
+// All that's reported under this name, whether it's covered or not.
+spec fn Department.cents_for(self, name: Text, industries: [Industry]) -> Int {
+  @covered.sum(order => cents_if(industries.get(order.industry)?.name == name, order.amount))
+    + cents_for(@uncovered, name)
+}
+
+// Whether spending is covered just where an industry of that name has some output.
+spec fn is_matched(department: Department, industries: [Industry]) -> Bool {
+  (every order in department.covered {
+    order.industry < industries.size and industries[order.industry].output != 0.0
+  })
+    and every expense in department.uncovered {
+      every industry in industries { industry.name != expense.industry or industry.output == 0.0 }
+    }
+}
+
+spec fn is_never_negative(department: Department) -> Bool {
+  (every order in department.covered { order.amount >= 0 })
+    and every expense in department.uncovered { expense.amount >= 0 }
+}
+
+// The plain reader's running totals, by department and then by industry.
+type Tally {
+  totals: Map<Text, Map<Text, Money>> = Map(),
+  rows: ProofOnly<List<Row>> = proof_only([]),
+}
+  claim every row in @rows { @totals.has(row.department) }
+  claim every department, amounts in @totals {
+    every industry: Text {
+      amounts.entry_list().sum(entry => cents_if(entry.key == industry, entry.value))
+        == cents_in(@rows, department, industry)
+    }
+  }
+
+fn Tally.add(edit self, department: Str, industry: Str, amount: Money) {
+  claim @rows == old @rows + [Row { department, industry, amount }]
+
+  prove every name: Text {
+    @totals.has(department) or cents_in(@rows, department, name) == 0
+  }
+
+  @totals.get_or_insert(department, Map()).get_or_insert(industry, 0) += amount
+  @rows = proof_only(@rows + [Row { department, industry, amount }])
+}
+
+fn Tally.departments(self, industries: Industries) -> List<Department> {
+  claim if succeeds { accounts_for(result, @rows, industries.all) }
+
+  departments = @totals.map((name, amounts) => {
+    settle(name, amounts.map((industry, amount) => Expense { industry, amount }), industries)
+  })
+
+  // Naming each department's entry keeps this proof quick.
+  prove every at, entry in @totals.entry_list() {
+    departments[at].name == entry.key and is_account_of(departments[at], @rows, industries.all)
+  }
+
+  departments
+}
+
 // Returns the departments in the order that they first appear.
 pub fn read(text: Str, industries: Industries) -> List<Department> {
-  var totals = Map<Text, Map<Text, Money>>(), turnover: Money = 0
+  var tally = Tally {}, turnover: Money = 0
   input.each_row(text, columns, (line, cells) => {
     if cells[0].is_empty() { fail Mistake { line, reason: "the department has no name" } }
     amount = Money.read(cells[2]) else fail Mistake {
@@ -35,15 +127,24 @@ pub fn read(text: Str, industries: Industries) -> List<Department> {
       turnover.checked_add(amount)
     }) else fail Mistake { line, reason: "the amounts add up to more than can be counted" }
 
-    totals.get_or_insert(cells[0], Map()).get_or_insert(cells[1], 0) += amount
+    tally.add(cells[0], cells[1], amount)
   })
 
-  totals.map((name, amounts) => {
-    settle(name, amounts.map((industry, amount) => Expense { industry, amount }), industries)
-  })
+  tally.departments(industries)
 }
 
 fn settle(name: Str, expenses: [Expense], industries: Industries) -> Department {
+  claim fails == any expense in expenses { expense.amount < 0 }
+  claim if succeeds {
+    result.name == name and is_matched(result, industries.all) and is_never_negative(result)
+  }
+
+  claim if succeeds {
+    every industry: Text {
+      result.cents_for(industry, industries.all) == cents_for(expenses, industry)
+    }
+  }
+
   if expenses.first_where(expense => expense.amount < 0) is some(refund) {
     reason = "\"{name}\" got back more than it spent on \"{refund.industry}\""
     fail Mistake { line: none, reason }
@@ -60,6 +161,12 @@ fn match_expenses(name: Str, expenses: [Expense], industries: Industries) -> Dep
   claim result.covered.sum(order => order.amount.units)
       + result.uncovered.sum(expense => expense.amount.units)
     == expenses.sum(expense => expense.amount.units)
+
+  claim result.name == name and is_matched(result, industries.all)
+  claim if every expense in expenses { expense.amount >= 0 } { is_never_negative(result) }
+  claim every industry: Text {
+    result.cents_for(industry, industries.all) == cents_for(expenses, industry)
+  }
 
   var covered = List<Order>(), uncovered = List<Expense>()
   for expense in expenses {
