@@ -4,6 +4,7 @@ import parallel
 import unicode
 import ./industries { Industries, Industry }
 import ./input { Mistake }
+import ./ledger { Books, Ledger, rows_of }
 import ./pieces { Lines, Sizes, Unusual }
 
 const columns: [Str; 3] = ["department", "industry", "amount"]
@@ -186,19 +187,6 @@ fn covering(industries: Industries, name: Str) -> Size? {
   if industries.all[position].is_idle() { none } else { position }
 }
 
-// A row of the file. `name` is an industry's position, or past those, one of the unlisted names.
-type Entry { department: u32, name: u32, amount: Money }
-
-// The rows of a part of the file. `turnover` is in cents, and counts refunds as spending. Once
-// the entries are grouped, department n has those from `starts[n]` up to `starts[n + 1]`.
-type Ledger {
-  entries: List<Entry> = [],
-  starts: List<Int> = [],
-  departments: Map<Text, Size> = Map(),
-  unlisted: Map<Text, Size> = Map(),
-  turnover: i128 = 0,
-}
-
 type Layout { cell_count: Size, department: Int, industry: Int, amount: Int }
 
 // Gives what `read` does, or fails with `Unusual`.
@@ -208,39 +196,25 @@ pub fn read_quickly(
   industries: Industries,
 ) -> List<Department> {
   layout = read_layout(pieces.first_line(sizes, read_at)) catch _ { fail Unusual {} }
-  var ledgers = pieces.fold(sizes, read_at, Ledger {}, (edit ledger, lines) => {
-    ledger.add_lines(lines, layout, industries)
+  ledgers = pieces.fold(sizes, read_at, Ledger.new(industries), (edit ledger, lines) => {
+    add_lines(edit ledger, lines, layout)
   })
 
   if ledgers.sum(ledger => ledger.turnover) > Int.max_value() { fail Unusual {} }
-  ledgers.parallel_each((_, edit ledger) => ledger.group())
+  settle_books(Books.of(ledgers, industries), industries) catch _ { fail Unusual {} }
+}
 
-  // Each ledger has its own numbers for the departments and the unlisted names.
-  var departments = Set<Text>(), unlisted = Map<Text, Size>()
-  renumbering = ledgers.map(ledger => {
-    for name, _ in ledger.departments { departments.add(name) }
-    ledger.unlisted.map((name, _) => number_of(name, edit unlisted))
-  })
+fn settle_books(books: Books, industries: Industries) -> List<Department> {
+  claim if succeeds { accounts_for(result, rows_of(books.ledgers), industries.all) }
 
-  names = industries.all.map(industry => industry.name) + unlisted.keys()
-  parallel.map(departments.keys(), department => {
-    var totals = Map<Int, Money>()
-    for at, ledger in ledgers {
-      for entry in ledger.entries_of(department) {
-        past = entry.name - industries.all.size
-        name = if past < 0 { entry.name } else { industries.all.size + renumbering[at][past] }
-        totals.get_or_insert(name, 0) += entry.amount
-      }
-    }
-
-    settle(
-      department,
-      totals.map((name, amount) => Expense { industry: names[name], amount }),
-      industries,
-    )
-  }) catch _ {
-    fail Unusual {}
+  departments =
+    parallel.map(books.departments, name => settle(name, books.expenses_of(name), industries))
+  prove every at, name in books.departments {
+    departments[at].name == name
+      and is_account_of(departments[at], rows_of(books.ledgers), industries.all)
   }
+
+  departments
 }
 
 fn read_layout(header: Str) -> Layout {
@@ -254,7 +228,7 @@ fn read_layout(header: Str) -> Layout {
   }
 }
 
-fn Ledger.add_lines(edit self, lines: Lines, layout: Layout, industries: Industries) {
+fn add_lines(edit ledger: Ledger, lines: Lines, layout: Layout) {
   text = lines.bytes[lines.start..lines.end].utf8() else fail Unusual {}
 
   // The CSV reader would drop this, though it's part of a cell.
@@ -266,28 +240,6 @@ fn Ledger.add_lines(edit self, lines: Lines, layout: Layout, industries: Industr
     industry = unicode.trim(reader.row[layout.industry])
     amount = Money.read(unicode.trim(reader.row[layout.amount])) else fail Unusual {}
     if department.is_empty() { fail Unusual {} }
-
-    name =
-      industries.find(industry) else (industries.all.size + number_of(industry, edit @unlisted))
-    number = number_of(department, edit @departments)
-    @entries.push(Entry { department: u32(number), name: u32(name), amount })
-    @turnover += i128(amount.units).abs()
+    ledger.add(department, industry, amount)
   }
-}
-
-// Puts each department's entries together, and keeps their order.
-fn Ledger.group(edit self) {
-  @entries.sort_by_int(entry => entry.department)
-  @starts = List.filled(@departments.size + 1, 0)
-  for at, entry in @entries { @starts[entry.department + 1] = at + 1 }
-}
-
-fn Ledger.entries_of(self, department: Str) -> [Entry] {
-  number = @departments.get(department) else return []
-  @entries[@starts[number]..@starts[number + 1]]
-}
-
-// Numbers names from 0, in the order that they're first seen.
-fn number_of(name: Str, edit numbers: Map<Text, Size>) -> Size {
-  numbers.get_or_insert(name, numbers.size)
 }

@@ -49,9 +49,11 @@ test "every cent in the file is either covered or uncovered" (rows: List<(Bool, 
     == rows.sum(((_, kind, cents)) => if kind % 4 < 2 { 0 } else { Int(cents) })
 }
 
+const quick_industries = "industry,output,emissions_kg\nSteel,1,1\n\"Iron, cast\",1,1\nIdle,0,0"
+
 // Returns whether the quick reader took the file. If it did, it has to agree with the other.
 fn is_read_quickly(file: [u8], piece: Size) -> Bool {
-  listed = listing.read("industry,output,emissions_kg\nSteel,1,1\n\"Iron, cast\",1,1\nIdle,0,0")
+  listed = listing.read(quick_industries)
   sizes = Sizes { file: file.size, piece, read: 1 + piece / 2 }
   departments = read_quickly(
     sizes,
@@ -79,6 +81,41 @@ fn any_file(edit rng: random.Rng) -> Text {
 test "the quick reader takes a valid file, and reads it as the other does" (seed: u32) {
   var rng = random.new(seed)
   expect is_read_quickly(any_file(edit rng), 1 + rng.below(300))
+}
+
+// The proofs start from the rows' cells, so this starts from the file. With small pieces, each
+// ledger meets the departments and the unlisted names in an order of its own.
+test "both readers give each department what its own rows come to" (seed: u32, piece: u8) {
+  var rng = random.new(seed)
+  names: List<Text> = ["Steel", "Iron, cast", "Idle", "Tea", "", "steel", "Cake"]
+  rows = List.filled_by(rng.below(60), _ => Row {
+    department: "D{rng.below(5)}",
+    industry: names[rng.below(names.size)],
+    amount: Money.units(rng.below(100_000)),
+  })
+
+  var teams = List<Text>()
+  for row in rows { teams.push_unique(row.department) }
+  expected = teams.map(team => {
+    own = rows.filter(row => row.department == team)
+    var department = Department { name: team, covered: [], uncovered: [] }, seen = Set<Text>()
+    for first in own {
+      if not seen.add(first.industry) { continue }
+      amount = own.filter(row => row.industry == first.industry).sum(row => row.amount)
+      if names[..2].find(first.industry) is some(industry) {
+        department.covered.push(Order { industry, amount })
+      } else {
+        department.uncovered.push(Expense { industry: first.industry, amount })
+      }
+    }
+
+    department
+  })
+
+  lines = rows.map(row => "{row.amount},{row.department},\"{row.industry}\"\n")
+  file = "amount,department,industry\n{lines.join("")}"
+  expect read(file, listing.read(quick_industries)) == expected
+  expect is_read_quickly(file, 1 + Int(piece))
 }
 
 test "the quick reader lets no damage through" (seed: u32) {
