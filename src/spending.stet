@@ -229,12 +229,22 @@ fn read_layout(header: Str) -> Layout {
 }
 
 fn add_lines(edit ledger: Ledger, lines: Lines, layout: Layout) {
+  // No row is skipped, or added twice.
+  claim if succeeds {
+    ledger.rows.size
+      == (old ledger).rows.size + csv.table_of(lines.bytes[lines.start..lines.end], ',').size
+  }
+
   text = lines.bytes[lines.start..lines.end].utf8() else fail Unusual {}
 
   // The CSV reader would drop this, though it's part of a cell.
   if text.starts_with(pieces.byte_order_mark) { fail Unusual {} }
   var reader = csv.reader(text, ',')
   while reader.next() catch _ { fail Unusual {} } {
+    invariant reader.separator_byte() == ',' and not reader.is_exact()
+    invariant ledger.rows.size + csv.table_of(reader.remaining(), ',').size
+      == (old ledger).rows.size + csv.table_of(text, ',').size
+
     if reader.row.size != layout.cell_count { fail Unusual {} }
     department = unicode.trim(reader.row[layout.department])
     industry = unicode.trim(reader.row[layout.industry])
