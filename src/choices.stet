@@ -163,6 +163,19 @@ pub fn keep_best(edit choices: List<Choice>, count: Size) {
   choices.truncate(count)
 }
 
+spec fn may_beat(
+  needs: Needs,
+  supplier: Int,
+  weight: F64,
+  first_block: Int,
+  to_beat: [Block],
+  place: Int,
+) -> Bool {
+  0 <= place < to_beat.size * lanes
+    and needs.near(supplier, first_block * lanes + place) * (weight * slack)
+      > to_beat[place / lanes][place % lanes]
+}
+
 // Lists the places in `to_beat` whose buyers may beat that by a purchase from this supplier.
 simd fn find_buyers(
   needs: Needs,
@@ -172,15 +185,45 @@ simd fn find_buyers(
   to_beat: [Block],
   edit buyers: List<Int>,
 ) {
+  claim every place in 0..to_beat.size * lanes {
+    buyers.has(place) == may_beat(needs, supplier, weight, first_block, to_beat, place)
+  }
+
   buyers.clear()
+  spec var visited = 0
   generous = weight * slack
   needs.visit_blocks(supplier, first_block, to_beat.size, (block, amounts) => {
+    invariant every place in 0..to_beat.size * lanes {
+      buyers.has(place)
+        == (place < visited * lanes
+          and may_beat(needs, supplier, weight, first_block, to_beat, place))
+    }
+
+    prove block == visited and needs.is_block(amounts, supplier, first_block + block)
     bars = to_beat[block]
     var found = u64(masks.bitmask_x16(lane => amounts[lane] * generous > bars[lane]))
+    spec all = found
+    spec before = buyers
+    prove every lane in 0..lanes {
+      ((all >> lane) & 1 == 1)
+        == may_beat(needs, supplier, weight, first_block, to_beat, block * lanes + lane)
+    }
+
     while found != 0 {
+      invariant found & all == found and found < 1 << lanes
+      invariant every place in 0..to_beat.size * lanes {
+        buyers.has(place)
+          == (before.has(place)
+            or (place / lanes == block
+              and (all >> (place % lanes)) & 1 == 1
+              and (found >> (place % lanes)) & 1 == 0))
+      }
+
       buyers.push(block * lanes + masks.first_set_bit(found))
       found = masks.clear_first_set_bit(found)
     }
+
+    spec visited += 1
   })
 }
 

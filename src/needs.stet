@@ -47,8 +47,30 @@ pub fn Needs.at(self, supplier: Int, buyer: Int) -> F64 {
   }
 }
 
+// A need as the vectors see it.
+pub spec fn Needs.near(self, supplier: Int, buyer: Int) -> F64 {
+  (block, lane) = (buyer / lanes, buyer % lanes)
+  if buyer < 0 { return 0.0 }
+  row = @rows.get(supplier) else return 0.0
+  match row {
+    :amounts(codes) => {
+      if block >= codes.size or block >= @per_output.size { return 0.0 }
+      decimals.near(codes[block][lane]) * @per_output[block][lane]
+    }
+    :needs(blocks) => if block < blocks.size { blocks[block][lane] } else { 0.0 }
+  }
+}
+
+pub spec fn Needs.is_block(self, needs: Block, supplier: Int, block: Int) -> Bool {
+  every lane in 0..lanes {
+    identical(needs[lane], @near(supplier, block * lanes + lane))
+  }
+}
+
 // Returns the needs of a block of buyers, which may differ from `at`'s in their last three bits.
 inline fn Needs.block(self, supplier: Int, block: Int) -> Block {
+  claim @is_block(result, supplier, block)
+
   match @rows[supplier] {
     :amounts(blocks) => decode(blocks[block], @per_output[block])
     :needs(blocks) => blocks[block]
@@ -56,6 +78,10 @@ inline fn Needs.block(self, supplier: Int, block: Int) -> Block {
 }
 
 inline fn decode(codes: [Code; lanes], per_output: Block) -> Block {
+  claim every lane in 0..lanes {
+    identical(result[lane], decimals.near(codes[lane]) * per_output[lane])
+  }
+
   var wide = [u64(0); lanes], needs = [0.0; lanes]
   for lane in 0..lanes { wide[lane] = codes[lane] }
   for lane in 0..lanes { needs[lane] = decimals.near(wide[lane]) * per_output[lane] }
