@@ -256,11 +256,14 @@ simd fn best_of_group(needs: Needs, weights: [F64], start: Size, stride: Size) -
       row_weights[row] = weights[suppliers[row]]
     }
 
-    needs.fold_rows(suppliers, edit best, (edit largest, row, amounts) => {
+    needs.fold_rows(suppliers, edit best, (so_far, row, amounts) => {
+      var largest = copy so_far
       for lane in 0..lanes {
         weight = amounts[lane] * row_weights[row]
         largest[lane] = if weight > largest[lane] { weight } else { largest[lane] }
       }
+
+      largest
     })
 
     first += rows_together * stride

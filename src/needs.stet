@@ -3,7 +3,8 @@
 // The table is read a dozen times, at the speed of memory. So where a row's amounts have few
 // digits, as most published ones do, it keeps them as decimals in four bytes each, and loses
 // nothing.
-import parallel
+part upstream
+
 import ./decimals { Code }
 
 // Rows are padded with zeros to whole blocks of this many buyers.
@@ -113,91 +114,63 @@ pub inline fn Needs.visit_blocks(
 pub const rows_together = 4
 const blocks_ahead = 16
 
-// Calls `add` with each block of these suppliers' rows, and the total for that block.
+// Passes each block of these suppliers' rows to `add`, with the total for that block so far.
 pub inline fn Needs.fold_rows<T: Plain>(
   self,
   suppliers: [Int; rows_together],
   edit totals: [T],
-  add: fn(edit T, Int, Block),
+  add: fn(T, Int, Block) -> T,
 ) {
+  claim every block, total in totals {
+    identical(total, @fold_block(suppliers, block, (old totals)[block], add))
+  }
+
   (:amounts(a), :amounts(b), :amounts(c), :amounts(d)) = (
     @rows[suppliers[0]],
     @rows[suppliers[1]],
     @rows[suppliers[2]],
     @rows[suppliers[3]],
   ) else {
-    for block, edit total in totals {
-      for row in 0..rows_together { add(edit total, row, @block(suppliers[row], block)) }
-    }
-
+    for block, edit total in totals { total = @fold_block(suppliers, block, total, add) }
     return
   }
 
   size = totals.size
   (first, second, third, fourth) = (a[..size], b[..size], c[..size], d[..size])
   for block, per_output in @per_output[..size] {
-    var total = copy totals[block]
-    add(edit total, 0, stream(first, block, per_output))
-    add(edit total, 1, stream(second, block, per_output))
-    add(edit total, 2, stream(third, block, per_output))
-    add(edit total, 3, stream(fourth, block, per_output))
-    totals[block] = total
+    invariant every at, total in totals {
+      identical(
+        total,
+        if at < block {
+          @fold_block(suppliers, at, (old totals)[at], add)
+        } else {
+          (old totals)[at]
+        },
+      )
+    }
+
+    var total = add(totals[block], 0, stream(first, block, per_output))
+    total = add(total, 1, stream(second, block, per_output))
+    total = add(total, 2, stream(third, block, per_output))
+    totals[block] = add(total, 3, stream(fourth, block, per_output))
   }
+}
+
+// What `fold_rows` does to one block, for rows of any kind.
+inline fn Needs.fold_block<T: Plain>(
+  self,
+  suppliers: [Int; rows_together],
+  block: Int,
+  before: T,
+  add: fn(T, Int, Block) -> T,
+) -> T {
+  var total = add(before, 0, @block(suppliers[0], block))
+  total = add(total, 1, @block(suppliers[1], block))
+  total = add(total, 2, @block(suppliers[2], block))
+  add(total, 3, @block(suppliers[3], block))
 }
 
 inline fn stream(blocks: [[Code; lanes]], block: Int, per_output: Block) -> Block {
   blocks.prefetch(block + blocks_ahead)
   decode(blocks[block], per_output)
-}
-
-// Suppliers are shared among the cores in this many parts, whatever the number of cores.
-const part_count = 16
-
-// For each list of what the suppliers emit for a unit, returns what they emit for a unit of each
-// buyer's output. The lists share one pass over the table.
-pub fn Needs.upstream<n>(self, intensities: [[F64]; n]) -> List<List<F64>> {
-  part_size = max(@size().ceil_div(part_count), 64)
-  parts = parallel.filled_by(@size().ceil_div(part_size), part => {
-    @upstream_part(intensities, part * part_size, min((part + 1) * part_size, @size()))
-  })
-
-  parallel.filled_by(n, which => {
-    var sums = List.filled(@block_count(), [0.0; lanes])
-    for part in parts {
-      for block, edit sum in sums {
-        for lane in 0..lanes { sum[lane] += part[block][which][lane] }
-      }
-    }
-
-    List.filled_by(@size(), buyer => sums[buyer / lanes][buyer % lanes])
-  })
-}
-
-simd fn Needs.upstream_part<n>(
-  self,
-  intensities: [[F64]; n],
-  start: Size,
-  end: Size,
-) -> List<[Block; n]> {
-  var totals = List.filled(@block_count(), [[0.0; lanes]; n])
-  for first in start..end by rows_together {
-    // Past the end, the first row is read again with a weight of zero.
-    var suppliers = [first; rows_together], weights = [[0.0; n]; rows_together]
-    for row in 0..rows_together {
-      if first + row >= end { continue }
-      suppliers[row] = first + row
-      for which in 0..n { weights[row][which] = intensities[which][first + row] }
-    }
-
-    @fold_rows(suppliers, edit totals, (edit sums, row, needs) => {
-      for which in 0..n {
-        weight = weights[row][which]
-        for lane in 0..lanes {
-          sums[which][lane] = weight.mul_add(needs[lane], sums[which][lane])
-        }
-      }
-    })
-  }
-
-  totals
 }
