@@ -7,7 +7,7 @@ import math
 import parallel
 import ./lu
 import ./needs { Needs }
-import ./refinement { Solution }
+import ./refinement { Solution, are_tiers, is_solved }
 
 // The least by which purchases have to shrink at each tier. Loops that never die away can seem to,
 // by a rounding error, so "any amount" wouldn't do. This also bounds the error in a footprint.
@@ -36,6 +36,8 @@ pub type Economy {
   pub readonly scale: List<F64>,
   is_refined: Bool,
 }
+  claim are_tiers(@tiers, @direct, @needs)
+  claim if @is_refined { is_solved(@direct, @needs, @intensities) }
 
 pub fn Economy.new(
   take direct: List<F64>,
@@ -43,6 +45,11 @@ pub fn Economy.new(
   tier_count: TierCount = 1,
 ) -> Economy {
   require needs.size() == direct.size
+  claim if succeeds {
+    identical(result.direct, old direct)
+      and identical(result.needs, old needs)
+      and result.tiers.size == tier_count
+  }
 
   refined = if direct.size > most_for_exact {
     refinement.solve(direct, needs, tier_count)
@@ -53,7 +60,12 @@ pub fn Economy.new(
   is_refined = refined is not none
   solution = refined else solve_exactly(direct, needs)
   var tiers = solution.tiers
-  while tiers.size < tier_count { tiers.append(needs.upstream([tiers[tiers.size - 1]])) }
+  while tiers.size < tier_count {
+    invariant are_tiers(tiers, direct, needs) and tiers.size <= tier_count
+
+    tiers.append(needs.upstream([tiers[tiers.size - 1]]))
+  }
+
   Economy {
     direct,
     needs,
@@ -77,6 +89,10 @@ fn factor_exactly(needs: Needs) -> lu.Factors {
 
 // A times this solution's scale is smaller in every place, which shows that the loops die away.
 fn solve_exactly(direct: [F64], needs: Needs) -> Solution {
+  claim if succeeds {
+    result.tiers.size == 1 and identical(result.tiers[0], direct)
+  }
+
   factors = factor_exactly(needs)
 
   // A pivot is 1 less what comes back to its industry through the earlier ones. So the loops die

@@ -12,11 +12,44 @@ const tolerance = 1e-14
 // A usual table takes under ten, and this many take about a tenth as long as exact factors do.
 const most_rounds = 40
 
+// Whether the intensities are the direct emissions plus those upstream by some estimate, and are
+// the same as that estimate to 14 digits. Then each industry's equation holds.
+pub spec fn is_solved(direct: [F64], needs: Needs, intensities: [F64]) -> Bool {
+  any estimate: List<F64> { is_confirmed(direct, needs, intensities, estimate) }
+}
+
+spec fn is_confirmed(direct: [F64], needs: Needs, intensities: [F64], estimate: [F64]) -> Bool {
+  intensities.size == direct.size
+    and estimate.size == direct.size
+    and every at, intensity in intensities {
+      identical(intensity, direct[at] + needs.upstream_of(estimate, at))
+        and estimate[at].is_finite()
+        and (intensity - estimate[at]).abs() <= 1e-14 * estimate[at]
+    }
+}
+
+// Whether the first tier has the direct emissions, and each of the others is upstream of the last.
+pub spec fn are_tiers(tiers: [List<F64>], direct: [F64], needs: Needs) -> Bool {
+  tiers.size >= 1
+    and identical(tiers[0], direct)
+    and every at in 1..tiers.size { needs.is_upstream(tiers[at], tiers[at - 1]) }
+}
+
+// Nothing here depends on the rough factors, so a slip in those can only make this give up.
 pub fn solve(direct: [F64], needs: Needs, tier_count: Size) -> Solution? {
+  require needs.size() == direct.size, tier_count >= 1
+  claim if result is some(solution) { is_solved(direct, needs, solution.intensities) }
+  claim if result is some(solution) {
+    are_tiers(solution.tiers, direct, needs) and solution.tiers.size <= tier_count
+  }
+
   factors = try rough_lu.factor(needs)
   evidence = factors.solve_transposed(direct.map(_ => 1.0))
   var intensities = factors.solve_transposed(direct), tiers: List<List<F64>> = [direct]
   for round in 0..most_rounds {
+    invariant intensities.size == direct.size and are_tiers(tiers, direct, needs)
+    invariant round > 0 or tiers.size == 1
+
     // A pass over the table takes little longer with more lists.
     var upstream = if round == 0 {
       needs.upstream([intensities, evidence, direct])
@@ -27,11 +60,16 @@ pub fn solve(direct: [F64], needs: Needs, tier_count: Size) -> Solution? {
     }
 
     if round == 0 and not is_far_from_refusal(direct, evidence, upstream.remove(1)) { return none }
+    prove upstream.size >= 1 and needs.is_upstream(upstream[0], intensities)
+    prove upstream.size == 1
+      or (upstream.size == 2 and needs.is_upstream(upstream[1], tiers[tiers.size - 1]))
     tiers.append(upstream.split_off(1))
+    prove are_tiers(tiers, direct, needs)
 
     implied = List.filled_by(direct.size, at => direct[at] + upstream[0][at])
     shortfalls = List.filled_by(direct.size, at => implied[at] - intensities[at])
     if is_settled(intensities, shortfalls) {
+      prove is_confirmed(direct, needs, implied, intensities)
       tiers.truncate(tier_count)
       return Solution { intensities: implied, scale: evidence.map(weight => 1.0 / weight), tiers }
     }
@@ -43,6 +81,11 @@ pub fn solve(direct: [F64], needs: Needs, tier_count: Size) -> Solution? {
 }
 
 fn is_settled(intensities: [F64], shortfalls: [F64]) -> Bool {
+  require shortfalls.size == intensities.size
+  claim result == every at, intensity in intensities {
+    intensity.is_finite() and shortfalls[at].abs() <= 1e-14 * intensity
+  }
+
   for at, intensity in intensities {
     if not (intensity.is_finite() and shortfalls[at].abs() <= tolerance * intensity) {
       return false

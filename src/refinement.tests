@@ -1,7 +1,7 @@
 import math
 import random
 import ./byte_tiles { side }
-import ./examples
+import ./examples { Storage }
 import ./plain
 
 // Every industry spends `share` of its output, most of it at a few suppliers.
@@ -51,6 +51,33 @@ test "the rough factors alone are right to a percent" {
   for at, expected in plain_intensities(direct, table) {
     expect rough[at].is_near(expected, 0.01 * expected)
   }
+}
+
+test "four-byte rows with unequal outputs give good factors, and the plain answers" {
+  set_time_limit(120s)
+  var rng = random.new(6)
+  table = examples.uneven_table(side + 70, 0.8, edit rng)
+  needs = table.stored(each(Storage.four_bytes, :mixed))
+  direct = table.outputs.map(_ => rng.float())
+  expected = plain_intensities(direct, table.rows())
+  factors = rough_lu.factor(needs) else panic("the pivots are positive")
+  for at, rough in factors.solve_transposed(direct) {
+    expect rough.is_near(expected[at], 0.01 * expected[at])
+  }
+
+  solution = solve(direct, needs, 1) else panic("it gave up")
+  plain.expect_within_tolerance(solution.intensities, expected)
+}
+
+// At first, this industry's shortfall is too small for an F32 beside the others'.
+test "an industry that's cut off, and far cleaner than the rest, is corrected too" {
+  var rng = random.new(7)
+  var table = uneven_table(40, 0.8, edit rng)
+  for edit row in table { row[0] = 0.0 }
+  table[0][0] = 0.9
+  direct = List.filled_by(40, at => if at == 0 { 1e-80 } else { rng.float() })
+  solution = solve(direct, examples.needs_of(table), 1) else panic("it gave up")
+  expect solution.intensities[0].is_near(1e-79, 1e-91)
 }
 
 test "an industry with tiny emissions behind it, or none, is as exact as any other" {

@@ -6,12 +6,16 @@ import parallel
 // Suppliers are shared among the cores in this many parts, whatever the number of cores.
 const part_count = 16
 
-// Whether each of the sums is that of every supplier's intensity times the buyer's need of it.
-pub spec fn Needs.is_upstream(self, sums: [F64], intensities: [F64]) -> Bool {
+// The sum of every supplier's intensity times the buyer's need of it.
+pub spec fn Needs.upstream_of(self, intensities: [F64], buyer: Int) -> F64 {
+  opaque
   part_size = max(@rows.size.ceil_div(part_count), 64)
-  sums.size == @rows.size and every buyer, sum in sums {
-    identical(sum, @sum_of_parts(intensities, buyer, part_size, @rows.size.ceil_div(part_size)))
-  }
+  @sum_of_parts(intensities, buyer, part_size, @rows.size.ceil_div(part_size))
+}
+
+pub spec fn Needs.is_upstream(self, sums: [F64], intensities: [F64]) -> Bool {
+  sums.size == @rows.size
+    and every buyer, sum in sums { identical(sum, @upstream_of(intensities, buyer)) }
 }
 
 // A sum of floats depends on its order, so these go by the same parts as the code.
