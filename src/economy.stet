@@ -7,7 +7,7 @@ import math
 import parallel
 import ./lu
 import ./needs { Needs }
-import ./refinement { Solution, are_tiers, is_solved }
+import ./refinement { Solution, are_tiers, dies_away_quickly, is_solved }
 
 // The least by which purchases have to shrink at each tier. Loops that never die away can seem to,
 // by a rounding error, so "any amount" wouldn't do. This also bounds the error in a footprint.
@@ -36,8 +36,18 @@ pub type Economy {
   pub readonly scale: List<F64>,
   is_refined: Bool,
 }
-  claim are_tiers(@tiers, @direct, @needs)
+  // There's no way to accept a table without evidence, for every industry, that its loops die away.
+  claim if @is_refined { dies_away_quickly(@direct, @needs) } else { dies_away(@needs, @scale) }
+  claim @needs.size() == @direct.size and are_tiers(@tiers, @direct, @needs)
   claim if @is_refined { is_solved(@direct, @needs, @intensities) }
+
+// Whether making `scale` of each industry's output takes less than that of every one, by a
+// millionth. Any spending is under some multiple of `scale`, and so shrinks at each tier.
+spec fn dies_away(needs: Needs, scale: [F64]) -> Bool {
+  scale.size == needs.size() and every supplier, amount in scale {
+    amount > 0.0 and needs.sold_for(supplier, scale) <= (1.0 - 1e-6) * amount
+  }
+}
 
 pub fn Economy.new(
   take direct: List<F64>,
@@ -89,6 +99,7 @@ fn factor_exactly(needs: Needs) -> lu.Factors {
 
 // A times this solution's scale is smaller in every place, which shows that the loops die away.
 fn solve_exactly(direct: [F64], needs: Needs) -> Solution {
+  claim if succeeds { dies_away(needs, result.scale) }
   claim if succeeds {
     result.tiers.size == 1 and identical(result.tiers[0], direct)
   }
@@ -121,10 +132,39 @@ fn solve_exactly(direct: [F64], needs: Needs) -> Solution {
 // Checks the evidence against the table itself. These sums have no negative terms, so unlike a
 // pivot they can't lose their digits by cancellation.
 fn shrinks(needs: Needs, scale: [F64]) -> Bool {
+  require scale.size == needs.size()
+  claim result == dies_away(needs, scale)
+
   parallel
     .filled_by(scale.size, supplier => {
-      row = List.filled_by(scale.size, buyer => needs.at(supplier, buyer))
-      scale[supplier] > 0.0 and math.dot(row, scale) <= (1.0 - least_decay) * scale[supplier]
+      scale[supplier] > 0.0
+        and needs.sales(supplier, scale) <= (1.0 - least_decay) * scale[supplier]
     })
     .all(is_smaller => is_smaller)
+}
+
+// Whether `solve_exactly` would accept every table that refinement does. The build works this out
+// from the constants of both, so none of them can be changed too far unnoticed.
+const margins_are_safe: Bool = check_margins()
+
+pub proof fn refinement_accepts_no_more() { claim margins_are_safe }
+
+// `shrinks` passes if the average tier of each industry's sales is under 1 / `least_decay`. The
+// weights that refinement found put a limit on the sales in each tier, and so on that average.
+fn check_margins() -> Bool {
+  // No table is this large, and its sums' rounding errors would be smaller than this.
+  (industry_count, rounding) = (1e9, 1e-6)
+  passed_on = refinement.most_passed_on + rounding
+  tier_sum = 1.0 / (1.0 - passed_on)
+
+  // For a unit spent on every industry, none sells more than `first * passed_on^k` after k tiers.
+  // Each sells at least a unit in all, so tiers past `cut` add at most `tail` to the average.
+  first = industry_count * refinement.most_weight
+  cut = 0.5 / least_decay
+  tail = first * passed_on.pow(cut) * (cut + tier_sum) * tier_sum
+
+  // These bound the two sums in the test for overflow.
+  outputs = industry_count * first * tier_sum
+  largest = max(refinement.most_direct * outputs, most_spending) * outputs * tier_sum
+  passed_on < 1.0 and cut + tail < 0.9 / least_decay and largest.is_finite()
 }

@@ -39,6 +39,8 @@ pub fn Needs.size(self) -> Size { @rows.size }
 pub fn Needs.block_count(self) -> Size { @per_output.size }
 
 pub fn Needs.at(self, supplier: Int, buyer: Int) -> F64 {
+  claim identical(result, @exact(supplier, buyer))
+
   match @rows[supplier] {
     :amounts(codes) => {
       code = codes[buyer / lanes][buyer % lanes]
@@ -46,6 +48,43 @@ pub fn Needs.at(self, supplier: Int, buyer: Int) -> F64 {
     }
     :needs(blocks) => blocks[buyer / lanes][buyer % lanes]
   }
+}
+
+// A need is the amount in the file over the buyer's output.
+spec fn Needs.exact(self, supplier: Int, buyer: Int) -> F64 {
+  if buyer < 0 { return 0.0 }
+  row = @rows.get(supplier) else return 0.0
+  match row {
+    :amounts(blocks) => {
+      codes = blocks.get(buyer / lanes) else return 0.0
+      code = codes[buyer % lanes]
+      if code == 0 { 0.0 } else { decimals.exact(code) / (@outputs.get(buyer) else 0.0) }
+    }
+    :needs(blocks) => {
+      block = blocks.get(buyer / lanes) else return 0.0
+      block[buyer % lanes]
+    }
+  }
+}
+
+// What the supplier has to sell for the buyers to make these outputs.
+pub spec fn Needs.sold_for(self, supplier: Int, outputs: [F64]) -> F64 {
+  output = outputs.last() else return 0.0
+  buyer = outputs.size - 1
+  @sold_for(supplier, outputs[..buyer]) + @exact(supplier, buyer) * output
+}
+
+pub fn Needs.sales(self, supplier: Int, outputs: [F64]) -> F64 {
+  claim identical(result, @sold_for(supplier, outputs))
+
+  var sum = 0.0
+  for buyer, output in outputs {
+    invariant identical(sum, @sold_for(supplier, outputs[..buyer]))
+
+    sum += @at(supplier, buyer) * output
+  }
+
+  sum
 }
 
 // A need as the vectors see it.

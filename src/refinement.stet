@@ -12,6 +12,27 @@ const tolerance = 1e-14
 // A usual table takes under ten, and this many take about a tenth as long as exact factors do.
 const most_rounds = 40
 
+// A table is left to the exact solver unless it's well inside these margins.
+pub const most_passed_on = 0.999
+pub const most_weight = 1e30
+pub const most_direct = 1e100
+
+// Whether the industries have weights by which every one of them buys less than it makes. Any
+// spending then shrinks at each tier, whichever loops it goes round.
+pub spec fn dies_away_quickly(direct: [F64], needs: Needs) -> Bool {
+  any weights: List<F64> { is_evidence(direct, needs, weights) }
+}
+
+spec fn is_evidence(direct: [F64], needs: Needs, weights: [F64]) -> Bool {
+  weights.size == direct.size and every buyer, weight in weights {
+    is_within_margins(direct[buyer], weight, needs.upstream_of(weights, buyer))
+  }
+}
+
+spec fn is_within_margins(direct: F64, weight: F64, bought: F64) -> Bool {
+  1.0 <= weight <= most_weight and bought <= most_passed_on * weight and direct <= most_direct
+}
+
 // Whether the intensities are the direct emissions plus those upstream by some estimate, and are
 // the same as that estimate to 14 digits. Then each industry's equation holds.
 pub spec fn is_solved(direct: [F64], needs: Needs, intensities: [F64]) -> Bool {
@@ -38,6 +59,7 @@ pub spec fn are_tiers(tiers: [List<F64>], direct: [F64], needs: Needs) -> Bool {
 // Nothing here depends on the rough factors, so a slip in those can only make this give up.
 pub fn solve(direct: [F64], needs: Needs, tier_count: Size) -> Solution? {
   require needs.size() == direct.size, tier_count >= 1
+  claim if result is not none { dies_away_quickly(direct, needs) }
   claim if result is some(solution) { is_solved(direct, needs, solution.intensities) }
   claim if result is some(solution) {
     are_tiers(solution.tiers, direct, needs) and solution.tiers.size <= tier_count
@@ -48,7 +70,7 @@ pub fn solve(direct: [F64], needs: Needs, tier_count: Size) -> Solution? {
   var intensities = factors.solve_transposed(direct), tiers: List<List<F64>> = [direct]
   for round in 0..most_rounds {
     invariant intensities.size == direct.size and are_tiers(tiers, direct, needs)
-    invariant round > 0 or tiers.size == 1
+    invariant if round == 0 { tiers.size == 1 } else { is_evidence(direct, needs, evidence) }
 
     // A pass over the table takes little longer with more lists.
     var upstream = if round == 0 {
@@ -60,6 +82,7 @@ pub fn solve(direct: [F64], needs: Needs, tier_count: Size) -> Solution? {
     }
 
     if round == 0 and not is_far_from_refusal(direct, evidence, upstream.remove(1)) { return none }
+    prove is_evidence(direct, needs, evidence)
     prove upstream.size >= 1 and needs.is_upstream(upstream[0], intensities)
     prove upstream.size == 1
       or (upstream.size == 2 and needs.is_upstream(upstream[1], tiers[tiers.size - 1]))
@@ -95,13 +118,16 @@ fn is_settled(intensities: [F64], shortfalls: [F64]) -> Bool {
   true
 }
 
-// Whether the exact solver is sure to accept the table. Weighted by `evidence`, purchases then
-// shrink by a thousandth at each tier. Even between weights that are 10^30 apart, and over 10^6
-// industries, that leaves next to nothing after 10^5 tiers, where a refusal takes an average of
-// 10^6. Nor can anything overflow.
+// Whether the exact solver is sure to accept the table. `economy.margins_are_safe` shows why.
 fn is_far_from_refusal(direct: [F64], evidence: [F64], upstream: [F64]) -> Bool {
+  require direct.size == evidence.size, upstream.size == evidence.size
+  claim result
+    == every at, weight in evidence { is_within_margins(direct[at], weight, upstream[at]) }
+
   for at, weight in evidence {
-    if not (1.0 <= weight <= 1e30 and upstream[at] <= 0.999 * weight and direct[at] <= 1e100) {
+    if not (1.0 <= weight <= most_weight
+        and upstream[at] <= most_passed_on * weight
+        and direct[at] <= most_direct) {
       return false
     }
   }
