@@ -1,5 +1,5 @@
 import random
-import ./examples
+import ./examples { Storage }
 
 fn economy_of(needs: List<List<F64>>) -> Economy {
   Economy.new(List.filled(needs.size, 1.0), examples.needs_of(needs))
@@ -92,4 +92,85 @@ test "a large table that's near the limit is left to the exact solver" {
   expect economy_of(spending_share(1.0, size, 2)) fails :endless_loop(_)
   economy = economy_of(spending_share(0.99999, size, 2))
   expect not economy.is_refined and economy.intensities.all(kg => kg.is_near(1e5, 1e-3))
+}
+
+// Returns a table, and a group of its industries in which each tier passes on exactly `gain`. The
+// others sell to the group or buy from it, but not both, and their own loops die away quickly.
+// Each industry counts its money in a unit of its own, which changes no loop's gain.
+fn hidden_loop(size: Size, gain: F64, edit rng: random.Rng) -> (List<List<F64>>, List<Int>) {
+  var order = List.filled_by(size, at => at), needs = List.filled(size, List.filled(size, 0.0))
+  rng.shuffle(edit order)
+  start = rng.below(size)
+  end = start + 1 + rng.below(min(size - start, 6))
+  for buyer in 0..size {
+    for supplier in buyer..size {
+      is_inside = start <= buyer and supplier < end
+      if not is_inside {
+        needs[order[supplier]][order[buyer]] = 0.5 * rng.float() / F64(size)
+      }
+    }
+  }
+
+  group = order[start..end]
+  within = spending_share(gain, group.size, rng.below(1000))
+  for row, supplier in group {
+    for column, buyer in group { needs[supplier][buyer] = within[row][column] }
+  }
+
+  spread = [1, 1, 4, 60][rng.below(4)]
+  units = order.map(_ => 2.0.powi(rng.below(spread)))
+  for supplier, edit row in needs {
+    for buyer, edit need in row { need *= units[supplier] / units[buyer] }
+  }
+
+  (needs, group)
+}
+
+test "both solvers judge a hidden loop by its gain, and refinement is the stricter" (seed: u32) {
+  var rng = random.new(seed)
+  gain = each(0.5, 0.99, 0.9989, 0.9991, 0.99999, 1.0 - 1e-7, 1.0, 1.0 + 1e-9, 1.001, 3.0)
+  (table, group) = hidden_loop(1 + rng.below(20), gain, edit rng)
+  needs = examples.needs_of(table)
+  direct = table.map(_ => F64(rng.below(2)))
+  if gain <= 0.99999 {
+    expect solve_exactly(direct, needs) succeeds
+  } else {
+    expect group.has(refused_industry(direct, needs) else -1)
+  }
+
+  // Weights can't show that purchases shrink faster than they do.
+  if gain > 0.999 { expect refinement.solve(direct, needs, 1) is none }
+}
+
+fn refused_industry(direct: [F64], needs: Needs) -> Int? {
+  _ = Economy.new(direct, needs) catch refusal {
+    return if refusal is :endless_loop(industry) { industry } else { none }
+  }
+
+  none
+}
+
+// No money reaches the loop from the other industries, and it emits nothing.
+test "one endless loop among a large table's four-byte rows is refused" {
+  set_time_limit(120s)
+  var rng = random.new(3)
+  var table = examples.uneven_table(most_for_exact + 1, 0.5, edit rng)
+  (a, b) = each((0, 1), (17, 250), (most_for_exact, most_for_exact))
+  for industry in [a, b] {
+    table.amounts[industry].fill(0)
+    table.outputs[industry] = 1e7
+  }
+
+  (table.amounts[a][b], table.amounts[b][a]) = (10_000_000, 10_000_000)
+  direct = List.filled_by(table.outputs.size, at => F64(Int(at != a and at != b)))
+  expect [a, b].has(refused_industry(direct, table.stored(Storage.four_bytes)) else -1)
+}
+
+test "evidence that fails for just one industry is turned down" {
+  needs = examples.needs_of([[0.5, 0.25], [0.25, 0.5]])
+  expect shrinks(needs, [1.0, 1.0]) and shrinks(needs, [1.0, 1.99])
+  expect not shrinks(
+    needs,
+    each([1.0, 2.0], [2.0, 1.0], [0.0, 0.0], [-1.0, -1.0], [1.0, F64.nan()]),
+  )
 }
