@@ -105,3 +105,49 @@ test "the quick reader lets no damage through" (seed: u32) {
     _ = is_read_quickly(examples.damaged(any_table(edit rng), edit rng), 1 + rng.below(300))
   }
 }
+
+// The tables above fit in one block. This one has several, with its rows and columns in any order.
+test "both readers put each cell of a wide table in its place" (seed: u32, count: u8) {
+  var rng = random.new(seed)
+  size = 1 + count % 70
+  outputs = List.filled_by(size, at => if at % 19 == 18 { 1e250 } else { 1.0 + 1e6 * rng.float() })
+  cells = outputs.map(_ => {
+    is_long = rng.below(4) == 0
+    outputs.map(output => if output > 1e200 and not is_long {
+      ""
+    } else {
+      any_cell(is_long, edit rng)
+    })
+  })
+
+  var buyers = List.filled_by(size, at => at), suppliers = List.filled_by(size, at => at)
+  if rng.below(2) == 0 { rng.shuffle(edit buyers) }
+  rng.shuffle(edit suppliers)
+  rows = suppliers.map(row => "I{row},{buyers.map(buyer => cells[row][buyer]).join(",")}")
+  text = "supplier,{buyers.map(buyer => "I{buyer}").join(",")}\n{rows.join("\n")}"
+  lines = List.filled_by(size, at => "I{at},{outputs[at]},1")
+  listed = listing.read("industry,output,emissions_kg\n{lines.join("\n")}")
+
+  expected = cells.map(row => List.filled_by(size, buyer => {
+    (row[buyer].trim().to_float() else 0.0) / outputs[buyer]
+  }))
+
+  sizes = Sizes { file: text.size, piece: 1 + rng.below(5000), read: 1 + rng.below(1000) }
+  quick = read_quickly(sizes, (at, edit into) => examples.read_at(text, at, edit into), listed)
+  expect examples.rows_of(quick) == expected
+  expect examples.rows_of(read(text, listed, sizes.piece)) == expected
+}
+
+// The vectors read the first four forms, and leave the others. The last may be too long for a code.
+fn any_cell(is_long: Bool, edit rng: random.Rng) -> Text {
+  digits = rng.below(10.pow(1 + rng.below(7)))
+  match rng.below(if is_long { 7 } else { 6 }) {
+    0 => ""
+    1 => "{digits}"
+    2 => (F64(digits) / 1000.0).to_fixed(3)
+    3 => "{digits}e-0{rng.below(10)}"
+    4 => "{digits}e{rng.below(5)}"
+    5 => " {digits} "
+    else => "{rng.float()}"
+  }
+}

@@ -55,6 +55,14 @@ def check_totals(table):
     return figures
 
 
+def upstream(rates):
+    """Returns what each industry's suppliers emit for a unit of its output, at these rates."""
+    return [
+        sum(map(operator.mul, rates[buyer::-1] + rates[:buyer:-1], amounts)) / outputs[buyer]
+        for buyer in range(size)
+    ]
+
+
 def chain_kg(budget, chain):
     flow = budget[chain[0]]
     for buyer, supplier in zip(chain, chain[1:]):
@@ -93,13 +101,21 @@ start = time.monotonic()
 report = run()
 print(f"{size} industries and {len(budgets)} departments in {time.monotonic() - start:.1f} s")
 
+tier_rates = [list(map(operator.truediv, emissions, outputs))]
+while len(tier_rates) < 5:
+    tier_rates.append(upstream(tier_rates[-1]))
+
 _, summary, *sections = report.split("\n\n")
 assert len(sections) == 3 * len(budgets)
 for at, (budget, figures) in enumerate(zip(budgets, check_totals(summary))):
     title, tiers, chains = sections[3 * at : 3 * at + 3]
     assert title == f"== D{at} =="
     assert figures[2] == sum(whole[industry] * amount for industry, amount in budget.items()), title
-    assert check_totals(tiers)[-1] == figures, title
+    *by_tier, all_tiers = check_totals(tiers)
+    assert all_tiers == figures and len(by_tier) == len(tier_rates) + 1, title
+    for (_, _, kg), rates in zip(by_tier, tier_rates):
+        expected = sum(rates[industry] * amount for industry, amount in budget.items())
+        assert abs(kg - expected) < 1.002, title
 
     *listed, remainder, total = rows(chains)
     assert [sum(int(row[0]) for row in listed), int(remainder[0]), int(total[0])] == figures, title

@@ -25,6 +25,13 @@ expect_exit 0 "$PROGRAM" industries purchases spending
 expect_text out '1,050     2  Steel <- Power'
 expect_text out '2,800        Total'
 
+# A pipe can only be read once, so it goes to the plain readers, and gives the same report.
+cp out from_files
+expect_exit 0 sh -c 'cat purchases | "$PROGRAM" industries /dev/stdin spending'
+cmp out from_files
+expect_exit 0 sh -c 'cat spending | "$PROGRAM" industries purchases /dev/stdin'
+cmp out from_files
+
 printf 'supplier,Steel,Power\nSteel,0,400\nPower,50,0\n' > endless
 expect_exit 1 "$PROGRAM" industries endless spending
 expect_text err 'never die away'
