@@ -1,4 +1,6 @@
 // Short decimals, kept exactly in four bytes each, and read from text with vectors.
+part window
+
 import masks
 
 // The digits, as a whole number, and below them six bits for the power of ten.
@@ -157,89 +159,4 @@ simd fn read_windows(windows: [u8], edit blocks: List<[Code; lanes]>) {
       )
     }
   }
-}
-
-const each_byte: u32 = 0x0101_0101
-const all_bits = u32.max_value()
-
-// Reads the last `size` of 16 bytes, which are given as four little-endian words. It has no loops,
-// and each `if` only picks a value, so that it can run in a vector's lane.
-inline fn read_window(first: u32, second: u32, third: u32, last: u32, size: u32) -> Code {
-  a = digits_in(first, size, 12)
-  b = digits_in(second, size, 8)
-  c = digits_in(third, size, 4)
-  d = digits_in(last, size, 0)
-
-  // An exponent is the whole of the last word. What comes before it is `far near high low`.
-  marker = (d | 0x20) <<% 16
-  is_negative = marker == (u32('e' ^ 0x10) << 16) | (u32('-' ^ '0') << 24)
-  has_exponent = is_negative | (marker == (u32('e' ^ 0x10) << 16) | (u32('+' ^ '0') << 24))
-  exponent = if has_exponent { d >> 16 } else { 0 }
-  far = if has_exponent { 0 } else { a }
-  near = if has_exponent { a } else { b }
-  high = if has_exponent { b } else { c }
-  low = if has_exponent { c } else { d }
-
-  // A point has bit 4 set, which no digit has. With no point, there are 128 bits after it.
-  var after = bits_after_point(far)
-  after = bits_after_point(near) + (if has_no_point(near) { after } else { 0 })
-  after = bits_after_point(high) + (if has_no_point(high) { after } else { 0 })
-  after = bits_after_point(low) + (if has_no_point(low) { after } else { 0 })
-  point = (u32('.' ^ '0') << 24) >> Int(after & 24)
-  through_point = all_bits >> Int(after & 24)
-  low_digits = if after < 32 { low ^ point } else { low }
-  high_digits = if after / 32 == 1 { high ^ point } else { high }
-  near_digits = if after / 32 == 2 { near ^ point } else { near }
-  far_digits = if after / 32 == 3 { far ^ point } else { far }
-
-  // If it's among the last eight bytes, the digits before it move up to close the gap. Only zeros
-  // may be left in front of those eight.
-  low_moved = if after < 32 { through_point } else { 0 }
-  high_moved = if after < 32 { all_bits } else if after < 64 { through_point } else { 0 }
-  ones = (low & ~low_moved) | (((low <<% 8) | (high >> 24)) & low_moved)
-  myriads = (high & ~high_moved) | (((high <<% 8) | (near >> 24)) & high_moved)
-  false_point =
-    (if after < 32 { low_digits } else { high_digits }) & (u32(0xff00_0000) >> Int(after & 24))
-  leftover = far_digits | (if after < 64 { (near <<% 8) | false_point } else { near_digits })
-
-  number = whole_number(myriads) * 10_000 + whole_number(ones)
-  magnitude = i32(10 * (exponent & 0xff) + (exponent >> 8))
-  places = i32((after / 8) % 16)
-  power = u32.wrap((if is_negative { -magnitude } else { magnitude }) - places - least_exponent)
-
-  symbols: u32 = (if has_exponent { 4 } else { 0 }) + (if after < 128 { 1 } else { 0 })
-  faults = leftover
-    | non_digits(ones)
-    | non_digits(myriads)
-    | non_digits(exponent)
-    | (size / window_size)
-    | (number / digits_limit)
-    | (power >> exponent_bits)
-    | (if size == symbols { size } else { 0 })
-
-  code = if number == 0 { 0 } else { (number <<% exponent_bits) | power }
-  if faults == 0 { code } else { unread }
-}
-
-// Turns a word's digits into their values, and whatever came before the cell into leading zeros.
-// The word is followed by `later` bytes of the window.
-inline fn digits_in(word: u32, size: u32, later: u32) -> u32 {
-  partial = (word ^ ('0' * each_byte)) & ~(all_bits >> Int(8 * (size % 4)))
-  if size >= later + 4 { word ^ ('0' * each_byte) } else if size >= later { partial } else { 0 }
-}
-
-inline fn has_no_point(digits: u32) -> Bool { digits & (0x10 * each_byte) == 0 }
-
-inline fn bits_after_point(digits: u32) -> u32 {
-  u32((digits & (0x10 * each_byte)).leading_zeros())
-}
-
-// Returns 0 unless a byte is above 9.
-inline fn non_digits(bytes: u32) -> u32 { ((bytes +% 6 * each_byte) | bytes) & (0xf0 * each_byte) }
-
-// Joins four digits, one to a byte. Each product adds neighbors, and what it carries out isn't
-// used.
-inline fn whole_number(digits: u32) -> u32 {
-  twos = ((digits *% (1 + (10 << 8))) >> 8) & 0xff_00ff
-  (twos *% (1 + (100 << 16))) >> 16
 }
