@@ -165,11 +165,14 @@ fn split_tier(total: Mass, chains: [Chain], doubt_kg: F64) -> Tier {
 // Returns the listed chains of all the tiers, heaviest first.
 pub fn Footprint.chains(self) -> List<ListedChain> {
   claim result.sum(chain => chain.kg) + @tiers.sum(tier => tier.remainder) == @total
+  claim is_permutation(result, @tiers.flat_map(tier => tier.chains))
+  claim every at in 1..result.size { result[at - 1].kg >= result[at].kg }
 
   var all = List<ListedChain>()
   for at, tier in @tiers {
     invariant all.sum(chain => chain.kg) + @tiers[..at].sum(done => done.remainder)
       == @tiers[..at].sum(done => done.total)
+    invariant all == @tiers[..at].flat_map(done => done.chains)
 
     all.extend(tier.chains)
   }

@@ -1,3 +1,4 @@
+import random
 import ./economy { Economy }
 import ./examples
 import ./footprint as tracing
@@ -48,6 +49,45 @@ test "the whole layout" {
     (no industry given)      0.50
 
     """
+}
+
+// Returns a table's lines after its header, with one space between words and no commas.
+fn lines_of(table: Str) -> List<Text> {
+  table.lines()[1..].map(line => line.replace(",", "").words().list().join(" "))
+}
+
+test "each department's own spending is on the page, and all of it" (seed: u16) {
+  var rng = random.new(seed)
+  departments = List.filled_by(2 + rng.below(4), team => Department {
+    name: "D{team}",
+    covered: List.filled_by(rng.below(3), industry => {
+      Order { industry, amount: Money.units(rng.below(1_000_000)) }
+    }),
+    uncovered: List.filled_by(rng.below(30), at => {
+      Expense { industry: "U{team}-{at}", amount: Money.units(10_000 * at + rng.below(10_000)) }
+    }),
+  })
+
+  parts = report_on(departments).split_text("\n== ").list()
+  summary = lines_of(parts[0].split_text("\n\n").list()[1])
+  expect parts.size == departments.size + 1 and summary.size == departments.size + 1
+
+  var all_covered: Money = 0, all_uncovered: Money = 0
+  for at, department in departments {
+    covered = department.covered.sum(order => order.amount)
+    uncovered = department.uncovered.sum(expense => expense.amount)
+    expect summary[at].starts_with("D{at} {covered} {uncovered} ")
+    all_covered += covered
+    all_uncovered += uncovered
+
+    // The title, the tiers and the chains come first. The expenses were made smallest first.
+    tables = parts[at + 1].split_text("\n\n").list()
+    expect tables[0] == "D{at} =="
+    expect tables[3..].flat_map(table => lines_of(table))
+      == department.uncovered.reversed().map(expense => "{expense.industry} {expense.amount}")
+  }
+
+  expect summary[departments.size].starts_with("All departments {all_covered} {all_uncovered} ")
 }
 
 test "a name can't add a line to the report, or move the cursor" {
