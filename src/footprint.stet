@@ -37,6 +37,7 @@ spec fn is_footprint_of(
   Mass.of(budgets.weight_of(budget, economy.intensities)) is some(total)
     and is_split_of(footprint, total, tier_kgs)
     and lists_each_once(footprint.tiers, found)
+    and weighs_each(footprint.tiers, total, tier_kgs, found)
 }
 
 spec fn is_split_of(footprint: Footprint, total: Mass, tier_kgs: [F64]) -> Bool {
@@ -56,6 +57,20 @@ spec fn lists_each_once(tiers: [Tier], found: [Chain]) -> Bool {
 spec fn lists_just(tier: Tier, chains: [Chain]) -> Bool {
   tier.chains.size == chains.size
     and every at, chain in chains { tier.chains[at].industries == chain.industries }
+}
+
+// Whether each tier's kilograms are shared out by the weights of its own chains.
+spec fn weighs_each(tiers: [Tier], total: Mass, tier_kgs: [F64], found: [Chain]) -> Bool {
+  masses = total.split(tier_kgs)
+  tiers.size == masses.size and every at, tier in tiers {
+    in_tier = found.filter(chain => min(chain.industries.size, masses.size) == at + 1)
+    has_shares(tier, masses[at].split(in_tier.map(chain => chain.kg), 1e-8 * F64(total.kg)))
+  }
+}
+
+spec fn has_shares(tier: Tier, shares: [Mass]) -> Bool {
+  shares.size == tier.chains.size + 1
+    and every at, chain in tier.chains { chain.kg == shares[at].kg }
 }
 
 // Returns a footprint for each department, which lists at most `chain_count` chains.
@@ -103,6 +118,10 @@ pub fn trace_all(
   }
 
   prove every at, footprint in footprints {
+    weighs_each(footprint.tiers, totals[at], tiers.map(tier => tier[at]), finder.find(spent[at]))
+  }
+
+  prove every at, footprint in footprints {
     is_footprint_of(footprint, spent[at], economy, finder.find(spent[at]))
   }
 
@@ -130,7 +149,7 @@ fn count_kilograms(kgs: [F64]) -> List<Mass> {
 fn split_footprint(total: Mass, tier_kgs: [F64], chains: [Chain]) -> Footprint {
   proved require every chain in chains { chain.industries.size >= 1 }
   claim result.total == total.kg and is_split_of(result, total, tier_kgs)
-  claim lists_each_once(result.tiers, chains)
+  claim lists_each_once(result.tiers, chains) and weighs_each(result.tiers, total, tier_kgs, chains)
 
   masses = total.split(tier_kgs)
   var tiers = List<Tier>()
@@ -143,6 +162,11 @@ fn split_footprint(total: Mass, tier_kgs: [F64], chains: [Chain]) -> Footprint {
       lists_just(tier, chains.filter(chain => min(chain.industries.size, masses.size) == done + 1))
     }
 
+    invariant every done, tier in tiers {
+      own = chains.filter(chain => min(chain.industries.size, masses.size) == done + 1)
+      has_shares(tier, masses[done].split(own.map(chain => chain.kg), tolerance * F64(total.kg)))
+    }
+
     in_tier = chains.filter(chain => min(chain.industries.size, masses.size) == at + 1)
     tiers.push(split_tier(tier_mass, in_tier, tolerance * F64(total.kg)))
   }
@@ -152,6 +176,7 @@ fn split_footprint(total: Mass, tier_kgs: [F64], chains: [Chain]) -> Footprint {
 
 fn split_tier(total: Mass, chains: [Chain], doubt_kg: F64) -> Tier {
   claim result.total == total.kg and lists_just(result, chains)
+  claim has_shares(result, total.split(chains.map(chain => chain.kg), doubt_kg))
 
   masses = total.split(chains.map(chain => chain.kg), doubt_kg)
   var listed = List<ListedChain>()

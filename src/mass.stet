@@ -15,9 +15,16 @@ pub type Mass { pub readonly grams: Grams, pub readonly kg: Kilograms }
 // Whether `kg` is `grams` rounded up or down.
 pub spec fn is_rounded(kg: Int, grams: Int) -> Bool { grams - 1000 < 1000 * kg < grams + 1000 }
 
+// Whether `grams` is `kg` to the nearest gram, as far as a float can tell.
+spec fn is_in_grams(grams: Grams, kg: F64) -> Bool {
+  (F64(grams) - 1000.0 * kg).abs() <= 0.501 + 1e-12 * kg
+}
+
 // Rounds to the nearest kilogram, or returns none if the figure is out of range.
 pub fn Mass.of(kg: F64) -> Mass? {
   claim if result is some(mass) { mass.grams - 500 < 1000 * mass.kg <= mass.grams + 500 }
+  claim if 0.0 <= kg <= 1e15 { result is some(mass) and is_in_grams(mass.grams, kg) }
+  claim if not (-0.001 < kg < 1.001e15) { result is none }
 
   grams = try (1000.0 * kg).round().to_int(0, 1000 * max_kg)
   Mass { grams, kg: (grams + 500) / 1000 }
@@ -28,17 +35,39 @@ pub fn Mass.of(kg: F64) -> Mass? {
 pub fn Mass.split(self, parts: [F64], doubt_kg: F64 = 0.0) -> List<Mass> {
   claim result.size == parts.size + 1
   claim result.sum(part => part.kg) == @kg
+  claim every at in 0..parts.size {
+    result[at].grams == grams_of(parts[..at + 1], @grams) - grams_of(parts[..at], @grams)
+  }
 
   apportion(@kg, split_grams(@grams, parts, doubt_kg))
 }
 
+spec fn kg_of(parts: [F64]) -> F64 {
+  last = parts.last() else return 0.0
+  kg_of(parts[..parts.size - 1]) + last
+}
+
+// What these parts come to, to the nearest gram, or all of the whole if that's less.
+spec fn grams_of(parts: [F64], whole: Grams) -> Int {
+  (1000.0 * kg_of(parts)).round().to_int_clamped(0, whole)
+}
+
 // Rounds the running total and not each part, so that the errors of many parts don't pile up.
 fn split_grams(whole: Grams, parts: [F64], doubt_kg: F64) -> List<Grams> {
+  require 0.0 <= doubt_kg <= 1e15
   claim result.size == parts.size + 1 and result.sum() == whole
+  claim every at in 0..parts.size {
+    result[at] == grams_of(parts[..at + 1], whole) - grams_of(parts[..at], whole)
+  }
 
   var grams = List<Grams>(), running_kg = 0.0, used: Grams = 0
   for at, part in parts {
     invariant grams.size == at and grams.sum() == used and used <= whole
+    invariant identical(running_kg, kg_of(parts[..at])) and running_kg >= 0.0
+    invariant used == grams_of(parts[..at], whole)
+    invariant every done in 0..at {
+      grams[done] == grams_of(parts[..done + 1], whole) - grams_of(parts[..done], whole)
+    }
 
     // The whole was worked out by another route, so the parts may pass it, but only by a hair.
     running_kg += part
@@ -46,13 +75,25 @@ fn split_grams(whole: Grams, parts: [F64], doubt_kg: F64) -> List<Grams> {
       panic("the parts of a mass don't fit in it")
     }
 
+    prove identical(running_kg, kg_of(parts[..at + 1]))
+    prove 0.0 <= kg_of(parts[..at]) <= running_kg
+    prove running_kg <= 1e16
+    prove 0.0 <= 1000.0 * kg_of(parts[..at]) <= 1000.0 * running_kg <= 2e19
+    proof rounding_keeps_order(1000.0 * kg_of(parts[..at]), 1000.0 * running_kg)
+    prove used <= grams_of(parts[..at + 1], whole)
     reached = (1000.0 * running_kg).round().to_int_clamped(used, whole)
+    prove reached == grams_of(parts[..at + 1], whole)
     grams.push(reached - used)
     used = reached
   }
 
   grams.push(whole - used)
   grams
+}
+
+proof fn rounding_keeps_order(low: F64, high: F64) {
+  require 0.0 <= low <= high <= 2e19
+  claim low.round() <= high.round() by { cases low < high }
 }
 
 // The method of largest remainders: rounds every part down, and then rounds up just enough of them.
