@@ -21,6 +21,11 @@ test "there are no chains if none is wanted, nothing is spent or nothing emits" 
   expect find([0.0], [[0.5]], [100.0], 5) == []
 }
 
+test "a chain of half a kilogram is listed, and a lighter one isn't" {
+  expect find([0.5, 0.499], [[0.0, 0.0], [0.0, 0.0]], [1.0, 1.0], 5)
+    == [Chain { industries: [0], kg: 0.5 }]
+}
+
 test "the heaviest chain is found behind many industries that emit nothing" {
   needs =
     List.filled_by(150, supplier => List.filled_by(150, buyer => F64(Int(supplier == buyer + 1))))
@@ -63,6 +68,21 @@ test "asking for fewer chains gives the first of a longer list" (seed: u16, want
   count = Int(wanted % 8)
   expect find(direct, needs, spending, count)
     == find(direct, needs, spending, 40).first_items(count)
+}
+
+// Most industries emit nothing, so the search has to look far for each one's heaviest chain. With
+// only a few values, many chains tie.
+test "the chains don't depend on the currency, or on how many are wanted" (seed: u16) {
+  var rng = random.new(seed)
+  direct = List.filled_by(12, _ => F64(Int(rng.below(5) == 0)))
+  spending = direct.map(_ => 1e9 * F64(Int(rng.below(3) == 0)))
+  needs = direct.map(_ => direct.map(_ => F64(Int(rng.below(4) == 0)) / 16.0))
+  found = find(direct, needs, spending, 20)
+
+  rate = 2.0.powi(each(-40, 0, 80))
+  count = each(1, 20)
+  expect find(direct.map(kg => kg / rate), needs, spending.map(amount => amount * rate), count)
+    == found.first_items(count)
 }
 
 fn expect_heaviest(seed: Int, size: Size, count: Size, storage: Storage) {

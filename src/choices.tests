@@ -1,4 +1,5 @@
 import random
+import ./decimals { Code }
 import ./examples { Storage, Table }
 
 // Dijkstra's algorithm over the whole table, and then a sort of each buyer's whole column.
@@ -54,4 +55,38 @@ test "small tables are ranked as the plain search ranks them, ties and all" (
 
 test "so are tables that are large enough to have floors" {
   expect_plain_ranking(each(0..8), 130, each(2, 7), each(3, 1000), each(Storage.all))
+}
+
+// With outputs that are powers of two, a weight fits in a prefix, and so can be a floor itself.
+test "a purchase that's exactly on its floor is kept" {
+  expect_plain_ranking(each(0..4), 128, each(2, 7), 4, each(Storage.four_bytes, :full))
+}
+
+// `find_buyers` is proved for the needs as vectors see them, and this ties those to the exact ones.
+test "the vectors find a purchase that beats its bar by only the last bit" (seed: u32) {
+  var rng = random.new(seed)
+  outputs = List.filled_by(2 * lanes, _ => 10.0.pow(400.0 * rng.float() - 200.0))
+  needs =
+    Needs.new(outputs, outputs.map(_ => :amounts(List.filled_by(2, _ => any_codes(edit rng)))))
+  for supplier in 0..outputs.size {
+    weight = 10.0.pow(40.0 * rng.float() - 20.0)
+    exact = List.filled_by(outputs.size, buyer => needs.at(supplier, buyer) * weight)
+    var buyers = List<Int>()
+    just_below = exact.map(kg => F64.from_bits(kg.bits() - 1))
+    find_buyers(needs, supplier, weight, 0, blocks_of(just_below), edit buyers)
+    expect buyers == List.filled_by(outputs.size, buyer => buyer)
+
+    well_above = exact.map(kg => kg * (1.0 + 1e-12))
+    find_buyers(needs, supplier, weight, 0, blocks_of(well_above), edit buyers)
+    expect buyers == []
+  }
+}
+
+fn any_codes(edit rng: random.Rng) -> [Code; lanes] {
+  var codes = [Code(0); lanes]
+  for edit code in codes {
+    code = decimals.code_of(1 + rng.below(9_999_999), rng.below(64) - 48) else panic("that fits")
+  }
+
+  codes
 }
