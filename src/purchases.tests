@@ -1,6 +1,7 @@
 import random
 import ./examples
 import ./industries as listing
+import ./plain
 
 // Reads a table in one piece, and in pieces as small as a row.
 fn read_table(text: Str) -> List<List<F64>> {
@@ -136,6 +137,13 @@ test "both readers put each cell of a wide table in its place" (seed: u32, count
   quick = read_quickly(sizes, (at, edit into) => examples.read_at(text, at, edit into), listed)
   expect examples.rows_of(quick) == expected
   expect examples.rows_of(read(text, listed, sizes.piece)) == expected
+
+  // The solver reads the rows by another route, which can't divide an amount by just any output.
+  ones = outputs.map(_ => 1.0)
+  plain.expect_within_tolerance(
+    quick.upstream([ones])[0],
+    plain.transposed(expected).map(column => plain.dot(column, ones)),
+  )
 }
 
 // The vectors read the first four forms, and leave the others. The last may be too long for a code.
@@ -150,4 +158,42 @@ fn any_cell(is_long: Bool, edit rng: random.Rng) -> Text {
     5 => " {digits} "
     else => "{rng.float()}"
   }
+}
+
+// Each case is a supplier's output, its buyer's, and the one cell of the table that isn't 0.
+test "both readers refuse a bad purchase wherever it is in a wide table" (seed: u32) {
+  (seller_output, buyer_output, cell) = each(
+    ("0", "1", "5"),
+    ("0", "1", "0.12345678901234567"),
+    ("1", "0", "5"),
+    ("1", "1e-300", "5e+15"),
+    ("1", "1", "-5"),
+    ("1", "1", "nan"),
+    ("1", "1", "inf"),
+    ("1", "1", "1e999"),
+  )
+
+  var rng = random.new(seed)
+  var names = List.filled_by(50, at => "I{at}")
+  rng.shuffle(edit names)
+  (seller, buyer) = (copy names[0], copy names[1])
+  lines = names.map(name => {
+    output = if name == seller { seller_output } else if name == buyer { buyer_output } else { "1" }
+    "{name},{output},0"
+  })
+
+  listed = listing.read("industry,output,emissions_kg\n{lines.sorted().join("\n")}")
+  rng.shuffle(edit names)
+  rows = names.map(row => {
+    cells = names.map(column => if row == seller and column == buyer { cell } else { "0" })
+    "{row},{cells.join(",")}"
+  })
+
+  text = "supplier,{names.join(",")}\n{rows.join("\n")}"
+  expect read(text, listed) fails Mistake { .. }
+  expect read_quickly(
+    Sizes.of(text.size),
+    (at, edit into) => examples.read_at(text, at, edit into),
+    listed,
+  ) fails Unusual {}
 }

@@ -134,3 +134,14 @@ test "the quick reader isn't misled by a cell of several lines, or by huge amoun
 
   _ = is_read_quickly("department,industry,amount\n{rows}", each(1, 10, 100))
 }
+
+test "a refund doesn't make room for more money than can be counted" {
+  huge = "60000000000000000"
+  rows = "A,Steel,{huge}\n{each("A", "B")},Steel,-{huge}\nA,Steel,{huge}"
+  expect read_rows(rows) fails Mistake {
+    line: 3,
+    reason: "the amounts add up to more than can be counted",
+  }
+
+  expect not is_read_quickly("department,industry,amount\n{rows}", each(1, 100))
+}
