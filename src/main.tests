@@ -1,4 +1,5 @@
 // These tests run the real main on a simulated machine.
+import sim
 import server/scenarios { CommandResult, run_command, start_command, write_file }
 
 const industries_file = "industry,output,emissions_kg\nSteel,100,200\nPower,200,600\n"
@@ -111,6 +112,37 @@ test "a reader that goes away ends the tool with 141" with scenarios {
     process = start_command("i p s")
     process.close_output()
     expect process.wait_for_exit(1m) == 141
+  })
+}
+
+test "whichever read or write fails, the tool gives the whole report or says why not"
+    with scenarios {
+  with_tool(() => {
+    whole = run_command("i p s")
+    outcome = simulate(() => run_command("i p s"))
+    match outcome.exit_code {
+      2 => expect outcome.stdout == "" and outcome.stderr.lines().size == 1
+      3 => expect outcome.stderr.starts_with("emissions: the report is incomplete")
+      137 => expect whole.stdout.starts_with(outcome.stdout)  // The simulation killed it.
+      else => expect outcome == whole
+    }
+  })
+}
+
+// The quick reader learns the file's size and its columns before it reads the rows.
+test "spending that's rewritten while it's read isn't mixed with what was there" with scenarios {
+  with_tool(() => {
+    before = run_command("i p s")
+    operation = each(1..=60)
+    (outcome, rewrite) = sim.pause_at_file_operation(
+      operation,
+      1m,
+      () => run_command("i p s"),
+      _ => write_file("s", "industry,department,amount\nPower,Office,20\n"),
+    )
+
+    if operation == 60 { expect rewrite is none }  // So no operation was left out.
+    expect outcome == before or outcome == run_command("i p s")
   })
 }
 
