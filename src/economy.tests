@@ -94,6 +94,22 @@ test "a large table that's near the limit is left to the exact solver" {
   expect not economy.is_refined and economy.intensities.all(kg => kg.is_near(1e5, 1e-3))
 }
 
+// Each industry buys only from the next, and only the last emits. So the intensities span far more
+// than an F32 does, and each round of corrections only gets a little way down the line.
+test "a large table whose corrections don't settle is left to the exact solver" {
+  set_time_limit(120s)
+  size = most_for_exact + 1
+  needs = examples.needs_of(List.filled_by(size, supplier => {
+    List.filled_by(size, buyer => if supplier == buyer + 1 { 0.2 } else { 0.0 })
+  }))
+
+  economy = Economy.new(List.filled_by(size, at => F64(Int(at == size - 1))), needs)
+  expect not economy.is_refined
+  for at, intensity in economy.intensities {
+    expect intensity.is_near(0.2.powi(size - 1 - at), 1e-12 * intensity)
+  }
+}
+
 // Returns a table, and a group of its industries in which each tier passes on exactly `gain`. The
 // others sell to the group or buy from it, but not both, and their own loops die away quickly.
 // Each industry counts its money in a unit of its own, which changes no loop's gain.
