@@ -4,7 +4,7 @@
 // the next heaviest of all is always one detour from a chain that's already been found. So the
 // search never follows a dead end, and misses nothing.
 import ./budgets { Purchase }
-import ./choices as ranking { Choice }
+import ./choices as ranking { Choice, are_choices }
 import ./economy { Economy }
 
 // Each industry is bought from by the one before it, and the first by the department. `kg` is what
@@ -15,11 +15,51 @@ pub data Chain { industries: List<Int>, kg: F64 }
 const lightest_kg = 0.5
 
 // `choices` has each industry's, best first.
-pub type Finder { count: Size, choices: List<List<Choice>> }
+pub type Finder {
+  pub readonly economy: ProofOnly<Economy>,
+  count: Size,
+  choices: List<List<Choice>>,
+}
+  claim every buyer, choices in @choices { are_choices(choices, @economy, buyer) }
+
+// What the last of these industries is paid, if the department spends `amount` at the first.
+spec fn flow_along(amount: F64, industries: [Int], economy: Economy) -> F64 {
+  if industries.size <= 1 { return amount }
+  last = industries.size - 1
+  flow_along(amount, industries[..last], economy)
+    * economy.needs.exact(industries[last], industries[last - 1])
+}
+
+// Whether the chain starts at one of the budget's purchases, and weighs what the table says.
+pub spec fn Chain.is_behind(self, budget: [Purchase], economy: Economy) -> Bool {
+  @industries.last() is some(last) and any purchase in budget {
+    flow = flow_along(purchase.amount, @industries, economy)
+    purchase.supplier == @industries[0]
+      and identical(@kg, flow * (economy.direct.get(last) else 0.0))
+  }
+}
+
+spec fn is_flow(flow: F64, industries: [Int], budget: [Purchase], economy: Economy) -> Bool {
+  if industries.size == 0 { return identical(flow, 1.0) }
+  any purchase in budget {
+    purchase.supplier == industries[0]
+      and identical(flow, flow_along(purchase.amount, industries, economy))
+  }
+}
+
+spec fn are_bought(choices: [Choice], budget: [Purchase]) -> Bool {
+  every choice in choices {
+    choice.step is :buy(supplier, amount) and any purchase in budget {
+      purchase.supplier == supplier and identical(purchase.amount, amount)
+    }
+  }
+}
 
 // Prepares to find `count` chains at a time. All departments share this work.
 pub fn Finder.new(economy: Economy, count: Size) -> Finder {
-  Finder { count, choices: ranking.rank(economy, count) }
+  claim identical(result.economy, proof_only(economy))
+
+  Finder { economy: proof_only(economy), count, choices: ranking.rank(economy, count) }
 }
 
 // A chain that shares the first `shared_size` industries of the found chain number `parent`, where
@@ -27,12 +67,24 @@ pub fn Finder.new(economy: Economy, count: Size) -> Finder {
 // from there on.
 type Detour { parent: Size, shared_size: Size, flow: F64, rank: Size, kg: F64 }
 
+// Whether the detour branches off a chain that's been found, with the flow that it has there.
+spec fn Detour.fits(self, found: [Chain], budget: [Purchase], economy: Economy) -> Bool {
+  if @shared_size == 0 { return identical(@flow, 1.0) }
+  @parent < found.size and @branches_off(found[@parent].industries, budget, economy)
+}
+
+spec fn Detour.branches_off(self, industries: [Int], budget: [Purchase], economy: Economy) -> Bool {
+  @shared_size <= industries.size and is_flow(@flow, industries[..@shared_size], budget, economy)
+}
+
 fn is_heavier(a: Detour, b: Detour) -> Bool { a.kg > b.kg }
 
 // Returns the heaviest chains, heaviest first.
 pub fn Finder.find(self, budget: [Purchase]) -> List<Chain> {
   claim result.size <= @count
-  claim every chain in result { chain.industries.size >= 1 }
+  claim every chain in result {
+    chain.industries.size >= 1 and chain.is_behind(budget, @economy)
+  }
 
   var first_choices = budget.map(purchase => Choice {
     step: :buy(purchase.supplier, purchase.amount),
@@ -42,6 +94,7 @@ pub fn Finder.find(self, budget: [Purchase]) -> List<Chain> {
   first_choices.retain(choice => choice.weight > 0.0)
   ranking.keep_best(edit first_choices, @count)
 
+  prove are_bought(first_choices, budget)
   var found = List<Chain>(), detours = Heap<Detour>()
   if first_choices.first() is some(first) {
     detours.push(
@@ -53,9 +106,10 @@ pub fn Finder.find(self, budget: [Purchase]) -> List<Chain> {
   while found.size < @count
       and detours.pop(is_heavier) is some(detour)
       and detour.kg >= lightest_kg {
-    invariant found.size <= @count and every chain in found { chain.industries.size >= 1 }
+    invariant found.size <= @count and every chain in found { chain.is_behind(budget, @economy) }
+    invariant every open in detours.items() { open.fits(found, budget, @economy) }
 
-    found.push(@follow(detour, found, first_choices, edit detours))
+    found.push(@follow(detour, found, first_choices, proof_only(budget), edit detours))
   }
 
   found
@@ -67,10 +121,16 @@ fn Finder.follow(
   detour: Detour,
   found: [Chain],
   first_choices: [Choice],
+  budget: ProofOnly<[Purchase]>,
   edit detours: Heap<Detour>,
 ) -> Chain {
-  proved require every choice in first_choices { choice.step is not :end }
-  claim result.industries.size >= 1
+  proved require are_bought(first_choices, budget) and detour.fits(found, budget, @economy)
+  proved require every open in detours.items() { open.fits(found, budget, @economy) }
+  claim result.is_behind(budget, @economy)
+  claim every open in detours.items() {
+    open.fits(found, budget, @economy)
+      or (open.parent == found.size and open.branches_off(result.industries, budget, @economy))
+  }
 
   var industries = List<Int>(), flow = detour.flow, rank = detour.rank
   if detour.shared_size > 0 {
@@ -78,6 +138,12 @@ fn Finder.follow(
   }
 
   loop {
+    invariant is_flow(flow, industries, budget, @economy)
+    invariant every open in detours.items() {
+      open.fits(found, budget, @economy)
+        or (open.parent == found.size and open.branches_off(industries, budget, @economy))
+    }
+
     choices = if industries.last() is some(buyer) { @choices[buyer][..] } else { first_choices }
     if choices.get(rank + 1) is some(next) {
       detours.push(
@@ -95,6 +161,7 @@ fn Finder.follow(
     :buy(supplier, amount) = choices[rank].step
       else return Chain { industries, kg: flow * choices[rank].weight }
     industries.push(supplier)
+    prove identical(1.0 * amount, amount)
     flow *= amount
     rank = 0
   }

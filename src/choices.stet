@@ -13,11 +13,34 @@ pub type Step = end | buy(supplier: Int, amount: F64)
 // `weight` is that of the heaviest chain that begins with the step, for each unit of output.
 pub data Choice { step: Step, weight: F64 }
 
+// Whether the choice has the table's own figure, for a purchase or for the buyer's own emissions.
+pub spec fn Choice.is_from(self, economy: Economy, buyer: Int) -> Bool {
+  if @step is :end {
+    identical(@weight, economy.direct.get(buyer) else 0.0)
+  } else {
+    @is_purchase(economy.needs, buyer)
+  }
+}
+
+spec fn Choice.is_purchase(self, needs: Needs, buyer: Int) -> Bool {
+  @step is :buy(supplier, amount) and identical(amount, needs.exact(supplier, buyer))
+}
+
+pub spec fn are_choices(choices: [Choice], economy: Economy, buyer: Int) -> Bool {
+  every choice in choices { choice.is_from(economy, buyer) }
+}
+
+spec fn are_purchases(choices: [Choice], needs: Needs, buyer: Int) -> Bool {
+  every choice in choices { choice.is_purchase(needs, buyer) }
+}
+
 // Far more than the factor by which a block of needs can be out.
 const slack = 1.0 + 1e-13
 
 // Returns each industry's choices, best first. They include its `count` best purchases.
 pub fn rank(economy: Economy, count: Size) -> List<List<Choice>> {
+  claim every buyer, choices in result { are_choices(choices, economy, buyer) }
+
   weights = heaviest_weights(economy)
 
   // It takes two to show a tie.
@@ -25,25 +48,40 @@ pub fn rank(economy: Economy, count: Size) -> List<List<Choice>> {
   var ranked =
     best_purchases(economy.needs, weights, wanted, find_floors(economy.needs, weights, wanted))
 
-  // Ending wins a tie, so that following the first choices is sure to lead to an end.
   ranked.parallel_each((buyer, edit choices) => {
-    end = Choice { step: :end, weight: economy.direct[buyer] }
-    choices.insert(
-      choices.count(choice => choice.weight >= end.weight and weights[buyer] > end.weight),
-      end,
-    )
+    invariant every other, own in ranked {
+      if other < buyer {
+        are_choices(own, economy, other)
+      } else {
+        are_purchases(own, economy.needs, other)
+      }
+    }
+
+    add_end(edit choices, buyer, economy, weights[buyer])
   })
 
   if ranked.any(choices => has_tie(choices)) {
     scale = economy.exact_scale()
     ranked.parallel_each((buyer, edit choices) => {
-      if has_tie(choices) {
-        break_tie(edit choices, buyer, economy.needs, weights, scale)
-      }
+      invariant every other, own in ranked { are_choices(own, economy, other) }
+
+      if has_tie(choices) { break_tie(edit choices, buyer, economy, weights, scale) }
     })
   }
 
   ranked
+}
+
+// Ending wins a tie, so that following the first choices is sure to lead to an end.
+fn add_end(edit choices: List<Choice>, buyer: Int, economy: Economy, heaviest: F64) {
+  proved require are_purchases(choices, economy.needs, buyer)
+  claim are_choices(choices, economy, buyer)
+
+  end = Choice { step: :end, weight: economy.direct[buyer] }
+  choices.insert(
+    choices.count(choice => choice.weight >= end.weight and heaviest > end.weight),
+    end,
+  )
 }
 
 fn has_tie(choices: [Choice]) -> Bool {
@@ -51,7 +89,17 @@ fn has_tie(choices: [Choice]) -> Bool {
 }
 
 // Of several best purchases, puts first the one whose supplier weighs most by the economy's scale.
-fn break_tie(edit choices: List<Choice>, buyer: Int, needs: Needs, weights: [F64], scale: [F64]) {
+fn break_tie(
+  edit choices: List<Choice>,
+  buyer: Int,
+  economy: Economy,
+  weights: [F64],
+  scale: [F64],
+) {
+  proved require are_choices(choices, economy, buyer)
+  claim are_choices(choices, economy, buyer)
+
+  needs = economy.needs
   weight = choices[0].weight
   tied = List
     .filled_by(weights.size, supplier => supplier)
@@ -131,30 +179,59 @@ fn best_purchases(
   count: Size,
   floors: [Block],
 ) -> List<List<Choice>> {
+  claim every buyer, choices in result { are_purchases(choices, needs, buyer) }
+
   // Each core takes a strip of buyers down the whole table.
   strip_blocks = floors.size.ceil_div(16)
   var ranked = List.filled(weights.size, List<Choice>())
   ranked.parallel_chunks(strip_blocks * lanes, (first_buyer, edit strip) => {
-    var to_beat = copy floors[first_buyer / lanes..].first_items(strip_blocks), buyers = List<Int>()
-    for supplier, supplier_weight in weights {
-      find_buyers(needs, supplier, supplier_weight, first_buyer / lanes, to_beat, edit buyers)
-      for at in buyers {
-        amount = needs.at(supplier, first_buyer + at)
-        weight = amount * supplier_weight
-        if weight <= to_beat[at / lanes][at % lanes] { continue }
-        edit best = strip[at]
-        best.push(Choice { step: :buy(supplier, amount), weight })
-        if best.size >= 2 * count {
-          keep_best(edit best, count)
-          to_beat[at / lanes][at % lanes] = best[count - 1].weight
-        }
-      }
+    invariant every buyer, choices in ranked {
+      if buyer < first_buyer { are_purchases(choices, needs, buyer) }
     }
 
-    for edit best in strip { keep_best(edit best, count) }
+    strip_floors = floors[first_buyer / lanes..].first_items(strip_blocks)
+    fill_strip(edit strip, first_buyer, needs, weights, count, strip_floors)
   })
 
   ranked
+}
+
+fn fill_strip(
+  edit strip: [List<Choice>],
+  first_buyer: Size,
+  needs: Needs,
+  weights: [F64],
+  count: Size,
+  floors: [Block],
+) {
+  claim every at, best in strip { are_purchases(best, needs, first_buyer + at) }
+
+  strip.fill([])
+  var to_beat = copy floors, buyers = List<Int>()
+  for supplier, supplier_weight in weights {
+    invariant every place, own in strip { are_purchases(own, needs, first_buyer + place) }
+
+    find_buyers(needs, supplier, supplier_weight, first_buyer / lanes, to_beat, edit buyers)
+    for at in buyers {
+      invariant every place, own in strip { are_purchases(own, needs, first_buyer + place) }
+
+      amount = needs.at(supplier, first_buyer + at)
+      weight = amount * supplier_weight
+      if weight <= to_beat[at / lanes][at % lanes] { continue }
+      edit best = strip[at]
+      best.push(Choice { step: :buy(supplier, amount), weight })
+      if best.size >= 2 * count {
+        keep_best(edit best, count)
+        to_beat[at / lanes][at % lanes] = best[count - 1].weight
+      }
+    }
+  }
+
+  for edit best in strip {
+    invariant every place, own in strip { are_purchases(own, needs, first_buyer + place) }
+
+    keep_best(edit best, count)
+  }
 }
 
 // Keeps the `count` heaviest choices, in order. A tie goes to the earlier one.

@@ -38,6 +38,7 @@ spec fn is_footprint_of(
     and is_split_of(footprint, total, tier_kgs)
     and lists_each_once(footprint.tiers, found)
     and weighs_each(footprint.tiers, total, tier_kgs, found)
+    and every chain in found { chain.is_behind(budget, economy) }
 }
 
 spec fn is_split_of(footprint: Footprint, total: Mass, tier_kgs: [F64]) -> Bool {

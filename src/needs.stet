@@ -51,7 +51,7 @@ pub fn Needs.at(self, supplier: Int, buyer: Int) -> F64 {
 }
 
 // A need is the amount in the file over the buyer's output.
-spec fn Needs.exact(self, supplier: Int, buyer: Int) -> F64 {
+pub spec fn Needs.exact(self, supplier: Int, buyer: Int) -> F64 {
   if buyer < 0 { return 0.0 }
   row = @rows.get(supplier) else return 0.0
   match row {
