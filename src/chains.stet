@@ -4,7 +4,7 @@
 // the next heaviest of all is always one detour from a chain that's already been found. So the
 // search never follows a dead end, and misses nothing.
 import ./budgets { Purchase }
-import ./choices as ranking { Choice, are_choices }
+import ./choices as ranking { Choice, are_choices, ways_to }
 import ./economy { Economy }
 
 // Each industry is bought from by the one before it, and the first by the department. `kg` is what
@@ -65,16 +65,44 @@ pub fn Finder.new(economy: Economy, count: Size) -> Finder {
 // A chain that shares the first `shared_size` industries of the found chain number `parent`, where
 // `flow` is the output that's called for. It then takes the choice of this rank, and the best ones
 // from there on.
-type Detour { parent: Size, shared_size: Size, flow: F64, rank: Size, kg: F64 }
+type Detour {
+  parent: Size,
+  shared_size: Size,
+  shared: ProofOnly<List<Int>>,
+  flow: F64,
+  rank: Size,
+  kg: F64,
+}
+
+// How many ways there are to reach `path` from the industries in `shared`, by a choice of this rank
+// or a later one.
+spec fn Finder.ways_from(self, shared: [Int], rank: Int, first: [Choice], path: [Int]) -> Int {
+  claim result >= 0
+
+  choices = if shared.last() is some(buyer) { @choices.get(buyer) else [] } else { first }
+  if not (shared.is_prefix_of(path) and 0 <= rank < choices.size) { return 0 }
+  ways_to(path.get(shared.size), choices[rank..])
+}
+
+// Following a detour uses up one way to one chain, and passes the rest on to new detours.
+spec fn Finder.ways_left(self, detours: [Detour], first: [Choice], path: [Int]) -> Int {
+  detours.sum(detour => @ways_from(detour.shared, detour.rank, first, path))
+}
+
+pub spec fn times_listed(chains: [Chain], path: [Int]) -> Int {
+  chains.count(chain => chain.industries == path)
+}
 
 // Whether the detour branches off a chain that's been found, with the flow that it has there.
 spec fn Detour.fits(self, found: [Chain], budget: [Purchase], economy: Economy) -> Bool {
-  if @shared_size == 0 { return identical(@flow, 1.0) }
+  if @shared_size == 0 { return identical(@flow, 1.0) and @shared == [] }
   @parent < found.size and @branches_off(found[@parent].industries, budget, economy)
 }
 
 spec fn Detour.branches_off(self, industries: [Int], budget: [Purchase], economy: Economy) -> Bool {
-  @shared_size <= industries.size and is_flow(@flow, industries[..@shared_size], budget, economy)
+  @shared_size <= industries.size
+    and @shared == industries[..@shared_size]
+    and is_flow(@flow, @shared, budget, economy)
 }
 
 fn is_heavier(a: Detour, b: Detour) -> Bool { a.kg > b.kg }
@@ -86,6 +114,11 @@ pub fn Finder.find(self, budget: [Purchase]) -> List<Chain> {
     chain.industries.size >= 1 and chain.is_behind(budget, @economy)
   }
 
+  // No chain is listed twice, unless the budget has its first supplier twice.
+  claim every path: List<Int> {
+    times_listed(result, path) <= budget.count(purchase => path.get(0) == purchase.supplier)
+  }
+
   var first_choices = budget.map(purchase => Choice {
     step: :buy(purchase.supplier, purchase.amount),
     weight: purchase.amount * @choices[purchase.supplier][0].weight,
@@ -95,10 +128,21 @@ pub fn Finder.find(self, budget: [Purchase]) -> List<Chain> {
   ranking.keep_best(edit first_choices, @count)
 
   prove are_bought(first_choices, budget)
+  prove every next: Int? {
+    ways_to(next, first_choices) <= budget.count(purchase => next == purchase.supplier)
+  }
+
   var found = List<Chain>(), detours = Heap<Detour>()
   if first_choices.first() is some(first) {
     detours.push(
-      Detour { parent: 0, shared_size: 0, flow: 1.0, rank: 0, kg: first.weight },
+      Detour {
+        parent: 0,
+        shared_size: 0,
+        shared: proof_only([]),
+        flow: 1.0,
+        rank: 0,
+        kg: first.weight,
+      },
       is_heavier,
     )
   }
@@ -108,6 +152,10 @@ pub fn Finder.find(self, budget: [Purchase]) -> List<Chain> {
       and detour.kg >= lightest_kg {
     invariant found.size <= @count and every chain in found { chain.is_behind(budget, @economy) }
     invariant every open in detours.items() { open.fits(found, budget, @economy) }
+    invariant every path: List<Int> {
+      times_listed(found, path) + @ways_left(detours.items(), first_choices, path)
+        <= ways_to(path.get(0), first_choices)
+    }
 
     found.push(@follow(detour, found, first_choices, proof_only(budget), edit detours))
   }
@@ -132,6 +180,12 @@ fn Finder.follow(
       or (open.parent == found.size and open.branches_off(result.industries, budget, @economy))
   }
 
+  claim every path: List<Int> {
+    Int(result.industries == path) + @ways_left(detours.items(), first_choices, path)
+      <= @ways_left((old detours).items(), first_choices, path)
+        + @ways_from(detour.shared, detour.rank, first_choices, path)
+  }
+
   var industries = List<Int>(), flow = detour.flow, rank = detour.rank
   if detour.shared_size > 0 {
     industries.extend(found[detour.parent].industries[..detour.shared_size])
@@ -144,12 +198,20 @@ fn Finder.follow(
         or (open.parent == found.size and open.branches_off(industries, budget, @economy))
     }
 
+    invariant every path: List<Int> {
+      @ways_from(industries, rank, first_choices, path)
+          + @ways_left(detours.items(), first_choices, path)
+        <= @ways_left((old detours).items(), first_choices, path)
+          + @ways_from(detour.shared, detour.rank, first_choices, path)
+    }
+
     choices = if industries.last() is some(buyer) { @choices[buyer][..] } else { first_choices }
     if choices.get(rank + 1) is some(next) {
       detours.push(
         Detour {
           parent: found.size,
           shared_size: industries.size,
+          shared: proof_only(industries),
           flow,
           rank: rank + 1,
           kg: flow * next.weight,

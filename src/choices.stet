@@ -13,6 +13,19 @@ pub type Step = end | buy(supplier: Int, amount: F64)
 // `weight` is that of the heaviest chain that begins with the step, for each unit of output.
 pub data Choice { step: Step, weight: F64 }
 
+pub fn Choice.supplier(self) -> Int? {
+  if @step is :buy(supplier, _) { supplier } else { none }
+}
+
+// How many of the choices go on to this supplier, or end the chain if it's none.
+pub spec fn ways_to(next: Int?, choices: [Choice]) -> Int {
+  choices.count(choice => choice.supplier() == next)
+}
+
+spec fn are_distinct(choices: [Choice]) -> Bool {
+  every next: Int? { ways_to(next, choices) <= 1 }
+}
+
 // Whether the choice has the table's own figure, for a purchase or for the buyer's own emissions.
 pub spec fn Choice.is_from(self, economy: Economy, buyer: Int) -> Bool {
   if @step is :end {
@@ -27,11 +40,11 @@ spec fn Choice.is_purchase(self, needs: Needs, buyer: Int) -> Bool {
 }
 
 pub spec fn are_choices(choices: [Choice], economy: Economy, buyer: Int) -> Bool {
-  every choice in choices { choice.is_from(economy, buyer) }
+  are_distinct(choices) and every choice in choices { choice.is_from(economy, buyer) }
 }
 
 spec fn are_purchases(choices: [Choice], needs: Needs, buyer: Int) -> Bool {
-  every choice in choices { choice.is_purchase(needs, buyer) }
+  are_distinct(choices) and every choice in choices { choice.is_purchase(needs, buyer) }
 }
 
 // Far more than the factor by which a block of needs can be out.
@@ -106,7 +119,7 @@ fn break_tie(
     .filter(supplier => needs.at(supplier, buyer) * weights[supplier] == weight)
   winner = tied.max_by(supplier => weights[supplier] * scale[supplier]) else panic("there's a tie")
   first = Choice { step: :buy(winner, needs.at(winner, buyer)), weight }
-  choices.retain(choice => choice.step != first.step)
+  choices.retain(choice => choice.supplier() != winner)
   choices.insert(0, first)
 }
 
@@ -209,11 +222,18 @@ fn fill_strip(
   strip.fill([])
   var to_beat = copy floors, buyers = List<Int>()
   for supplier, supplier_weight in weights {
-    invariant every place, own in strip { are_purchases(own, needs, first_buyer + place) }
+    invariant every place, own in strip {
+      are_purchases(own, needs, first_buyer + place) and are_before(own, supplier)
+    }
 
     find_buyers(needs, supplier, supplier_weight, first_buyer / lanes, to_beat, edit buyers)
-    for at in buyers {
-      invariant every place, own in strip { are_purchases(own, needs, first_buyer + place) }
+    for turn, at in buyers {
+      invariant every place, own in strip {
+        are_purchases(own, needs, first_buyer + place)
+          and are_before(own, supplier + Int(buyers[..turn].has(place)))
+      }
+
+      prove not buyers[..turn].has(at)
 
       amount = needs.at(supplier, first_buyer + at)
       weight = amount * supplier_weight
@@ -234,8 +254,14 @@ fn fill_strip(
   }
 }
 
+spec fn are_before(choices: [Choice], end: Int) -> Bool {
+  every choice in choices { choice.supplier() is some(supplier) and supplier < end }
+}
+
 // Keeps the `count` heaviest choices, in order. A tie goes to the earlier one.
 pub fn keep_best(edit choices: List<Choice>, count: Size) {
+  claim every next: Int? { ways_to(next, choices) <= ways_to(next, old choices) }
+
   choices.sort_by(choice => -choice.weight)
   choices.truncate(count)
 }
@@ -266,6 +292,8 @@ simd fn find_buyers(
     buyers.has(place) == may_beat(needs, supplier, weight, first_block, to_beat, place)
   }
 
+  claim every place: Int { buyers.count_of(place) <= 1 }
+
   buyers.clear()
   spec var visited = 0
   generous = weight * slack
@@ -275,6 +303,8 @@ simd fn find_buyers(
         == (place < visited * lanes
           and may_beat(needs, supplier, weight, first_block, to_beat, place))
     }
+
+    invariant every place: Int { buyers.count_of(place) <= Int(0 <= place < visited * lanes) }
 
     prove block == visited and needs.is_block(amounts, supplier, first_block + block)
     bars = to_beat[block]
@@ -296,6 +326,11 @@ simd fn find_buyers(
               and (found >> (place % lanes)) & 1 == 0))
       }
 
+      invariant every place: Int {
+        buyers.count_of(place) <= Int(0 <= place < (visited + 1) * lanes)
+      }
+
+      prove not buyers.has(block * lanes + masks.first_set_bit(found))
       buyers.push(block * lanes + masks.first_set_bit(found))
       found = masks.clear_first_set_bit(found)
     }
