@@ -2,7 +2,7 @@
 // pieces.
 import ./industries { Industries }
 import ./numbering { Numbering, are_numbers_of }
-import ./spending { Expense, Money, Row, cents_for, cents_if, cents_in }
+import ./spending { Expense, Money, Row, cents_for, cents_if, cents_in, has_each_name_once }
 
 // A row, with the ledger's own numbers for its names.
 type Entry { department: u32, industry: u32, amount: Money }
@@ -34,11 +34,18 @@ pub type Ledger {
       ) == cents_in(@rows, department, industry)
     }
   }
+  claim are_unlisted(@unlisted, @listed)
   claim @starts.is_empty() or are_starts(@starts, @entries, @departments.names().size)
 
 // A listed industry's number is its position, and the unlisted names come after those.
 spec fn names_of(listed: Industries, unlisted: Numbering) -> [Text] {
   listed.all.map(industry => industry.name) + unlisted.names()
+}
+
+spec fn are_unlisted(unlisted: Numbering, listed: Industries) -> Bool {
+  every name in unlisted.names() {
+    every industry in listed.all { industry.name != name }
+  }
 }
 
 spec fn Ledger.names(self) -> [Text] { names_of(@listed, @unlisted) }
@@ -152,6 +159,9 @@ pub type Books {
   claim every at in 0..@departments.size {
     every other in 0..at { @departments[other] != @departments[at] }
   }
+  claim every at in 0..@industries.size {
+    every other in 0..at { @industries[other] != @industries[at] }
+  }
   claim @renumbering.size == @ledgers.size and every at, ledger in @ledgers {
     are_numbers_of(@renumbering[at], ledger.names(), @industries)
   }
@@ -175,6 +185,7 @@ pub fn Books.of(take ledgers: List<Ledger>, listed: Industries) -> Books {
       every row in ledgers[done].rows { departments.names().has(row.department) }
     }
 
+    invariant are_unlisted(unlisted, listed)
     invariant renumbering.size == at and every done in 0..at {
       are_numbers_of(renumbering[done], ledgers[done].names(), names_of(listed, unlisted))
     }
@@ -204,6 +215,8 @@ pub fn Books.expenses_of(self, department: Str) -> List<Expense> {
   claim every industry: Text {
     cents_for(result, industry) == cents_in(rows_of(@ledgers), department, industry)
   }
+
+  claim has_each_name_once(result)
 
   var totals = Map<Size, Money>()
   for at, ledger in @ledgers {

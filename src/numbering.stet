@@ -37,6 +37,7 @@ pub fn Numbering.find(self, name: Str) -> Size? {
 pub fn Numbering.number_of(edit self, name: Str) -> Size {
   claim @names().get(result) == name
   claim (old self).names().is_prefix_of(@names())
+  claim every known in @names() { known == name or (old self).names().has(known) }
 
   @numbers.get_or_insert(name, @numbers.size)
 }
@@ -50,6 +51,7 @@ pub spec fn are_numbers_of(numbers: [Size], names: [Text], all: [Text]) -> Bool 
 pub fn Numbering.merge(edit self, other: Numbering) -> List<Size> {
   claim are_numbers_of(result, other.names(), @names())
   claim (old self).names().is_prefix_of(@names())
+  claim every known in @names() { other.names().has(known) or (old self).names().has(known) }
 
   var numbers = List<Size>()
   for name, _ in other.numbers {
@@ -57,6 +59,7 @@ pub fn Numbering.merge(edit self, other: Numbering) -> List<Size> {
       and numbers.size + _rest.size() == other.names().size
     invariant are_numbers_of(numbers, other.names()[..numbers.size], @names())
     invariant (old self).names().is_prefix_of(@names())
+    invariant every known in @names() { other.names().has(known) or (old self).names().has(known) }
 
     numbers.push(@number_of(name))
   }

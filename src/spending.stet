@@ -34,6 +34,17 @@ pub spec fn cents_for(expenses: [Expense], industry: Text) -> Int {
   expenses.sum(expense => cents_if(expense.industry == industry, expense.amount))
 }
 
+pub spec fn has_each_name_once(expenses: [Expense]) -> Bool {
+  every industry: Text { expenses.count(expense => expense.industry == industry) <= 1 }
+}
+
+// A supplier with two orders would have each of its chains listed twice, at part of its weight.
+spec fn has_each_once(department: Department) -> Bool {
+  has_each_name_once(department.uncovered) and every industry: Size {
+    department.covered.count(order => order.industry == industry) <= 1
+  }
+}
+
 // Whether every row's department is there once, and has just what its own rows come to.
 spec fn accounts_for(departments: [Department], rows: [Row], industries: [Industry]) -> Bool {
   (every row in rows {
@@ -46,9 +57,12 @@ spec fn accounts_for(departments: [Department], rows: [Row], industries: [Indust
 }
 
 spec fn is_account_of(department: Department, rows: [Row], industries: [Industry]) -> Bool {
-  is_matched(department, industries) and is_never_negative(department) and every industry: Text {
-    department.cents_for(industry, industries) == cents_in(rows, department.name, industry)
-  }
+  is_matched(department, industries)
+    and is_never_negative(department)
+    and has_each_once(department)
+    and every industry: Text {
+      department.cents_for(industry, industries) == cents_in(rows, department.name, industry)
+    }
 }
 
 // All that's reported under this name, whether it's covered or not.
@@ -99,9 +113,7 @@ fn Tally.add(edit self, department: Str, industry: Str, amount: Money) {
 fn Tally.departments(self, industries: Industries) -> List<Department> {
   claim if succeeds { accounts_for(result, @rows, industries.all) }
 
-  departments = @totals.map((name, amounts) => {
-    settle(name, amounts.map((industry, amount) => Expense { industry, amount }), industries)
-  })
+  departments = @totals.map((name, amounts) => settle(name, expenses_in(amounts), industries))
 
   // Naming each department's entry keeps this proof quick.
   prove every at, entry in @totals.entry_list() {
@@ -109,6 +121,16 @@ fn Tally.departments(self, industries: Industries) -> List<Department> {
   }
 
   departments
+}
+
+fn expenses_in(amounts: Map<Text, Money>) -> List<Expense> {
+  claim has_each_name_once(result)
+  claim every industry: Text {
+    cents_for(result, industry)
+      == amounts.entry_list().sum(entry => cents_if(entry.key == industry, entry.value))
+  }
+
+  amounts.map((industry, amount) => Expense { industry, amount })
 }
 
 // Returns the departments in the order that they first appear.
@@ -146,6 +168,8 @@ fn settle(name: Str, expenses: [Expense], industries: Industries) -> Department 
     }
   }
 
+  claim if succeeds and has_each_name_once(expenses) { has_each_once(result) }
+
   if expenses.first_where(expense => expense.amount < 0) is some(refund) {
     reason = "\"{name}\" got back more than it spent on \"{refund.industry}\""
     fail Mistake { line: none, reason }
@@ -169,8 +193,16 @@ fn match_expenses(name: Str, expenses: [Expense], industries: Industries) -> Dep
     result.cents_for(industry, industries.all) == cents_for(expenses, industry)
   }
 
+  claim if has_each_name_once(expenses) { has_each_once(result) }
+
   var covered = List<Order>(), uncovered = List<Expense>()
-  for expense in expenses {
+  for at, expense in expenses {
+    invariant every position: Size {
+      name_there = industries.all.get(position)?.name else ""
+      covered.count(order => order.industry == position)
+        <= expenses[..at].count(done => done.industry == name_there)
+    }
+
     if covering(industries, expense.industry) is some(industry) {
       covered.push(Order { industry, amount: expense.amount })
     } else {
