@@ -74,9 +74,18 @@ pub fn scan(text: [u8], start: Size, end: Size, count: Size) -> List<[Code; lane
   blocks
 }
 
+// An `unread` code that got into the table would count as a purchase of nothing.
+pub spec fn are_read(blocks: [[Code; lanes]]) -> Bool {
+  every codes in blocks {
+    every lane in 0..lanes { codes[lane] != unread }
+  }
+}
+
 // Replaces each `unread` code by that of `number_in(column)`. Stops and returns false at a number
 // that has none.
 pub fn fill_unread<E>(edit blocks: [[Code; lanes]], number_in: fn(Size) -> F64 fails E) -> Bool {
+  claim if succeeds and result { are_read(blocks) }
+
   for block, edit codes in blocks {
     for lane, edit code in codes {
       if code != unread { continue }
@@ -89,8 +98,15 @@ pub fn fill_unread<E>(edit blocks: [[Code; lanes]], number_in: fn(Size) -> F64 f
 }
 
 pub simd fn has_unread(blocks: [[Code; lanes]]) -> Bool {
+  claim result == not are_read(blocks)
+
   var found: u16 = 0
-  for codes in blocks { found |= masks.bitmask_x16(lane => codes[lane] == unread) }
+  for at, codes in blocks {
+    invariant (found == 0) == are_read(blocks[..at])
+
+    found |= masks.bitmask_x16(lane => codes[lane] == unread)
+  }
+
   found != 0
 }
 

@@ -151,6 +151,8 @@ pub fn read_quickly(
 }
 
 fn scan_row(line: Lines, layout: Layout, industries: Industries) -> SupplierRow {
+  claim if succeeds and result.sales is :amounts(codes) { decimals.are_read(codes) }
+
   name = first_cell(line.bytes[line.start..line.end]) else fail Unusual {}
   supplier = position_of(csv.rows(name, ',')[0][0], 0, industries) catch _ { fail Unusual {} }
   start = line.start + name.size
@@ -208,6 +210,8 @@ fn scan_amount(cell: [u8]) -> F64 {
 }
 
 fn in_order(take codes: List<[Code; lanes]>, layout: Layout) -> List<[Code; lanes]> {
+  claim if decimals.are_read(old codes) { decimals.are_read(result) }
+
   if layout.is_in_order { return codes }
   var ordered = List.filled(codes.size, [Code(0); lanes])
   for column, buyer in layout.buyers {
