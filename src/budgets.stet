@@ -38,9 +38,6 @@ pub simd fn weigh(budgets: [Budget], intensities: [F64]) -> List<F64> {
 
   var weights = List<F64>()
   while weights.size < budgets.size {
-    invariant weights.size <= budgets.size
-    invariant every at, weight in weights { identical(weight, weight_of(budgets[at], intensities)) }
-
     batch = budgets[weights.size..].first_items(lanes)
     weights.extend(weigh_batch(batch, intensities)[..batch.size])
   }
@@ -83,12 +80,6 @@ inline fn weigh_batch(batch: [Budget], intensities: [F64]) -> [F64; lanes] {
     for lane in 0..lanes { sums[lane] += amounts[lane] * rates[lane] }
     prove every lane in 0..lanes {
       identical(sums[lane], before[lane] + amounts[lane] * rates[lane])
-    }
-
-    prove every lane, budget in batch {
-      identical(sums[lane], weight_of(budget[..min(place + 1, budget.size)], intensities))
-    } by {
-      cases place < budget.size
     }
   }
 

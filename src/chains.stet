@@ -150,7 +150,6 @@ pub fn Finder.find(self, budget: [Purchase]) -> List<Chain> {
   while found.size < @count
       and detours.pop(is_heavier) is some(detour)
       and detour.kg >= lightest_kg {
-    invariant found.size <= @count and every chain in found { chain.is_behind(budget, @economy) }
     invariant every open in detours.items() { open.fits(found, budget, @economy) }
     invariant every path: List<Int> {
       times_listed(found, path) + @ways_left(detours.items(), first_choices, path)
@@ -223,7 +222,7 @@ fn Finder.follow(
     :buy(supplier, amount) = choices[rank].step
       else return Chain { industries, kg: flow * choices[rank].weight }
     industries.push(supplier)
-    prove identical(1.0 * amount, amount)
+    prove identical(1.0 * amount, amount)  // A chain's first flow is the department's own amount.
     flow *= amount
     rank = 0
   }

@@ -76,8 +76,6 @@ pub fn rank(economy: Economy, count: Size) -> List<List<Choice>> {
   if ranked.any(choices => has_tie(choices)) {
     scale = economy.exact_scale()
     ranked.parallel_each((buyer, edit choices) => {
-      invariant every other, own in ranked { are_choices(own, economy, other) }
-
       if has_tie(choices) { break_tie(edit choices, buyer, economy, weights, scale) }
     })
   }
@@ -198,10 +196,6 @@ fn best_purchases(
   strip_blocks = floors.size.ceil_div(16)
   var ranked = List.filled(weights.size, List<Choice>())
   ranked.parallel_chunks(strip_blocks * lanes, (first_buyer, edit strip) => {
-    invariant every buyer, choices in ranked {
-      if buyer < first_buyer { are_purchases(choices, needs, buyer) }
-    }
-
     strip_floors = floors[first_buyer / lanes..].first_items(strip_blocks)
     fill_strip(edit strip, first_buyer, needs, weights, count, strip_floors)
   })
@@ -304,8 +298,6 @@ simd fn find_buyers(
           and may_beat(needs, supplier, weight, first_block, to_beat, place))
     }
 
-    invariant every place: Int { buyers.count_of(place) <= Int(0 <= place < visited * lanes) }
-
     prove block == visited and needs.is_block(amounts, supplier, first_block + block)
     bars = to_beat[block]
     var found = u64(masks.bitmask_x16(lane => amounts[lane] * generous > bars[lane]))
@@ -324,10 +316,6 @@ simd fn find_buyers(
             or (place / lanes == block
               and (all >> (place % lanes)) & 1 == 1
               and (found >> (place % lanes)) & 1 == 0))
-      }
-
-      invariant every place: Int {
-        buyers.count_of(place) <= Int(0 <= place < (visited + 1) * lanes)
       }
 
       prove not buyers.has(block * lanes + masks.first_set_bit(found))

@@ -101,12 +101,7 @@ pub simd fn has_unread(blocks: [[Code; lanes]]) -> Bool {
   claim result == not are_read(blocks)
 
   var found: u16 = 0
-  for at, codes in blocks {
-    invariant (found == 0) == are_read(blocks[..at])
-
-    found |= masks.bitmask_x16(lane => codes[lane] == unread)
-  }
-
+  for codes in blocks { found |= masks.bitmask_x16(lane => codes[lane] == unread) }
   found != 0
 }
 

@@ -70,11 +70,7 @@ pub fn Economy.new(
   is_refined = refined is not none
   solution = refined else solve_exactly(direct, needs)
   var tiers = solution.tiers
-  while tiers.size < tier_count {
-    invariant are_tiers(tiers, direct, needs) and tiers.size <= tier_count
-
-    tiers.append(needs.upstream([tiers[tiers.size - 1]]))
-  }
+  while tiers.size < tier_count { tiers.append(needs.upstream([tiers[tiers.size - 1]])) }
 
   Economy {
     direct,

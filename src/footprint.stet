@@ -115,10 +115,6 @@ pub fn trace_all(
   }
 
   prove every at, footprint in footprints {
-    lists_each_once(footprint.tiers, finder.find(spent[at]))
-  }
-
-  prove every at, footprint in footprints {
     weighs_each(footprint.tiers, totals[at], tiers.map(tier => tier[at]), finder.find(spent[at]))
   }
 
@@ -156,7 +152,6 @@ fn split_footprint(total: Mass, tier_kgs: [F64], chains: [Chain]) -> Footprint {
   var tiers = List<Tier>()
   for at, tier_mass in masses {
     invariant tiers.size == at and every done in 0..at { tiers[done].total == masses[done].kg }
-    invariant tiers.sum(tier => tier.total) == masses[..at].sum(part => part.kg)
     invariant tiers.sum(tier => tier.chains.size)
       == chains.count(chain => min(chain.industries.size, masses.size) <= at)
     invariant every done, tier in tiers {
@@ -198,7 +193,6 @@ pub fn Footprint.chains(self) -> List<ListedChain> {
   for at, tier in @tiers {
     invariant all.sum(chain => chain.kg) + @tiers[..at].sum(done => done.remainder)
       == @tiers[..at].sum(done => done.total)
-    invariant all == @tiers[..at].flat_map(done => done.chains)
 
     all.extend(tier.chains)
   }

@@ -93,7 +93,7 @@ fn split_grams(whole: Grams, parts: [F64], doubt_kg: F64) -> List<Grams> {
 
 proof fn rounding_keeps_order(low: F64, high: F64) {
   require 0.0 <= low <= high <= 2e19
-  claim low.round() <= high.round() by { cases low < high }
+  claim low.round() <= high.round()
 }
 
 // The method of largest remainders: rounds every part down, and then rounds up just enough of them.

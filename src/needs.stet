@@ -78,12 +78,7 @@ pub fn Needs.sales(self, supplier: Int, outputs: [F64]) -> F64 {
   claim identical(result, @sold_for(supplier, outputs))
 
   var sum = 0.0
-  for buyer, output in outputs {
-    invariant identical(sum, @sold_for(supplier, outputs[..buyer]))
-
-    sum += @at(supplier, buyer) * output
-  }
-
+  for buyer, output in outputs { sum += @at(supplier, buyer) * output }
   sum
 }
 

@@ -239,14 +239,7 @@ pub fn read_quickly(
 fn settle_books(books: Books, industries: Industries) -> List<Department> {
   claim if succeeds { accounts_for(result, rows_of(books.ledgers), industries.all) }
 
-  departments =
-    parallel.map(books.departments, name => settle(name, books.expenses_of(name), industries))
-  prove every at, name in books.departments {
-    departments[at].name == name
-      and is_account_of(departments[at], rows_of(books.ledgers), industries.all)
-  }
-
-  departments
+  parallel.map(books.departments, name => settle(name, books.expenses_of(name), industries))
 }
 
 fn read_layout(header: Str) -> Layout {
@@ -273,7 +266,6 @@ fn add_lines(edit ledger: Ledger, lines: Lines, layout: Layout) {
   if text.starts_with(pieces.byte_order_mark) { fail Unusual {} }
   var reader = csv.reader(text, ',')
   while reader.next() catch _ { fail Unusual {} } {
-    invariant reader.separator_byte() == ',' and not reader.is_exact()
     invariant ledger.rows.size + csv.table_of(reader.remaining(), ',').size
       == (old ledger).rows.size + csv.table_of(text, ',').size
 

@@ -157,7 +157,6 @@ simd fn Needs.upstream_part<n>(
     }
 
     @add_rows(suppliers, weights, edit totals)
-    prove @are_sums(totals, intensities, start, end, (group + 1) * rows_together)
   }
 
   totals

@@ -95,6 +95,8 @@ inline fn read_window(first: u32, second: u32, third: u32, last: u32, size: u32)
   b = digits_in(second, size, 8)
   c = digits_in(third, size, 4)
   d = digits_in(last, size, 0)
+
+  // From here on, nothing depends on the bytes that came before the cell.
   prove every back in 0..16 { byte_in(a, b, c, d, back) == cell.byte(back) } by { cases back }
 
   // An exponent is the whole of the last word. What comes before it is `far near high low`.
@@ -108,9 +110,7 @@ inline fn read_window(first: u32, second: u32, third: u32, last: u32, size: u32)
   low = if has_exponent { c } else { d }
 
   prove has_exponent == cell.has_exponent()
-  prove every back in 0..16 { byte_in(far, near, high, low, back) == cell.figure(back) } by {
-    cases back
-  }
+  prove every back in 0..16 { byte_in(far, near, high, low, back) == cell.figure(back) }
 
   Digits { myriads, ones, after, leftover } = remove_point(far, near, high, low)
   number = whole_number(myriads) * 10_000 + whole_number(ones)
@@ -153,8 +153,6 @@ inline fn read_window(first: u32, second: u32, third: u32, last: u32, size: u32)
     number == 10_000 * cell.four_digits(4, point) + cell.four_digits(0, point)
   }
 
-  prove if faults == 0 { code_of(number, Int(power) + least_exponent) == code }
-  prove if faults == 0 { cell.has_code(code, point) }
   if faults == 0 { code } else { unread }
 }
 
