@@ -92,6 +92,10 @@ pub fn trace_all(
     }
   }
 
+  claim if succeeds {
+    every footprint in result { footprint.tiers.sum(tier => tier.chains.size) <= chain_count }
+  }
+
   claim if succeeds { result.sum(footprint => footprint.total) <= mass.max_kg }
 
   spent = parallel.map(departments, department => budgets.of(department))
