@@ -55,6 +55,19 @@ test "tables in thousands give the same report" with scenarios {
   })
 }
 
+test "columns that aren't used may share a name" with scenarios {
+  (file, contents) = each(
+    ("i", "industry,output,unit,emissions_kg,unit\nSteel,100,EUR,200,kg\nPower,200,EUR,600,kg\n"),
+    ("s", "department,Code,industry,code,amount\nWorks,7,Steel,24,700\nWorks,7,Tea,,9.50\n"),
+  )
+
+  with_tool(() => {
+    without = run_command("i p s")
+    write_file(file, contents)
+    expect run_command("i p s") == without
+  })
+}
+
 test "a company that spent nothing has a footprint of nothing" with scenarios {
   with_tool(() => {
     write_file("s", "department,industry,amount\n")
