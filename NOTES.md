@@ -22,7 +22,7 @@
 - The refusal of an endless loop names one industry that's on it.
 - Spending with a blank industry is uncovered. Spending with a blank department is refused.
 - A department whose refunds under one name are more than it spent there is refused, since that would be a negative footprint.
-- The headers of the industries and the spending may be in any order and any case, and other columns are ignored.
+- The headers of the industries and the spending may be in any order and any case, and other columns are ignored. A column that's used may only be there once.
 - A footprint is rounded to the nearest kilogram. Its tiers, and then each tier's chains and remainder, are rounded by largest remainder, so that they add up. So `--chains` never changes a tier's total, but may move a chain by a kilogram. The other figures are sums of those.
 - A figure that falls exactly on half a gram may be taken to either gram, by the order in which it was summed. That can move a kilogram between two tiers, but doesn't depend on the number of cores.
 - A chain of less than half a kilogram is never listed, so there may be fewer than were asked for.

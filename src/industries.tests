@@ -25,6 +25,11 @@ test "a number that's missing, negative or not finite is refused" {
 
 test "other mistakes say where they are" {
   expect read("") fails Mistake { line: none, reason: "the header has no column \"industry\"" }
+  expect read("industry,output,emissions_kg,Output") fails Mistake {
+    line: 1,
+    reason: "the header has more than one column \"output\"",
+  }
+
   expect read(header) fails Mistake { line: none, reason: "there are no industries" }
   expect read("{header}A,1,1\n A,2,2") fails Mistake { line: 3, reason: "\"A\" is listed twice" }
   expect read("{header},1,1") fails Mistake { line: 2, reason: "the industry has no name" }

@@ -12,19 +12,34 @@ pub fn csv_mistake(error: csv.ParseError) -> Mistake {
 // Calls `visit` with each row's line, and its trimmed cells in the order of `columns`. The header
 // may have those in any order and any case, and may have others too.
 pub fn each_row(text: Str, columns: [Str], visit: fn(Int, [Str]) fails Mistake) fails Mistake {
-  var reader = csv.named_reader(text, ',') catch e { fail csv_mistake(e) }
-  positions = find_columns(edit reader, columns)
+  var reader = csv.reader(text, ',')
+  header = read_header(edit reader, columns)
   while reader.next() catch e { fail csv_mistake(e) } {
-    visit(reader.line, positions.map(position => unicode.trim(reader.row[position])))
+    if reader.row.size != header.cell_count {
+      fail csv_mistake(csv.ParseError { line: reader.line, kind: :wrong_cell_count })
+    }
+
+    visit(reader.line, header.positions.map(position => unicode.trim(reader.row[position])))
   }
 }
 
-pub fn find_columns(edit reader: csv.Reader, columns: [Str]) -> List<Int> {
-  reader.rename_columns(name => unicode.trim(name).lower_ascii()) catch e { fail csv_mistake(e) }
-  columns.map(column => {
-    reader.names.find_where(name => name == column)
+// `positions` has the place in a row of each column that's wanted.
+pub data Header { cell_count: Size, positions: List<Int> }
+
+// Only the wanted columns need names of their own, which is why this isn't `csv.named_reader`.
+pub fn read_header(edit reader: csv.Reader, columns: [Str]) -> Header {
+  _ = reader.next() catch e { fail csv_mistake(e) }
+  names = reader.row.map(name => unicode.trim(name).lower_ascii())
+  positions = columns.map(column => {
+    if names.count(name => name == column) > 1 {
+      fail Mistake { line: reader.line, reason: "the header has more than one column \"{column}\"" }
+    }
+
+    names.find_where(name => name == column)
       else fail Mistake { line: none, reason: "the header has no column \"{column}\"" }
   })
+
+  Header { cell_count: names.size, positions }
 }
 
 // Reads a finite number that isn't negative.

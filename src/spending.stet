@@ -242,14 +242,14 @@ fn settle_books(books: Books, industries: Industries) -> List<Department> {
   parallel.map(books.departments, name => settle(name, books.expenses_of(name), industries))
 }
 
-fn read_layout(header: Str) -> Layout {
-  var reader = csv.named_reader(header, ',')
-  positions = input.find_columns(edit reader, columns)
+fn read_layout(first_line: Str) -> Layout {
+  var reader = csv.reader(first_line, ',')
+  header = input.read_header(edit reader, columns)
   Layout {
-    cell_count: reader.names.size,
-    department: positions[0],
-    industry: positions[1],
-    amount: positions[2],
+    cell_count: header.cell_count,
+    department: header.positions[0],
+    industry: header.positions[1],
+    amount: header.positions[2],
   }
 }
 
