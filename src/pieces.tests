@@ -28,3 +28,10 @@ test "a carriage return is only dropped before a line feed" {
 
   expect seen == ["a", "b\rc", "d\r"]
 }
+
+// A file whose lines end in a lone CR is one long line. Small reads stand in for a large file.
+test "a line that takes a million reads is read in time" {
+  text = "abc\r".repeat(4 << 20)
+  sizes = Sizes { file: text.size, piece: text.size, read: 16 }
+  expect first_line(sizes, (at, edit into) => examples.read_at(text, at, edit into)) == text
+}
