@@ -35,3 +35,29 @@ test "a line that takes a million reads is read in time" {
   sizes = Sizes { file: text.size, piece: text.size, read: 16 }
   expect first_line(sizes, (at, edit into) => examples.read_at(text, at, edit into)) == text
 }
+
+// A piece reads its own bytes, and the rest of the last line that it begins.
+test "the pieces read little more than the file, however long its lines are" (
+  lengths: List<u8>,
+  piece: u8,
+  read: u8,
+) {
+  text = lengths.map(length => "a".repeat(length)).join("\n")
+  sizes = Sizes { file: text.size, piece: 1 + piece % 20, read: 1 + read % 20 }
+  var total = 0
+  for start in 1..=text.size by sizes.piece {
+    each_run(
+      sizes,
+      start,
+      start + sizes.piece,
+      (at, edit into) => {
+        size = examples.read_at(text, at, edit into)
+        total += size
+        size
+      },
+      _ => {},
+    )
+  }
+
+  expect total <= 2 * text.size + sizes.read * text.size.ceil_div(sizes.piece)
+}
