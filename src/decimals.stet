@@ -59,6 +59,7 @@ pub fn scan(text: [u8], start: Size, end: Size, count: Size) -> List<[Code; lane
   blocks.reserve_exact(count.ceil_div(lanes))
   while at <= end {
     (at, waiting) = copy_windows(text, at, end, edit windows, waiting)
+    if blocks.size * lanes + waiting > count { return none }
     ready = waiting - waiting % lanes
     read_windows(windows[..ready * window_size], edit blocks)
     waiting -= ready

@@ -67,6 +67,7 @@ fn each_run(
     var start: Size = margin
     if is_in_earlier_line {
       is_in_earlier_line = not fresh.has('\n')
+      if is_in_earlier_line and offset + size >= to - 1 { return }  // No line begins in this piece.
       start = end + min(fresh.find_or_end('\n') + 1, size)
     }
 
@@ -82,7 +83,9 @@ fn each_run(
     rest = fresh.find_last('\n').map(at => end + at + 1) else start
     if rest > start { visit(Lines { bytes: buffer, start, end: rest }) }
     kept = end + size - rest
-    buffer.copy_items(rest, margin, kept)
+
+    // A long line is already in place, and moving it after every read would take quadratic time.
+    if rest > margin { buffer.copy_items(rest, margin, kept) }
     (end, offset) = (margin + kept, offset + size)
   }
 }
