@@ -110,6 +110,17 @@ test "other refusals name the file and the line, and print no report" with scena
   })
 }
 
+// A <- B <- C <- D weighs 9 kg. C is eliminated first, and B's need of D is too small for a float.
+test "a table is refused if its solution could lose a chain by underflow" with scenarios {
+  with_tool(() => {
+    write_file("i", "industry,output,emissions_kg\nC,1,0\nA,1,0\nB,1,0\nD,1,5e157\n")
+    write_file("p", "supplier,A,B,C,D\nA,,,,\nB,1e150,,,\nC,,1e-162,,\nD,,,2e-162,\n")
+    write_file("s", "department,industry,amount\nWorks,A,90000000000000000\n")
+    expect run_command(each("i p s --tiers 1 --chains 0", "i p s"))
+      == refusal("p: the table's numbers are too large to work with")
+  })
+}
+
 test "a wrong command line, or a file that can't be read, exits with 2" with scenarios {
   with_tool(() => {
     expect run_command("i p x")
