@@ -109,3 +109,32 @@ fn wild_number(edit rng: random.Rng) -> F64 {
   if rng.below(2) == 0 { return 0.0 }
   rng.float() * 10.0.powi([-320, -300, -160, -20, 0, 0, 20, 160, 300, 308][rng.below(10)])
 }
+
+// Each industry buys only from the next, and only the last emits, so the footprint is one chain.
+// Its first need and its emissions come to 10^`height`, and the needs between bring that down
+// again.
+test "a chain of huge and tiny numbers keeps its weight, in any order, or is refused" (seed: u32) {
+  var rng = random.new(seed)
+  for _ in 0..40 {
+    size = 4 + rng.below(3)
+    var line = List.filled_by(size, at => at), needs = List.filled(size, List.filled(size, 0.0))
+    rng.shuffle(edit line)
+
+    // Half of the heights are near a float's limit.
+    height = if rng.below(2) == 0 { 330.0 * rng.float() } else { 300.0 + 10.0 * rng.float() }
+    (first, kg) = (height * (0.1 + 0.4 * rng.float()), 1.0 + 20.0 * rng.float())
+    between = (kg.log10() - 16.0 - height) / F64(size - 2)
+    for at in 1..size {
+      needs[line[at]][line[at - 1]] = 10.0.pow(if at == 1 { first } else { between })
+    }
+
+    var direct = List.filled(size, 0.0), budget = List.filled(size, 0)
+    (direct[line[size - 1]], budget[line[0]]) = (10.0.pow(height - first), 10.pow(16))
+    economy = Economy.new(direct, examples.needs_of(needs)) catch refusal {
+      expect refusal is :overflow and height > 290.0
+      continue
+    }
+
+    expect F64(trace_all(economy, [department(budget)], 0)[0].total).is_near(kg, 0.501)
+  }
+}
