@@ -27,7 +27,7 @@
 - A figure that falls exactly on half a gram may be taken to either gram, by the order in which it was summed. That can move a kilogram between two tiers, but doesn't depend on the number of cores.
 - A chain of less than half a kilogram is never listed, so there may be fewer than were asked for.
 - Departments are in the order that they first appear. Chains and uncovered spending are largest first.
-- A table is refused as too large if a unit of spending could call for about 10^291 units of output, since the money on a chain could then overflow.
+- A table is refused as too large if a unit of spending could call for about 10^291 units of output, since the money on a chain could then overflow. So it is if that output, times the most kilograms that a unit could cause, is as large, since a need that's too small for a float could then matter.
 - Spending is refused if its amounts, with refunds counted as positive, come to more than about 9 × 10^16, since cents are counted in 64 bits.
 - A file that changes while it's being read is read again from the start.
 - A company footprint of more than 10^15 kg is refused, since whole kilograms can't be counted much further.

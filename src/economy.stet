@@ -116,7 +116,9 @@ fn solve_exactly(direct: [F64], needs: Needs) -> Solution {
   scale = factors.solve(outputs)
 
   // This bounds every product that's later formed from the table, and the money on any chain.
-  largest = max(math.dot(direct, outputs), most_spending) * math.sum(scale)
+  // It also bounds the kilograms behind a need of 1 anywhere in the table, so a need that
+  // underflows in the factors stands for far less than a gram.
+  largest = max(math.dot(direct, outputs), 1.0) * most_spending * math.sum(scale)
   if not largest.is_finite() { fail Refusal.overflow }
   if not shrinks(needs, scale) {
     fail Refusal.endless_loop(pivots.find_min_by(pivot => pivot) else panic("there's an industry"))
@@ -161,6 +163,6 @@ fn check_margins() -> Bool {
 
   // These bound the two sums in the test for overflow.
   outputs = industry_count * first * tier_sum
-  largest = max(refinement.most_direct * outputs, most_spending) * outputs * tier_sum
+  largest = max(refinement.most_direct * outputs, 1.0) * most_spending * outputs * tier_sum
   passed_on < 1.0 and cut + tail < 0.9 / least_decay and largest.is_finite()
 }
