@@ -35,6 +35,17 @@ test "the refusal names an industry on the loop, and not its supplier or its cus
   expect economy_of([[0.5, 0.3, 0.0], [0.0, gain, 0.3], [0.0, 0.0, 0.5]]) fails :endless_loop(1)
 }
 
+// The ring of three keeps more of its money, but takes three tiers to go round, and so is slower.
+test "the refusal doesn't blame a loop that would be accepted by itself" {
+  expect economy_of([[0.9999985]]) succeeds
+  expect economy_of([
+    [0.0, 1.0, 0.0, 0.0],
+    [0.0, 0.0, 1.0, 0.0],
+    [0.999998, 0.0, 0.0, 0.0],
+    [0.0, 0.0, 0.0, 0.9999985],
+  ]) fails :endless_loop(0 | 1 | 2)
+}
+
 test "rounding never lets a closed economy through" (size: u8, seed: u16) {
   expect economy_of(spending_share(1.0, 1 + size % 12, seed)) fails :endless_loop(_)
 }
