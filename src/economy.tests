@@ -169,6 +169,32 @@ test "both solvers judge a hidden loop by its gain, and refinement is the strict
   if gain > 0.999 { expect refinement.solve(direct, needs, 1) is none }
 }
 
+// The table has separate groups of industries, and money stays in each for a known number of tiers.
+// A group is one ring, or two of which the first buys from the second.
+test "the refusal names an industry in a group that's too slow, whatever the others are like" (
+  seed: u32,
+) {
+  var rng = random.new(seed)
+  var order = List.filled_by(40, at => at), needs = List.filled(40, List.filled(40, 0.0))
+  rng.shuffle(edit order)
+  var used = 0, too_slow = List<Int>()
+  for group in 0..4 {
+    is_too_slow = group == 0 or rng.below(4) == 0
+    tiers = if is_too_slow { 1.1e6 + 2e6 * rng.float() } else { 0.9e6 - 0.4e6 * rng.float() }
+    ring_count = 1 + rng.below(2)
+    for place in 0..ring_count {
+      ring = order[used..][..1 + rng.below(5)]
+      for at in 1..ring.size { needs[ring[at]][ring[at - 1]] = 1.0 }
+      needs[ring[0]][ring[ring.size - 1]] = 1.0 - F64(ring.size * ring_count) / tiers
+      if place > 0 { needs[ring[0]][order[used - 1]] = 1.0 }
+      if is_too_slow { too_slow.extend(ring) }
+      used += ring.size
+    }
+  }
+
+  expect too_slow.has(refused_industry(order.map(_ => 1.0), examples.needs_of(needs)) else -1)
+}
+
 fn refused_industry(direct: [F64], needs: Needs) -> Int? {
   _ = Economy.new(direct, needs) catch refusal {
     return if refusal is :endless_loop(industry) { industry } else { none }
