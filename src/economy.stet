@@ -89,8 +89,9 @@ pub fn Economy.exact_scale(self) -> List<F64> {
   factors.solve(factors.solve(@direct.map(_ => 1.0)))
 }
 
-fn factor_exactly(needs: Needs) -> lu.Factors {
-  lu.factor(needs.size(), (row, column) => F64(Int(row == column)) - needs.at(row, column))
+// Every need is first multiplied by `growth`.
+fn factor_exactly(needs: Needs, growth: F64 = 1.0) -> lu.Factors {
+  lu.factor(needs.size(), (row, column) => F64(Int(row == column)) - growth * needs.at(row, column))
 }
 
 // A times this solution's scale is smaller in every place, which shows that the loops die away.
@@ -121,10 +122,25 @@ fn solve_exactly(direct: [F64], needs: Needs) -> Solution {
   largest = max(math.dot(direct, outputs), 1.0) * most_spending * math.sum(scale)
   if not largest.is_finite() { fail Refusal.overflow }
   if not shrinks(needs, scale) {
-    fail Refusal.endless_loop(pivots.find_min_by(pivot => pivot) else panic("there's an industry"))
+    _ = take factors  // This makes room for another factoring.
+    average_tiers = List.filled_by(scale.size, at => scale[at] / outputs[at])
+    fail Refusal.endless_loop(on_slow_loop(needs, pivots, average_tiers))
   }
 
   Solution { intensities: factors.solve_transposed(direct), scale, tiers: [direct] }
+}
+
+// Returns an industry on a loop that dies away too slowly. A small pivot doesn't show one, since it
+// says nothing of a loop's length. How far the pivot falls when every need grows a little does.
+fn on_slow_loop(needs: Needs, pivots: [F64], average_tiers: [F64]) -> Int {
+  grown = factor_exactly(needs, 1.0 / (1.0 - least_decay)).pivots()
+  if grown.find_where(pivot => pivot <= 0.0) is some(industry) { return industry }
+
+  // No loop is too slow by itself, but purchases go round several, one after another.
+  List.filled_by(pivots.size, at => at).min_by(at => {
+    is_reached_in_time = average_tiers[at] < 0.99 / least_decay
+    (is_reached_in_time, grown[at] / pivots[at])
+  }) else panic("there's an industry")
 }
 
 // Checks the evidence against the table itself. These sums have no negative terms, so unlike a
