@@ -230,6 +230,7 @@ pub fn Footprint.totals(self) -> Totals {
 
 pub fn company_totals(footprints: [Footprint]) -> Totals {
   claim result.total == footprints.sum(footprint => footprint.total)
+  claim result.remainder == footprints.sum(footprint => footprint.tiers.sum(tier => tier.remainder))
 
   var sum = Totals { listed: 0, remainder: 0, total: 0 }
   for footprint in footprints { sum = sum.plus(footprint.totals()) }
