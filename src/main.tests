@@ -68,6 +68,15 @@ test "columns that aren't used may share a name" with scenarios {
   })
 }
 
+test "the page has as many chains as were asked for, even if that's a thousand" with scenarios {
+  with_tool(() => {
+    write_file("p", "supplier,Steel,Power\nSteel,25,50\nPower,25,50\n")
+    write_file("s", "department,industry,amount\nWorks,Steel,1000000000\n")
+    page = run_command("i p s --chains 1000").stdout
+    expect page.lines().count(line => line.contains("  Steel")) == 1000
+  })
+}
+
 test "a company that spent nothing has a footprint of nothing" with scenarios {
   with_tool(() => {
     write_file("s", "department,industry,amount\n")
