@@ -1,33 +1,38 @@
 # Notes
 
 ## Open questions about the spec
-- **What do the files look like?** The spec doesn't say. They are three CSV files, and the purchases are a square table, as statistics offices publish them. Each industry also needs its total output, which the spec doesn't mention, since purchases alone don't give emissions per unit of money.
-- **May a purchase or an emission be negative?** Some published tables have a few, for scrap or for forests. They are refused, because a chain could then outweigh its total, and "heaviest" would have no clear meaning.
-- **What is "within tolerance"?** One part in a hundred million, before rounding to whole kilograms.
-- **Must the LU factors themselves be exact?** The spec only asks that of the results. So a large table's factors are rough, and the answer is refined with them to full precision. Only exact factors ever refuse a table.
-- **What about loops that die away, but only just?** Rounding can't tell those from loops that never do. A table is also refused if the purchases that reach some industry have gone through more than a million tiers on average.
-- **Should a file without a final line break be refused?** It's accepted, since CSV allows it. So a file that's cut short inside its last number is read as it stands, with 700 as 7. Spending that has lost whole rows can't be noticed either, unless the auditor compares the report's spending with the books.
-- **Should an amount such as 12.000 be refused?** It's read as twelve, since some exports pad with zeros. In a file that puts points between thousands, it means twelve thousand. Such a file is only refused if some amount, such as 12.345, isn't whole cents.
-- **Should numbers be allowed thousands separators, or a row be all empty cells?** Spreadsheets can write both. They are refused, with the line.
+- **May a rule send two rows to `(excluded)`?** The ticket only speaks of an industry twice. It's refused in the same way, since a row that's pasted twice would hide money from the footprint.
+- **Which of two categories gets a spare kilogram, if their remainders are the same to the gram?** The first by name, so that the order of the ledger's rows doesn't matter.
+- **Does "within a kilogram of its own footprint" hold for the company's categories?** They're sums of the departments', as the ticket asks, so they may be out by a kilogram for each department.
 
 ## Rules that must always hold
 1. The listed chains plus the remainder equal each reported total, in whole kilograms: for a tier, for a department and for the company. A department's tiers add up to its total too.
-2. No figure is negative. A chain, a tier or a footprint is worked out to the gram, and then only rounded to the kilogram above or below.
-3. A footprint is what plain elimination gives, within tolerance, whichever departments are solved beside it.
+2. No figure in kilograms is negative. A chain, a tier or a footprint is worked out to the gram, and then only rounded to the kilogram above or below.
+3. A footprint is what plain elimination gives, to one part in a hundred million before rounding, whichever departments are solved beside it.
 4. No chain that's left out is heavier than one that's listed, and none is listed twice.
-5. No spending goes missing. If it has no matching industry, it's listed as uncovered, and never passed off as free of emissions.
+5. No spending goes missing. Every cent is covered, uncovered or excluded, exactly once, for each category, each department and the company. Only the map, or a total below zero with a map, excludes money. Other spending with no matching industry is listed as uncovered, and never passed off as free of emissions.
 6. A table whose supply loops never die away is refused, even if nobody spends money on that loop.
+7. Categories' kilograms add up to their department's total, and to the company's. None of a department's is more than a kilogram from its own footprint.
+8. The map changes no answer unless `--map` is given.
 
 ## Other rules
+- The input is three CSV files, and a fourth with `--map`. The purchases are a square table, and each industry has its total output. `--unit` applies to the money in those two files, and never to spending.
+- A negative purchase or emission is refused, because a chain could then outweigh its total.
+- A large table's factors may be rough, and the answer is then refined to full precision. Only exact factors ever refuse a table, and their answer isn't checked against its equations on every run.
+- A table is refused if the purchases that reach some industry have gone through more than a million tiers on average, since rounding can't tell such loops from endless ones.
+- A file needn't end with a line break. So one that's cut short inside its last number is read as it stands, with 700 as 7.
+- A point is always a decimal point, so an amount of 12.000 is twelve.
+- A number with thousands separators is refused, with its line, and so is a row of empty cells.
 - An industry with no output may be listed, but it may not emit, buy or sell. Spending on it is uncovered.
 - Every listed industry needs exactly one row and one column of purchases, and the table may name no others. So a table that has lost rows is refused.
 - An industry may buy more than it produces, as long as the loops still die away.
 - The refusal of an endless loop names one industry that's on it.
 - Spending with a blank industry is uncovered. Spending with a blank department is refused.
-- A department whose refunds under one name are more than it spent there is refused, since that would be a negative footprint.
-- The headers of the industries and the spending may be in any order and any case, and other columns are ignored. A column that's used may only be there once.
+- Without a map, a department whose refunds under one name are more than it spent there is refused, since that would be a negative footprint.
+- The headers of the industries, the spending and the map may be in any order and any case, and other columns are ignored. A column that's used may only be there once.
 - A footprint is rounded to the nearest kilogram. Its tiers, and then each tier's chains and remainder, are rounded by largest remainder, so that they add up. So `--chains` never changes a tier's total, but may move a chain by a kilogram. The other figures are sums of those.
 - A figure that falls exactly on half a gram may be taken to either gram, by the order in which it was summed. That can move a kilogram between two tiers, but doesn't depend on the number of cores.
+- The run stops if a tier's chains outweigh it by more than a millionth and two grams. A tier is allowed more only as far as the rounding of a far larger footprint can have left it short.
 - A chain of less than half a kilogram is never listed, so there may be fewer than were asked for.
 - Which of several chains of exactly equal weight are listed, and in what order, is arbitrary, but the same on every run.
 - Departments are in the order that they first appear. Chains and uncovered spending are largest first.
@@ -35,3 +40,15 @@
 - Spending is refused if its amounts, with refunds counted as positive, come to more than about 9 × 10^16, since cents are counted in 64 bits.
 - A file that changes while it's being read is read again from the start.
 - A company footprint of more than 10^15 kg is refused, since whole kilograms can't be counted much further.
+
+## Rules for the map
+- With `--map`, spending has a column `category` in place of `industry`.
+- A category's rows with no department, wherever they stand, are its general rule. Its rows that name a department wholly replace that rule for that department.
+- A row sends its percent to an industry, which is never mapped again, or to `(excluded)`, even if an industry has that name. What a rule leaves of 100 is uncovered, and so is a part for an industry with no output.
+- A category with no rule for the department is matched by its own name. So a ledger can't exclude money by calling it "(excluded)".
+- Every rule is checked, even if it's unused. The first line at fault is refused: a blank category, an unlisted industry, an industry twice in one rule, a percent that isn't above 0 in whole hundredths, or a row that takes its rule over 100.
+- A department's rows in a category are added up, and then split in whole cents. Each part is rounded down, and the spare cents go to the largest fractions. A tie goes to the earlier row of the map, and what the rule leaves comes last.
+- A total below zero is all excluded, as a negative amount, and lowers no footprint.
+- Footprints, tiers and chains are those of the covered parts, added up by industry.
+- The summary gains "Excluded spending". Each department has a table of every category that it has rows for, in place of its uncovered spending, and the company's table has their sums. The order is most kilograms first, and then by name in byte order, with a blank one first, shown as "(no category given)".
+- A category's kilograms are the footprint of its covered parts, rounded by largest remainder to add up to the department's total. With nothing covered they're 0.
