@@ -82,6 +82,13 @@ pub fn Economy.new(
   }
 }
 
+// The most that rounding can set a footprint apart from its first tiers, as a share of it. For each
+// tier, the solve and the sums lose up to 16 roundings of 1.1e-16 for each industry, or else the
+// 1e-14 that refinement allows. The errors of deeper tiers are a share of those tiers alone.
+pub fn Economy.rounding_share(self) -> F64 {
+  min(F64(@tiers.size + 1) * (2e-15 * F64(@direct.size) + 2e-14), 1e-8)
+}
+
 // Returns a scale that doesn't depend on how the table was solved. It may take a new factoring.
 pub fn Economy.exact_scale(self) -> List<F64> {
   if not @is_refined { return @scale }

@@ -20,9 +20,6 @@ pub type Tier {
 pub type Footprint { pub readonly tiers: List<Tier>, pub readonly total: Kilograms }
   claim @tiers.sum(tier => tier.total) == @total
 
-// The share by which a footprint may be out. All of that error can end up in its smallest tier.
-const tolerance = 1e-8
-
 // The company's footprint is more than `mass.max_kg`.
 pub data TooLarge {}
 
@@ -37,7 +34,7 @@ spec fn is_footprint_of(
   Mass.of(budgets.weight_of(budget, economy.intensities)) is some(total)
     and is_split_of(footprint, total, tier_kgs)
     and lists_each_once(footprint.tiers, found)
-    and weighs_each(footprint.tiers, total, tier_kgs, found)
+    and weighs_each(footprint.tiers, total, tier_kgs, found, economy.rounding_share())
     and every chain in found { chain.is_behind(budget, economy) }
 }
 
@@ -61,11 +58,18 @@ spec fn lists_just(tier: Tier, chains: [Chain]) -> Bool {
 }
 
 // Whether each tier's kilograms are shared out by the weights of its own chains.
-spec fn weighs_each(tiers: [Tier], total: Mass, tier_kgs: [F64], found: [Chain]) -> Bool {
+spec fn weighs_each(
+  tiers: [Tier],
+  total: Mass,
+  tier_kgs: [F64],
+  found: [Chain],
+  rounding: F64,
+) -> Bool {
   masses = total.split(tier_kgs)
   tiers.size == masses.size and every at, tier in tiers {
     in_tier = found.filter(chain => min(chain.industries.size, masses.size) == at + 1)
-    has_shares(tier, masses[at].split(in_tier.map(chain => chain.kg), 1e-8 * F64(total.kg)))
+    doubt_kg = doubt_about(masses[at], tier_kgs.get(at), total, rounding)
+    has_shares(tier, masses[at].split(in_tier.map(chain => chain.kg), doubt_kg))
   }
 }
 
@@ -102,8 +106,9 @@ pub fn trace_all(
   totals = count_kilograms(budgets.weigh(spent, economy.intensities))
   tiers = parallel.map(economy.tiers, tier => budgets.weigh(spent, tier))
   finder = Finder.new(economy, chain_count)
+  rounding = economy.rounding_share()
   footprints = parallel.filled_by(spent.size, at => {
-    split_footprint(totals[at], tiers.map(tier => tier[at]), finder.find(spent[at]))
+    split_footprint(totals[at], tiers.map(tier => tier[at]), finder.find(spent[at]), rounding)
   })
 
   prove every at, department in departments { identical(spent[at], budgets.of(department)) }
@@ -119,7 +124,13 @@ pub fn trace_all(
   }
 
   prove every at, footprint in footprints {
-    weighs_each(footprint.tiers, totals[at], tiers.map(tier => tier[at]), finder.find(spent[at]))
+    weighs_each(
+      footprint.tiers,
+      totals[at],
+      tiers.map(tier => tier[at]),
+      finder.find(spent[at]),
+      rounding,
+    )
   }
 
   prove every at, footprint in footprints {
@@ -147,10 +158,11 @@ fn count_kilograms(kgs: [F64]) -> List<Mass> {
 }
 
 // Tiers are rounded before chains, so that listing more chains never changes a tier's total.
-fn split_footprint(total: Mass, tier_kgs: [F64], chains: [Chain]) -> Footprint {
+fn split_footprint(total: Mass, tier_kgs: [F64], chains: [Chain], rounding: F64) -> Footprint {
   proved require every chain in chains { chain.industries.size >= 1 }
   claim result.total == total.kg and is_split_of(result, total, tier_kgs)
-  claim lists_each_once(result.tiers, chains) and weighs_each(result.tiers, total, tier_kgs, chains)
+  claim lists_each_once(result.tiers, chains)
+  claim weighs_each(result.tiers, total, tier_kgs, chains, rounding)
 
   masses = total.split(tier_kgs)
   var tiers = List<Tier>()
@@ -164,14 +176,29 @@ fn split_footprint(total: Mass, tier_kgs: [F64], chains: [Chain]) -> Footprint {
 
     invariant every done, tier in tiers {
       own = chains.filter(chain => min(chain.industries.size, masses.size) == done + 1)
-      has_shares(tier, masses[done].split(own.map(chain => chain.kg), tolerance * F64(total.kg)))
+      doubt_kg = doubt_about(masses[done], tier_kgs.get(done), total, rounding)
+      has_shares(tier, masses[done].split(own.map(chain => chain.kg), doubt_kg))
     }
 
     in_tier = chains.filter(chain => min(chain.industries.size, masses.size) == at + 1)
-    tiers.push(split_tier(tier_mass, in_tier, tolerance * F64(total.kg)))
+    tiers.push(
+      split_tier(tier_mass, in_tier, doubt_about(tier_mass, tier_kgs.get(at), total, rounding))
+    )
   }
 
   Footprint { tiers, total: total.kg }
+}
+
+// Returns the room that a tier's chains need, beyond the millionth and two grams that any parts
+// get. A tier is taken from its footprint, so all of that one's rounding error can land on it. The
+// last tier has no figure of its own, but any other's shows how much really did.
+fn doubt_about(tier: Mass, own_kg: F64?, total: Mass, rounding: F64) -> F64 {
+  tier_kg = F64(tier.grams) / 1000.0
+  most_kg = rounding * F64(total.kg)
+  lost_kg = if own_kg is some(kg) { min(kg - tier_kg, most_kg) } else { most_kg }
+
+  // The other half of the usual allowance is for the tier's own errors.
+  if lost_kg > 0.5e-6 * tier_kg + 0.001 { lost_kg } else { 0.0 }
 }
 
 fn split_tier(total: Mass, chains: [Chain], doubt_kg: F64) -> Tier {

@@ -1,4 +1,6 @@
 import random
+import sim
+import tasks
 import ./examples
 import ./plain
 import ./spending { Money, Order }
@@ -41,6 +43,62 @@ test "a tiny tier of a huge footprint still has room for its chains" {
   expect footprint.chains().map(chain => chain.industries) == [[0], [0, 1]]
   expect footprint.chains().map(chain => F64(chain.kg)) == [1e14, (1e14 * need).round()]
   expect footprint.totals().remainder == 0
+}
+
+// Returns whether the run goes on, when this tier has one chain of this weight.
+fn is_let_through(total_kg: F64, tier_kgs: [F64], tier: Size, chain_kg: F64) -> Bool {
+  sim.allow_panics(1)
+  total = Mass.of(total_kg) else panic("that's in range")
+  chain = Chain { industries: List.filled(tier, 0), kg: chain_kg }
+  rounding = steel_and_power().rounding_share()
+  _ = tasks.isolated(() => split_footprint(total, tier_kgs, [chain], rounding)) catch _ {
+    return false
+  }
+
+  true
+}
+
+test "chains get just a millionth and two grams, wherever rounding needs no more" {
+  (total_kg, tier_kgs, tier, tier_kg): (F64, List<F64>, Size, F64) = each(
+    (1e9, [1.0, 5e8], 1, 1.0),
+    (1e9, [5e8, 1.0], 2, 1.0),
+    (1e9, [5e8, 5e8 - 1.0], 3, 1.0),
+    (1e14, [1.0, 5e13], 1, 1.0),
+    (1e14, [5e13, 5e13 - 1e8], 3, 1e8),
+  )
+
+  expect is_let_through(total_kg, tier_kgs, tier, 1.000001 * tier_kg + 0.0019)
+  expect not is_let_through(total_kg, tier_kgs, tier, 1.000001 * tier_kg + 0.0021)
+}
+
+test "a tiny tier of a huge footprint gets only what rounding can have taken from it" {
+  // The running total makes this tier 592 grams.
+  expect is_let_through(2e14, [1e14, 0.6], 2, 0.6)
+  expect not is_let_through(2e14, [1e14, 0.6], 2, 0.603)
+
+  // Here the footprint has no room left for the tier, which is the last or is before it.
+  tier_kgs: List<F64> = if each(true, false) { [1e14] } else { [1e14, 20.0] }
+  expect is_let_through(1e14, tier_kgs, 2, 1.0)
+  expect not is_let_through(1e14, tier_kgs, 2, 20.0)
+}
+
+// Each industry buys little, and only from later ones, so the listed chains can be all of a tier.
+test "rounding never stops a huge footprint whose later tiers are tiny" (seed: u32) {
+  var rng = random.new(seed)
+  size = if rng.below(20) == 0 { 401 + rng.below(30) } else { 2 + rng.below(40) }
+  need = 10.0.pow(-6.0 - 10.0 * rng.float())
+  needs = List.filled_by(size, supplier => List.filled_by(size, buyer => {
+    if supplier > buyer and rng.below(size) < 2 { need * rng.float() } else { 0.0 }
+  }))
+
+  direct = List.filled_by(size, _ => rng.float())
+  economy = Economy.new(direct, examples.needs_of(needs), 1 + rng.below(3))
+  departments = List.filled_by(8, _ => {
+    most = 10.pow(11 + rng.below(4)) / size
+    department(List.filled_by(size, _ => rng.below(most)))
+  })
+
+  expect trace_all(economy, departments, 3 * size) succeeds
 }
 
 data Detail { tiers: Size, chains: Size }
@@ -100,7 +158,7 @@ test "numbers of wildly different sizes are answered or refused" (seed: u16) {
     spent = budget.map(amount => F64(amount))
     for chain in footprints[0].chains() {
       kg = plain.chain_kg(direct, needs, spent, chain.industries)
-      expect F64(chain.kg).is_near(kg, 1.001 + 1e-8 * F64(footprints[0].total))
+      expect F64(chain.kg).is_near(kg, 1.001 + 1e-12 * F64(footprints[0].total))
     }
   }
 }
