@@ -1,4 +1,4 @@
-// What the readers of the three CSV files have in common.
+// What the readers of the CSV files have in common.
 import csv
 import unicode
 
@@ -10,10 +10,16 @@ pub fn csv_mistake(error: csv.ParseError) -> Mistake {
 }
 
 // Calls `visit` with each row's line, and its trimmed cells in the order of `columns`. The header
-// may have those in any order and any case, and may have others too.
-pub fn each_row(text: Str, columns: [Str], visit: fn(Int, [Str]) fails Mistake) fails Mistake {
+// may have those in any order and any case, and may have others too. If it has the `optional`
+// column, that cell comes last.
+pub fn each_row(
+  text: Str,
+  columns: [Str],
+  optional: Str? = none,
+  visit: fn(Int, [Str]) fails Mistake,
+) fails Mistake {
   var reader = csv.reader(text, ',')
-  header = read_header(edit reader, columns)
+  header = read_header(edit reader, columns, optional)
   while reader.next() catch e { fail csv_mistake(e) } {
     if reader.row.size != header.cell_count {
       fail csv_mistake(csv.ParseError { line: reader.line, kind: :wrong_cell_count })
@@ -27,19 +33,27 @@ pub fn each_row(text: Str, columns: [Str], visit: fn(Int, [Str]) fails Mistake) 
 pub data Header { cell_count: Size, positions: List<Int> }
 
 // Only the wanted columns need names of their own, which is why this isn't `csv.named_reader`.
-pub fn read_header(edit reader: csv.Reader, columns: [Str]) -> Header {
+pub fn read_header(edit reader: csv.Reader, columns: [Str], optional: Str? = none) -> Header {
   _ = reader.next() catch e { fail csv_mistake(e) }
   names = reader.row.map(name => unicode.trim(name).lower_ascii())
-  positions = columns.map(column => {
-    if names.count(name => name == column) > 1 {
-      fail Mistake { line: reader.line, reason: "the header has more than one column \"{column}\"" }
-    }
-
-    names.find_where(name => name == column)
+  var positions = columns.map(column => {
+    find_column(names, column, reader.line)
       else fail Mistake { line: none, reason: "the header has no column \"{column}\"" }
   })
 
+  if optional is some(column) and find_column(names, column, reader.line) is some(position) {
+    positions.push(position)
+  }
+
   Header { cell_count: names.size, positions }
+}
+
+fn find_column(names: [Text], column: Str, line: Int) -> Int? {
+  if names.count(name => name == column) > 1 {
+    fail Mistake { line, reason: "the header has more than one column \"{column}\"" }
+  }
+
+  names.find_where(name => name == column)
 }
 
 // Reads a finite number that isn't negative.
