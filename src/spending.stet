@@ -1,4 +1,5 @@
-// Reads what each department spent, and matches it with industries.
+// Reads what each department spent, and matches it with industries. If there's a map, a row's
+// `industry` is one of the ledger's own categories, and its matching is left to that.
 import csv
 import parallel
 import unicode
@@ -7,7 +8,8 @@ import ./input { Mistake }
 import ./ledger { Books, Ledger, rows_of }
 import ./pieces { Lines, Sizes, Unusual }
 
-const columns: [Str; 3] = ["department", "industry", "amount"]
+const by_industry: [Str; 3] = ["department", "industry", "amount"]
+const by_category: [Str; 3] = ["department", "category", "amount"]
 
 pub type Money = Decimal(2)
 
@@ -18,6 +20,9 @@ pub data Expense { industry: Text, amount: Money }
 pub data Order { industry: Size, amount: Money }
 
 pub data Department { name: Text, covered: List<Order>, uncovered: List<Expense> }
+
+// A department's total in each category that it has rows for, even if that's below zero.
+pub data Account { name: Text, expenses: List<Expense> }
 
 // A line of the file, for claims to refer to. The program never stores one.
 pub data Row { department: Text, industry: Text, amount: Money }
@@ -63,6 +68,23 @@ spec fn is_account_of(department: Department, rows: [Row], industries: [Industry
     and every industry: Text {
       department.cents_for(industry, industries) == cents_in(rows, department.name, industry)
     }
+}
+
+// The same as `accounts_for`, for spending by category.
+spec fn are_totals_of(accounts: [Account], rows: [Row]) -> Bool {
+  (every row in rows {
+    any account in accounts { account.name == row.department }
+  })
+    and (every at in 0..accounts.size {
+      every other in 0..at { accounts[other].name != accounts[at].name }
+    })
+    and every account in accounts { is_total_of(account, rows) }
+}
+
+spec fn is_total_of(account: Account, rows: [Row]) -> Bool {
+  has_each_name_once(account.expenses) and every category: Text {
+    cents_for(account.expenses, category) == cents_in(rows, account.name, category)
+  }
 }
 
 // All that's reported under this name, whether it's covered or not.
@@ -123,6 +145,12 @@ fn Tally.departments(self, industries: Industries) -> List<Department> {
   departments
 }
 
+fn Tally.accounts(self) -> List<Account> {
+  claim are_totals_of(result, @rows)
+
+  @totals.map((name, amounts) => Account { name, expenses: expenses_in(amounts) })
+}
+
 fn expenses_in(amounts: Map<Text, Money>) -> List<Expense> {
   claim has_each_name_once(result)
   claim every industry: Text {
@@ -135,6 +163,12 @@ fn expenses_in(amounts: Map<Text, Money>) -> List<Expense> {
 
 // Returns the departments in the order that they first appear.
 pub fn read(text: Str, industries: Industries) -> List<Department> {
+  read_tally(text, by_industry).departments(industries)
+}
+
+pub fn read_accounts(text: Str) -> List<Account> { read_tally(text, by_category).accounts() }
+
+fn read_tally(text: Str, columns: [Str]) -> Tally {
   var tally = Tally {}, turnover: Money = 0
   input.each_row(text, columns, (line, cells) => {
     if cells[0].is_empty() { fail Mistake { line, reason: "the department has no name" } }
@@ -153,7 +187,7 @@ pub fn read(text: Str, industries: Industries) -> List<Department> {
     tally.add(cells[0], cells[1], amount)
   })
 
-  tally.departments(industries)
+  tally
 }
 
 fn settle(name: Str, expenses: [Expense], industries: Industries) -> Department {
@@ -227,13 +261,32 @@ pub fn read_quickly(
   read_at: concurrent fn(Int, edit [u8]) -> Int fails Unusual,
   industries: Industries,
 ) -> List<Department> {
-  layout = read_layout(pieces.first_line(sizes, read_at)) catch _ { fail Unusual {} }
+  books = read_books(sizes, read_at, industries, by_industry)
+  settle_books(books, industries) catch _ { fail Unusual {} }
+}
+
+// Gives what `read_accounts` does, or fails with `Unusual`.
+pub fn read_accounts_quickly(
+  sizes: Sizes,
+  read_at: concurrent fn(Int, edit [u8]) -> Int fails Unusual,
+  industries: Industries,
+) -> List<Account> {
+  accounts_in(read_books(sizes, read_at, industries, by_category))
+}
+
+fn read_books(
+  sizes: Sizes,
+  read_at: concurrent fn(Int, edit [u8]) -> Int fails Unusual,
+  industries: Industries,
+  columns: [Str],
+) -> Books {
+  layout = read_layout(pieces.first_line(sizes, read_at), columns) catch _ { fail Unusual {} }
   ledgers = pieces.fold(sizes, read_at, Ledger.new(industries), (edit ledger, lines) => {
     add_lines(edit ledger, lines, layout)
   })
 
   if ledgers.sum(ledger => ledger.turnover) > Int.max_value() { fail Unusual {} }
-  settle_books(Books.of(ledgers, industries), industries) catch _ { fail Unusual {} }
+  Books.of(ledgers, industries)
 }
 
 fn settle_books(books: Books, industries: Industries) -> List<Department> {
@@ -242,7 +295,13 @@ fn settle_books(books: Books, industries: Industries) -> List<Department> {
   parallel.map(books.departments, name => settle(name, books.expenses_of(name), industries))
 }
 
-fn read_layout(first_line: Str) -> Layout {
+fn accounts_in(books: Books) -> List<Account> {
+  claim are_totals_of(result, rows_of(books.ledgers))
+
+  parallel.map(books.departments, name => Account { name, expenses: books.expenses_of(name) })
+}
+
+fn read_layout(first_line: Str, columns: [Str]) -> Layout {
   var reader = csv.reader(first_line, ',')
   header = input.read_header(edit reader, columns)
   Layout {

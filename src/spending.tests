@@ -145,3 +145,33 @@ test "a refund doesn't make room for more money than can be counted" {
 
   expect not is_read_quickly("department,industry,amount\n{rows}", each(1, 100))
 }
+
+test "both readers give every category's total, even one of zero or less" (seed: u32, piece: u8) {
+  var rng = random.new(seed)
+  names: List<Text> = ["Steel", "Iron, cast", "Idle", "Wages", "", "(excluded)"]
+  var file = "Category,industry,amount,department\n", totals = Map<Text, Map<Text, Money>>()
+  for _ in 0..rng.below(60) {
+    (team, category) = ("D{rng.below(5)}", names[rng.below(names.size)])
+    amount = Money.units(rng.below(7) - 3)
+    file.add("\" {category}\",Power,{amount},{team}\n")
+    totals.get_or_insert(team, Map()).get_or_insert(category, 0) += amount
+  }
+
+  expected = totals.map((name, own) => {
+    Account { name, expenses: own.map((industry, amount) => Expense { industry, amount }) }
+  })
+
+  expect read_accounts(file) == expected
+  expect read_accounts_quickly(
+    Sizes { file: file.size, piece: 1 + Int(piece), read: 64 },
+    (at, edit into) => examples.read_at(file, at, edit into),
+    listing.read(quick_industries),
+  ) == expected
+}
+
+test "spending by category needs that column" {
+  expect read_accounts("department,industry,amount\nA,Steel,1\n") fails Mistake {
+    line: none,
+    reason: "the header has no column \"category\"",
+  }
+}
