@@ -248,7 +248,7 @@ fn match_expenses(name: Str, expenses: [Expense], industries: Industries) -> Dep
 }
 
 // An idle industry covers nothing, or money that's spent there would seem to cause no emissions.
-fn covering(industries: Industries, name: Str) -> Size? {
+pub fn covering(industries: Industries, name: Str) -> Size? {
   position = try industries.find(name)
   if industries.all[position].is_idle() { none } else { position }
 }
