@@ -96,9 +96,41 @@ proof fn rounding_keeps_order(low: F64, high: F64) {
   claim low.round() <= high.round()
 }
 
+// Rounds parts that make up all of `whole`, so that they add up to it. Unlike `Mass.split`, this
+// has no rest to put errors in, so it takes each part by itself. In a huge whole, the floats may be
+// out by more than rounding can make up. The heaviest part takes that, up to `doubt_kg`.
+pub fn share_out(whole: Kilograms, parts: [F64], doubt_kg: Size) -> List<Kilograms> {
+  claim result.size == parts.size and result.sum() == whole
+
+  grams = parts.map(part => grams_between(part))
+  (least, most) = (grams.sum(part => part / 1000), grams.sum(part => part.ceil_div(1000)))
+  reachable = whole.clamp(least, most)
+  var kgs = apportion(reachable, grams).map(part => part.kg)
+  if reachable == whole { return kgs }
+
+  if most == 0 or (whole - reachable).abs() > doubt_kg {
+    panic("the parts of a mass don't come to it")
+  }
+
+  heaviest = grams.find_max_by(part => part) else panic("there's a part")
+  kgs[heaviest] += whole - reachable
+  kgs
+}
+
+// Rounds to the gram, but not onto a whole kilogram. Thousands of parts that are each a hair over
+// one can come to several more, so each has to be free to round either way.
+fn grams_between(kg: F64) -> Grams {
+  require kg >= 0.0
+
+  below = kg.floor().to_int_clamped(0, max_kg)
+  if below == max_kg or F64(below) == kg { return 1000 * below }
+  1000 * below + (1000.0 * (kg - F64(below))).round().to_int_clamped(1, 999)
+}
+
 // The method of largest remainders: rounds every part down, and then rounds up just enough of them.
-fn apportion(kg: Kilograms, parts: [Grams]) -> List<Mass> {
+fn apportion(kg: Size, parts: [Grams]) -> List<Mass> {
   proved require is_rounded(kg, parts.sum())
+    or parts.sum(part => part / 1000) <= kg <= parts.sum(part => part.ceil_div(1000))
   claim result.size == parts.size and result.sum(part => part.kg) == kg
   claim every at in 0..parts.size { result[at].grams == parts[at] }
 

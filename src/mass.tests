@@ -42,3 +42,40 @@ test "every part is within a kilogram of its figure" (ten_thousandths: List<u32>
   rounded = split(whole, parts)
   for at, part in parts + [F64(rest) / 1e4] { expect F64(rounded[at]).is_near(part, 1.0001) }
 }
+
+fn shares(whole: Kilograms, parts: [F64], doubt_kg: Size = 0) -> List<Int> {
+  share_out(whole, parts, doubt_kg).map(kg => Int(kg))
+}
+
+test "a whole is shared out by largest remainder, and a part of nothing gets nothing" {
+  expect shares(31, [10.3, 0.0, 10.4, 10.3, 0.0]) == [10, 0, 11, 10, 0]
+  expect shares(13, [0.0, 2.4999999, 9.9999999, 0.5]) == [0, 3, 10, 0]
+  expect shares(1, [0.0, 0.4996]) == [0, 1]
+  expect shares(0, [0.0, 0.0]) == [0, 0]
+  expect shares(max_kg, [0.0, 1e15 + 1.5]) == [0, max_kg]
+}
+
+test "parts that are each a hair from a kilogram still come to their whole" {
+  expect shares(100_004, List.filled(10_000, 10.0004)).count(kg => kg == 11) == 4
+  expect shares(99_996, List.filled(10_000, 9.9996)).count(kg => kg == 9) == 4
+}
+
+// Added to the huge part as floats, the tiny ones would all be lost.
+test "tiny parts beside a huge one stay within a kilogram, whether or not the whole has them" {
+  extra = each(0, 5)
+  kgs = shares(900_000_000_000_000 + extra, [9e14] + List.filled(100, 0.05))
+  expect kgs[0] == 900_000_000_000_000 and kgs[1..].count(kg => kg == 1) == extra
+}
+
+test "what rounding can't make up goes to the heaviest part, if the floats can explain it" {
+  sim.allow_panics(1)
+  (whole, heaviest) = each((1004, 1003), (997, 997))
+  expect shares(whole, [0.0, 1000.0, 0.5], 3) == [0, heaviest, whole - heaviest]
+  expect tasks.isolated(() => shares(whole, [0.0, 1000.0, 0.5], 2)) fails tasks.StopReport { .. }
+}
+
+test "every share is under a kilogram from its figure" (ten_thousandths: List<u32>) {
+  parts = ten_thousandths.map(part => F64(part) / 1e4)
+  kgs = shares((ten_thousandths.sum(part => Int(part)) + 5000) / 10_000, parts)
+  for at, part in parts { expect (F64(kgs[at]) - part).abs() < 1.0 }
+}
