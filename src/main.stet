@@ -3,6 +3,7 @@ import cli
 import cores
 import io
 import system
+import ./categories
 import ./economy { Economy, Refusal, TierCount }
 import ./footprint
 import ./industries { Industries }
@@ -11,7 +12,8 @@ import ./mass
 import ./pieces { Sizes, Unusual }
 import ./purchases
 import ./report
-import ./spending
+import ./rules { Rules }
+import ./spending { Account, Department }
 
 type Unit = Int where it >= 1
 
@@ -20,6 +22,7 @@ data Options {
   industries: cli.File,  // CSV with the columns industry, output and emissions_kg
   purchases: cli.File,   // CSV with a row for each supplier and a column for each buyer
   spending: cli.File,    // CSV with the columns department, industry and amount
+  map: cli.File?,        // CSV of category, industry and percent, if spending is by category
   tiers: TierCount = 5,  // show N tiers by themselves, and the deeper ones together
   chains: Size = 10,     // list each department's N heaviest chains
   unit: Unit = 1,        // the two tables count money in units of N, such as 1000000
@@ -29,10 +32,13 @@ Options is cli.Cli {
   industries as "INDUSTRIES",
   purchases as "PURCHASES",
   spending as "SPENDING",
+  map as "--map FILE",
   tiers as "--tiers N",
   chains as "--chains N",
   unit as "--unit N"
 }
+
+type Spending = by_industry(List<Department>) | by_category(List<Account>, Rules)
 
 type Failure = refused(Text) | read_failed(Text) | write_failed(Text)
 
@@ -60,6 +66,35 @@ fn read_at(file: io.File, at: Int, edit into: [u8]) -> Int {
   file.read_at(at, edit into) catch _ { fail Unusual {} }
 }
 
+fn load_spending(options: Options, listed: Industries) -> Spending {
+  if options.map is some(map_file) {
+    map = load(map_file, text => rules.read(text, listed))
+    accounts = load_quickly(options.spending, (sizes, file) => {
+      spending.read_accounts_quickly(sizes, (at, edit into) => read_at(file, at, edit into), listed)
+    }) else load(options.spending, text => spending.read_accounts(text))
+
+    return :by_category(accounts, map)
+  }
+
+  departments = load_quickly(options.spending, (sizes, file) => {
+    spending.read_quickly(sizes, (at, edit into) => read_at(file, at, edit into), listed)
+  }) else load(options.spending, text => spending.read(text, listed))
+
+  :by_industry(departments)
+}
+
+fn report_on(spent: Spending, economy: Economy, listed: Industries, chains: Size) -> List<Text> {
+  match spent {
+    :by_industry(departments) => {
+      report.render(listed.all, departments, footprint.trace_all(economy, departments, chains))
+    }
+    :by_category(accounts, map) => {
+      traced = categories.trace_all(economy, accounts, map, listed, chains)
+      report.render(listed.all, traced.departments, traced.footprints, traced.tables[..])
+    }
+  }
+}
+
 fn explain(refusal: Refusal, listed: Industries) -> Text {
   match refusal {
     :endless_loop(industry) => {
@@ -71,10 +106,7 @@ fn explain(refusal: Refusal, listed: Industries) -> Text {
 
 fn run(options: Options) {
   listed = load(options.industries, text => industries.read(text))
-  departments = load_quickly(options.spending, (sizes, file) => {
-    spending.read_quickly(sizes, (at, edit into) => read_at(file, at, edit into), listed)
-  }) else load(options.spending, text => spending.read(text, listed))
-
+  spent = load_spending(options, listed)
   needs = load_quickly(options.purchases, (sizes, file) => {
     purchases.read_quickly(sizes, (at, edit into) => read_at(file, at, edit into), listed)
   }) else load(options.purchases, text => purchases.read(text, listed))
@@ -85,15 +117,12 @@ fn run(options: Options) {
     fail Failure.refused("{options.purchases}: {explain(refusal, listed)}")
   }
 
-  footprints = footprint.trace_all(
-    economy, departments, options.chains,
-  ) catch footprint.TooLarge(_) {
+  pages = report_on(spent, economy, listed, options.chains) catch footprint.TooLarge(_) {
     fail Failure.refused(
       "the footprint is over {mass.max_kg.with_commas()} kg, which is too large to count"
     )
   }
 
-  pages = report.render(listed.all, departments, footprints)
   io.with_stdout(add => for page in pages { add(page) }) catch e {
     fail Failure.write_failed("the report is incomplete: {e.text()}")
   }

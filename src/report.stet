@@ -2,29 +2,47 @@
 import parallel
 import printf
 import unicode
+import ./categories { Category, Table }
 import ./footprint { Footprint, Totals, company_totals }
 import ./industries { Industry }
 import ./spending { Department, Expense, Money }
 
-// Returns the report in parts, which are to be printed in order.
+// Returns the report in parts, which are to be printed in order. If there's a map, `tables` has
+// each department's categories.
 pub fn render(
   industries: [Industry],
   departments: [Department],
   footprints: [Footprint],
+  tables: [Table]? = none,
 ) -> List<Text> {
   require departments.size == footprints.size
 
   parallel.filled_by(1 + departments.size, part => if part == 0 {
-    "Supply chain emissions, in kg\n\n" + summary(departments, footprints)
+    "Supply chain emissions, in kg\n\n" + summary(departments, footprints, tables)
   } else {
-    section(departments[part - 1], footprints[part - 1], industries)
+    section(
+      departments[part - 1],
+      footprints[part - 1],
+      tables.map(all => all[part - 1][..]),
+      industries,
+    )
   })
 }
 
-fn section(department: Department, footprint: Footprint, industries: [Industry]) -> Text {
+fn section(
+  department: Department,
+  footprint: Footprint,
+  table: [Category]?,
+  industries: [Industry],
+) -> Text {
   var text = "\n== {printf.replace_control_chars(department.name)} ==\n"
   text.add("\n{tier_table(footprint)}\n{chain_table(footprint, industries)}")
-  if not department.uncovered.is_empty() { text.add("\n{uncovered_table(department.uncovered)}") }
+  if table is some(lines) {
+    text.add("\n{category_table(lines)}")
+  } else if not department.uncovered.is_empty() {
+    text.add("\n{uncovered_table(department.uncovered)}")
+  }
+
   text
 }
 
@@ -34,7 +52,7 @@ fn totals_cells(totals: Totals) -> List<Text> {
   [totals.listed.with_commas(), totals.remainder.with_commas(), totals.total.with_commas()]
 }
 
-fn summary(departments: [Department], footprints: [Footprint]) -> Text {
+fn summary(departments: [Department], footprints: [Footprint], tables: [Table]?) -> Text {
   var rows = List<List<Text>>()
   rows.push(["Department", "Covered spending", "Uncovered spending"] + totals_header)
   for at, department in departments {
@@ -42,7 +60,20 @@ fn summary(departments: [Department], footprints: [Footprint]) -> Text {
   }
 
   rows.push(summary_row("All departments", departments, company_totals(footprints)))
-  unicode.format_table(rows, [:left, :right, :right, :right, :right, :right])
+  alignments: [unicode.Align; 7] = [:left, :right, :right, :right, :right, :right, :right]
+  all = tables else return unicode.format_table(rows, alignments)
+
+  company = categories.company_table(all)
+  excluded = all.map(table => excluded_text(table))
+  for at, cell in ["Excluded spending"] + excluded + [excluded_text(company)] {
+    rows[at].insert(3, cell)
+  }
+
+  "{unicode.format_table(rows, alignments)}\n{category_table(company)}"
+}
+
+fn excluded_text(table: [Category]) -> Text {
+  money_text(categories.total_of(table).coverage.excluded)
 }
 
 fn summary_row(name: Str, departments: [Department], totals: Totals) -> List<Text> {
@@ -84,6 +115,24 @@ fn uncovered_table(expenses: [Expense]) -> Text {
   }
 
   unicode.format_table(rows, [:left, :right])
+}
+
+fn category_table(table: [Category]) -> Text {
+  var rows: List<List<Text>> = [["Category", "Spending", "Covered", "Uncovered", "Excluded", "kg"]]
+  for category in table { rows.push(category_row(category)) }
+  rows.push(category_row(categories.total_of(table)))
+  unicode.format_table(rows, [:left, :right, :right, :right, :right, :right])
+}
+
+fn category_row(category: Category) -> List<Text> {
+  [
+    if category.name.is_empty() { "(no category given)" } else { category.name },
+    money_text(category.coverage.spending),
+    money_text(category.coverage.covered),
+    money_text(category.coverage.uncovered),
+    money_text(category.coverage.excluded),
+    category.kg.with_commas(),
+  ]
 }
 
 fn money_text(amount: Money) -> Text { amount.text().with_commas() }
