@@ -1,6 +1,8 @@
 // These tests run the real main on a simulated machine.
+import random
 import sim
 import server/scenarios { CommandResult, run_command, start_command, write_file }
+import ./examples
 
 const industries_file = "industry,output,emissions_kg\nSteel,100,200\nPower,200,600\n"
 const purchases_file = "supplier,Steel,Power\nSteel,,50\n\"Power\",50,0\n"
@@ -150,9 +152,10 @@ test "a reader that goes away ends the tool with 141" with scenarios {
 
 test "whichever read or write fails, the tool gives the whole report or says why not"
     with scenarios {
-  with_tool(() => {
-    whole = run_command("i p s")
-    outcome = simulate(() => run_command("i p s"))
+  arguments = each("i p s", "i p l --map m")
+  with_map(() => {
+    whole = run_command(arguments)
+    outcome = simulate(() => run_command(arguments))
     match outcome.exit_code {
       2 => expect outcome.stdout == "" and outcome.stderr.lines().size == 1
       3 => expect outcome.stderr.starts_with("emissions: the report is incomplete")
@@ -629,5 +632,74 @@ test "a huge footprint with a tiny last tier is answered" with scenarios {
     write_file("p", "supplier,A,B\nA,,\nB,6e-15,\n")
     write_file("s", "department,industry,amount\nD,A,100000000000000\n")
     expect run_command("i p s --tiers 1") == CommandResult { stdout }
+  })
+}
+
+const ledger_file = "department,category,amount\nWorks,Metal,700\nWorks,Refunds,-123456.05\n"
+const map_file = "category,industry,percent,department\nMetal,Steel,50,\nMetal,Power,12.5,Works\n"
+
+fn with_map(scene: fn()) {
+  with_tool(() => {
+    write_file("l", ledger_file)
+    write_file("m", map_file)
+    scene()
+  })
+}
+
+fn words_of(page: Str) -> Text { page.words().list().join(" ") }
+
+test "a large refund is shown with its sign and its commas" with scenarios {
+  with_map(() => {
+    page = words_of(run_command("i p l --map m").stdout)
+    expect page.contains("All departments 87.50 612.50 -123,456.05 ")
+    expect page.ends_with("All categories -122,756.05 87.50 612.50 -123,456.05 350")
+  })
+}
+
+test "a ledger with no rows still has the map's columns and table" with scenarios {
+  with_map(() => {
+    write_file("l", "department,category,amount\n")
+    expect words_of(run_command("i p l --map m").stdout).ends_with(
+      "All departments 0.00 0.00 0.00 0 0 0 Category Spending Covered Uncovered Excluded kg "
+        + "All categories 0.00 0.00 0.00 0.00 0"
+    )
+  })
+}
+
+test "a category's name can't add a line to the report, or move the cursor" with scenarios {
+  with_map(() => {
+    write_file("l", "department,category,amount\nWorks,\"A\n\u{1b}[2J\",1\n")
+    page = run_command("i p l --map m").stdout
+    expect page.contains("[2J") and not page.contains("A\n") and not page.contains("\u{1b}")
+  })
+}
+
+test "the other refusals hold with a map, and it has to be there" with scenarios {
+  with_map(() => {
+    expect run_command("i p s --map m") == refusal("s: the header has no column \"category\"")
+    expect run_command("i p l") == refusal("l: the header has no column \"industry\"")
+    expect run_command("i p l --map x")
+      == CommandResult { exit_code: 2, stderr: "emissions: x: no such file or folder\n" }
+
+    write_file("l", "{ledger_file},Metal,1")
+    expect run_command("i p l --map m") == refusal("l:4: the department has no name")
+    write_file("l", "{ledger_file}Works,Steel,1000000000000000")
+    expect run_command("i p l --map m")
+      == refusal("the footprint is over 1,000,000,000,000,000 kg, which is too large to count")
+  })
+}
+
+test "a damaged map gives one message, or a report with all the money" (seed: u32) with scenarios {
+  var rng = random.new(seed)
+  bytes = examples.damaged(map_file, edit rng)
+  with_map(() => {
+    write_file("m", bytes)
+    outcome = run_command("i p l --map m")
+    if outcome.exit_code == 0 {
+      expect words_of(outcome.stdout).contains("All categories -122,756.05 ")
+    } else {
+      expect outcome.exit_code == if bytes.utf8() is none { 2 } else { 1 }
+      expect outcome.stdout == "" and outcome.stderr.lines().size == 1
+    }
   })
 }
