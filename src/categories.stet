@@ -6,8 +6,8 @@ import ./footprint { Footprint }
 import ./industries { Industries }
 import ./mass { Kilograms }
 import ./rules { Rules }
-import ./spending { Account, Department, Expense, Money, Order }
-import ./splits { Coverage, Split }
+import ./spending { Account, Department, Expense, Money, Order, cents_for, cents_if }
+import ./splits { Coverage, cents_at }
 
 // One line of a table of categories.
 pub data Category { name: Text, coverage: Coverage, kg: Size }
@@ -21,6 +21,40 @@ pub data Traced { departments: List<Department>, footprints: List<Footprint>, ta
 // A category whose kilograms aren't rounded yet.
 type Weighed { name: Text, coverage: Coverage, kg: F64 }
 
+type Column = spending | covered | uncovered | excluded
+
+spec fn cents_of(coverage: Coverage, column: Column) -> Int {
+  match column {
+    :spending => coverage.spending.units
+    :covered => coverage.covered.units
+    :uncovered => coverage.uncovered.units
+    :excluded => coverage.excluded.units
+  }
+}
+
+spec fn cents_under(table: [Category], name: Text, column: Column) -> Int {
+  table.sum(category => if category.name == name { cents_of(category.coverage, column) } else { 0 })
+}
+
+spec fn kg_under(table: [Category], name: Text) -> Int {
+  table.sum(category => if category.name == name { Int(category.kg) } else { 0 })
+}
+
+spec fn column_of(table: [Category], column: Column) -> Int {
+  table.sum(category => cents_of(category.coverage, column))
+}
+
+// Whether the table has all the account's money, and agrees with the department's own figures.
+spec fn ties_up(table: [Category], account: Account, department: Department) -> Bool {
+  department.name == account.name
+    and table.size == account.expenses.size
+    and (every name: Text {
+      cents_under(table, name, :spending) == cents_for(account.expenses, name)
+    })
+    and column_of(table, :covered) == department.covered.sum(order => order.amount.units)
+    and column_of(table, :uncovered) == department.uncovered.sum(expense => expense.amount.units)
+}
+
 pub fn trace_all(
   economy: Economy,
   accounts: [Account],
@@ -28,6 +62,16 @@ pub fn trace_all(
   industries: Industries,
   chain_count: Size,
 ) -> Traced {
+  claim if succeeds {
+    result.departments.size == accounts.size
+      and result.footprints.size == accounts.size
+      and result.tables.size == accounts.size
+      and every at, table in result.tables {
+        ties_up(table, accounts[at], result.departments[at])
+          and table.sum(category => category.kg) == result.footprints[at].total
+      }
+  }
+
   mapped = parallel.map(accounts, account => apply(rules, account, industries, economy.intensities))
   departments = parallel.map(mapped, ((department, _)) => department)
   footprints = footprint.trace_all(economy, departments, chain_count)
@@ -46,11 +90,38 @@ fn apply(
   industries: Industries,
   intensities: [F64],
 ) -> (Department, List<Weighed>) {
+  claim result.0.name == account.name and result.1.size == account.expenses.size
+  claim every name: Text {
+    result.1.sum(category => cents_if(category.name == name, category.coverage.spending))
+      == cents_for(account.expenses, name)
+  }
+
+  claim result.0.covered.sum(order => order.amount.units)
+    == result.1.sum(category => category.coverage.covered.units)
+  claim result.0.uncovered.sum(expense => expense.amount.units)
+    == result.1.sum(category => category.coverage.uncovered.units)
+
+  // A supplier with two orders would have each of its chains listed twice.
+  claim every industry: Size {
+    result.0.covered.count(order => order.industry == industry) <= 1
+  }
+
   var totals = Map<Size, Money>(), uncovered = List<Expense>(), categories = List<Weighed>()
-  for expense in account.expenses.sorted_by(expense => expense.industry[..]) {
+  expenses = account.expenses.sorted_by(expense => expense.industry[..])
+  for at, expense in expenses {
+    invariant categories.size == at and every name: Text {
+      categories.sum(category => cents_if(category.name == name, category.coverage.spending))
+        == cents_for(expenses[..at], name)
+    }
+
+    invariant totals.entry_list().sum(entry => entry.value.units)
+      == categories.sum(category => category.coverage.covered.units)
+    invariant uncovered.sum(done => done.amount.units)
+      == categories.sum(category => category.coverage.uncovered.units)
+
     name = expense.industry
     split = splits.split(expense, rules.find(name, account.name), industries)
-    for order in split.orders { totals.get_or_insert(order.industry, 0) += order.amount }
+    add_orders(edit totals, split.orders)
     if split.coverage.uncovered > 0 {
       uncovered.push(Expense { industry: name, amount: split.coverage.uncovered })
     }
@@ -66,6 +137,14 @@ fn apply(
   (Department { name: account.name, covered, uncovered }, categories)
 }
 
+fn add_orders(edit totals: Map<Size, Money>, orders: [Order]) {
+  claim totals.entry_list().sum(entry => entry.value.units)
+    == (old totals).entry_list().sum(entry => entry.value.units)
+      + orders.sum(order => order.amount.units)
+
+  for order in orders { totals.get_or_insert(order.industry, 0) += order.amount }
+}
+
 fn weigh(orders: [Order], intensities: [F64]) -> F64 {
   var kg = 0.0
   for order in orders {
@@ -76,6 +155,23 @@ fn weigh(orders: [Order], intensities: [F64]) -> F64 {
 }
 
 fn table_of(categories: [Weighed], total: Kilograms, rounding: F64) -> Table {
+  claim result.size == categories.size and result.sum(category => category.kg) == total
+  claim column_of(result, :covered) == categories.sum(category => category.coverage.covered.units)
+  claim column_of(result, :uncovered)
+    == categories.sum(category => category.coverage.uncovered.units)
+  claim every line in result {
+    any category in categories {
+      line.name == category.name
+        and line.coverage == category.coverage
+        and mass.is_within(line.kg, category.kg, (rounding * F64(total)).to_int_clamped(0, total))
+    }
+  }
+
+  claim every name: Text {
+    cents_under(result, name, :spending)
+      == categories.sum(category => cents_if(category.name == name, category.coverage.spending))
+  }
+
   doubt_kg = (rounding * F64(total)).to_int_clamped(0, total)
   kgs = mass.share_out(total, categories.map(category => category.kg), doubt_kg)
   in_order(List.filled_by(categories.size, at => {
@@ -84,23 +180,79 @@ fn table_of(categories: [Weighed], total: Kilograms, rounding: F64) -> Table {
 }
 
 fn in_order(take categories: List<Category>) -> Table {
+  claim is_permutation(result, old categories)
+  claim every at in 1..result.size { result[at - 1].kg >= result[at].kg }
+
   categories.sort_by(category => (-category.kg, category.name[..]))
   categories
 }
 
 pub fn company_table(tables: [Table]) -> Table {
-  var sums = Map<Text, Category>()
-  for table in tables {
-    for category in table {
-      sums.get_or_insert_by(category.name, () => Category.empty(category.name)).add(category)
+  claim every name: Text {
+    kg_under(result, name) == tables.sum(table => kg_under(table, name))
+  }
+
+  claim every name: Text {
+    every column: Column {
+      cents_under(result, name, column) == tables.sum(table => cents_under(table, name, column))
     }
+  }
+
+  claim result.sum(category => category.kg)
+    == tables.sum(table => table.sum(category => category.kg))
+
+  var sums = Map<Text, Category>()
+  for at, table in tables {
+    invariant every name, sum in sums { sum.name == name }
+    invariant every name: Text {
+      kg_under(sums.values(), name) == tables[..at].sum(done => kg_under(done, name))
+    }
+
+    invariant every name: Text {
+      every column: Column {
+        cents_under(sums.values(), name, column)
+          == tables[..at].sum(done => cents_under(done, name, column))
+      }
+    }
+
+    invariant sums.values().sum(sum => sum.kg)
+      == tables[..at].sum(done => done.sum(category => category.kg))
+
+    add_table(edit sums, table)
   }
 
   in_order(sums.values())
 }
 
+fn add_table(edit sums: Map<Text, Category>, table: [Category]) {
+  proved require every name, sum in sums { sum.name == name }
+  claim every name, sum in sums { sum.name == name }
+  claim every name: Text {
+    kg_under(sums.values(), name) == kg_under((old sums).values(), name) + kg_under(table, name)
+  }
+
+  claim every name: Text {
+    every column: Column {
+      cents_under(sums.values(), name, column)
+        == cents_under((old sums).values(), name, column) + cents_under(table, name, column)
+    }
+  }
+
+  claim sums.values().sum(sum => sum.kg)
+    == (old sums).values().sum(sum => sum.kg) + table.sum(category => category.kg)
+
+  for category in table {
+    sums.get_or_insert_by(category.name, () => Category.empty(category.name)).add(category)
+  }
+}
+
 // Returns the line that ends a table.
 pub fn total_of(table: [Category]) -> Category {
+  claim result.kg == table.sum(category => category.kg)
+  claim every column: Column {
+    cents_of(result.coverage, column) == column_of(table, column)
+  }
+
   var sum = Category.empty("All categories")
   for category in table { sum.add(category) }
   sum

@@ -96,11 +96,22 @@ proof fn rounding_keeps_order(low: F64, high: F64) {
   claim low.round() <= high.round()
 }
 
+// Whether `kg` is the figure rounded down or up, or is at most `doubt_kg` beyond those.
+pub spec fn is_within(kg: Int, figure: F64, doubt_kg: Int) -> Bool {
+  below = figure.floor().to_int_clamped(0, max_kg)
+  below - doubt_kg <= kg <= below + Int(F64(below) != figure) + doubt_kg
+}
+
 // Rounds parts that make up all of `whole`, so that they add up to it. Unlike `Mass.split`, this
 // has no rest to put errors in, so it takes each part by itself. In a huge whole, the floats may be
 // out by more than rounding can make up. The heaviest part takes that, up to `doubt_kg`.
 pub fn share_out(whole: Kilograms, parts: [F64], doubt_kg: Size) -> List<Kilograms> {
   claim result.size == parts.size and result.sum() == whole
+  claim every at, part in parts {
+    if part == 0.0 { result[at] == 0 }
+  }
+
+  claim every at, part in parts { is_within(result[at], part, doubt_kg) }
 
   grams = parts.map(part => grams_between(part))
   (least, most) = (grams.sum(part => part / 1000), grams.sum(part => part.ceil_div(1000)))

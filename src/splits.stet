@@ -28,6 +28,27 @@ pub type Split { pub readonly coverage: Coverage, pub readonly orders: List<Orde
   claim @orders.sum(order => order.amount.units) == @coverage.covered.units
   claim every order in @orders { order.amount >= 0 }
 
+pub spec fn cents_at(orders: [Order], industry: Size) -> Int {
+  orders.sum(order => cents_if(order.industry == industry, order.amount))
+}
+
+// What the rule's first `count` rows send to the target, if each row has its own of `amounts`.
+spec fn cents_to(rule: Rule, target: Target, amounts: [Money], count: Int) -> Int {
+  share = rule.shares.get(count - 1) else return 0
+  cents_to(rule, target, amounts, count - 1)
+    + cents_if(share.target == target, amounts.get(count - 1) else 0)
+}
+
+// Whether each row's part goes where the row says. The Coverage's own claim leaves the rest
+// uncovered.
+spec fn follows(split: Split, rule: Rule, amounts: [Money], industries: Industries) -> Bool {
+  split.coverage.excluded.units == cents_to(rule, :excluded, amounts, rule.shares.size)
+    and every at, industry in industries.all {
+      sent = cents_to(rule, :industry(at), amounts, rule.shares.size)
+      cents_at(split.orders, at) == if industry.output == 0.0 { 0 } else { sent }
+    }
+}
+
 pub fn split(expense: Expense, rule: read Rule?, industries: Industries) -> Split {
   claim result.coverage.spending == expense.amount
 
@@ -37,6 +58,18 @@ pub fn split(expense: Expense, rule: read Rule?, industries: Industries) -> Spli
   } else {
     result.coverage.excluded == 0
       or (rule is some(found) and any share in found.shares { share.target is :excluded })
+  }
+
+  claim if expense.amount >= 0 and rule is some(found) {
+    expense.amount.split_by_weights(weights_of(found)) is some(amounts)
+      and follows(result, found, amounts, industries)
+  }
+
+  claim if expense.amount >= 0 and rule is none {
+    every at, industry in industries.all {
+      cents_at(result.orders, at)
+        == cents_if(industry.name == expense.industry and industry.output != 0.0, expense.amount)
+    }
   }
 
   spending = expense.amount
@@ -55,13 +88,23 @@ pub fn split(expense: Expense, rule: read Rule?, industries: Industries) -> Spli
 
 fn split_by_rule(spending: Money, rule: Rule, industries: Industries) -> Split {
   require spending >= 0
+  claim result.coverage.spending == spending
+  claim result.coverage.excluded == 0 or any share in rule.shares { share.target is :excluded }
+  claim spending.split_by_weights(weights_of(rule)) is some(amounts)
+    and follows(result, rule, amounts, industries)
 
-  // A tie for a spare cent goes to the earlier weight, so what the rule leaves has to come last.
-  weights = rule.shares.map(share => share.percent.units) + [rule.left.units]
-  amounts = spending.split_by_weights(weights) else panic("a rule comes to 100 percent")
+  amounts = spending.split_by_weights(weights_of(rule)) else panic("a rule comes to 100 percent")
   var orders = List<Order>(), covered: Money = 0, excluded: Money = 0
   var uncovered = amounts[rule.shares.size]
   for at, share in rule.shares {
+    invariant covered.units + uncovered.units + excluded.units
+      == amounts[..at].sum(amount => amount.units) + amounts[rule.shares.size].units
+    invariant excluded.units == cents_to(rule, :excluded, amounts, at)
+    invariant every position, listed in industries.all {
+      cents_at(orders, position)
+        == if listed.output == 0.0 { 0 } else { cents_to(rule, :industry(position), amounts, at) }
+    }
+
     match share.target {
       :excluded => excluded += amounts[at]
       :industry(industry) if industries.all[industry].is_idle() => uncovered += amounts[at]
@@ -73,4 +116,11 @@ fn split_by_rule(spending: Money, rule: Rule, industries: Industries) -> Split {
   }
 
   Split { coverage: Coverage { spending, covered, uncovered, excluded }, orders }
+}
+
+// A tie for a spare cent goes to the earlier weight, so what the rule leaves has to come last.
+fn weights_of(rule: Rule) -> List<Int> {
+  claim result == rule.shares.map(share => share.percent.units) + [rule.left.units]
+
+  rule.shares.map(share => share.percent.units) + [rule.left.units]
 }
