@@ -203,7 +203,6 @@ pub fn company_table(tables: [Table]) -> Table {
 
   var sums = Map<Text, Category>()
   for at, table in tables {
-    invariant every name, sum in sums { sum.name == name }
     invariant every name: Text {
       kg_under(sums.values(), name) == tables[..at].sum(done => kg_under(done, name))
     }

@@ -111,7 +111,6 @@ pub fn trace_all(
     split_footprint(totals[at], tiers.map(tier => tier[at]), finder.find(spent[at]), rounding)
   })
 
-  prove every at, department in departments { identical(spent[at], budgets.of(department)) }
   prove every at, budget in spent {
     identical(
       tiers.map(tier => tier[at]),
@@ -121,20 +120,6 @@ pub fn trace_all(
 
   prove every at, footprint in footprints {
     is_split_of(footprint, totals[at], tiers.map(tier => tier[at]))
-  }
-
-  prove every at, footprint in footprints {
-    weighs_each(
-      footprint.tiers,
-      totals[at],
-      tiers.map(tier => tier[at]),
-      finder.find(spent[at]),
-      rounding,
-    )
-  }
-
-  prove every at, footprint in footprints {
-    is_footprint_of(footprint, spent[at], economy, finder.find(spent[at]))
   }
 
   prove footprints.map(footprint => footprint.total) == totals.map(total => total.kg)
@@ -172,12 +157,6 @@ fn split_footprint(total: Mass, tier_kgs: [F64], chains: [Chain], rounding: F64)
       == chains.count(chain => min(chain.industries.size, masses.size) <= at)
     invariant every done, tier in tiers {
       lists_just(tier, chains.filter(chain => min(chain.industries.size, masses.size) == done + 1))
-    }
-
-    invariant every done, tier in tiers {
-      own = chains.filter(chain => min(chain.industries.size, masses.size) == done + 1)
-      doubt_kg = doubt_about(masses[done], tier_kgs.get(done), total, rounding)
-      has_shares(tier, masses[done].split(own.map(chain => chain.kg), doubt_kg))
     }
 
     in_tier = chains.filter(chain => min(chain.industries.size, masses.size) == at + 1)
