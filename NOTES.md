@@ -4,6 +4,7 @@
 - **May a rule send two rows to `(excluded)`?** The ticket only speaks of an industry twice. It's refused in the same way, since a row that's pasted twice would hide money from the footprint.
 - **Which of two categories gets a spare kilogram, if their remainders are the same to the gram?** The first by name, so that the order of the ledger's rows doesn't matter.
 - **Does "within a kilogram of its own footprint" hold for the company's categories?** They're sums of the departments', as the ticket asks, so they may be out by a kilogram for each department.
+- **What if the categories can't both add up and each be within a kilogram?** Above about 10^11 kg, the floats of a department's total can be out by more than rounding its categories can make up. They still add up, and the heaviest takes the difference.
 
 ## Rules that must always hold
 1. The listed chains plus the remainder equal each reported total, in whole kilograms: for a tier, for a department and for the company. A department's tiers add up to its total too.
@@ -12,7 +13,7 @@
 4. No chain that's left out is heavier than one that's listed, and none is listed twice.
 5. No spending goes missing. Every cent is covered, uncovered or excluded, exactly once, for each category, each department and the company. Only the map, or a total below zero with a map, excludes money. Other spending with no matching industry is listed as uncovered, and never passed off as free of emissions.
 6. A table whose supply loops never die away is refused, even if nobody spends money on that loop.
-7. Categories' kilograms add up to their department's total, and to the company's. None of a department's is more than a kilogram from its own footprint.
+7. Categories' kilograms add up to their department's total, and to the company's. None of a department's is more than a kilogram from its own footprint, wherever its total allows that.
 8. The map changes no answer unless `--map` is given.
 
 ## Other rules
