@@ -1,14 +1,11 @@
 # Notes
 
 ## Open questions about the spec
-- **May a rule send two rows to `(excluded)`?** The ticket only speaks of an industry twice. It's refused in the same way, since a row that's pasted twice would hide money from the footprint.
-- **Which of two categories gets a spare kilogram, if their remainders are the same to the gram?** The first by name, so that the order of the ledger's rows doesn't matter.
-- **Does "within a kilogram of its own footprint" hold for the company's categories?** They're sums of the departments', as the ticket asks, so they may be out by a kilogram for each department.
-- **What if the categories can't both add up and each be within a kilogram?** Above about 10^11 kg, the floats of a department's total can be out by more than rounding its categories can make up. They still add up, and the heaviest takes the difference.
+- **What if the company's chains outweigh their tier?** A tier's total is a sum of rounded figures, so it can be short. If three departments each buy 10.4 kg of Steel, tier 1 is 30 kg, and the chain weighs 31.2. It's listed as 30, which is its departments' parts, each rounded down. To list 31 would take a negative remainder, or a tier that isn't the departments' sum, and to leave it out would hide the heaviest chain. So rule 2 is taken to hold for each department's part of such a chain, as it does for the company's tiers and footprint.
 
 ## Rules that must always hold
 1. The listed chains plus the remainder equal each reported total, in whole kilograms: for a tier, for a department and for the company. A department's tiers add up to its total too.
-2. No figure in kilograms is negative. A chain, a tier or a footprint is worked out to the gram, and then only rounded to the kilogram above or below.
+2. No figure in kilograms is negative. A chain, a tier or a footprint is worked out to the gram, and then only rounded to the kilogram above or below. The company's figures are sums of its departments' parts, each rounded in that way.
 3. A footprint is what plain elimination gives, to one part in a hundred million before rounding, whichever departments are solved beside it.
 4. No chain that's left out is heavier than one that's listed, and none is listed twice.
 5. No spending goes missing. Every cent is covered, uncovered or excluded, exactly once, for each category, each department and the company. Only the map, or a total below zero with a map, excludes money. Other spending with no matching industry is listed as uncovered, and never passed off as free of emissions.
@@ -47,9 +44,20 @@
 - A category's rows with no department, wherever they stand, are its general rule. Its rows that name a department wholly replace that rule for that department.
 - A row sends its percent to an industry, which is never mapped again, or to `(excluded)`, even if an industry has that name. What a rule leaves of 100 is uncovered, and so is a part for an industry with no output.
 - A category with no rule for the department is matched by its own name. So a ledger can't exclude money by calling it "(excluded)".
-- Every rule is checked, even if it's unused. The first line at fault is refused: a blank category, an unlisted industry, an industry twice in one rule, a percent that isn't above 0 in whole hundredths, or a row that takes its rule over 100.
+- Every rule is checked, even if it's unused. The first line at fault is refused: a blank category, an unlisted industry, an industry or `(excluded)` twice in one rule, a percent that isn't above 0 in whole hundredths, or a row that takes its rule over 100.
 - A department's rows in a category are added up, and then split in whole cents. Each part is rounded down, and the spare cents go to the largest fractions. A tie goes to the earlier row of the map, and what the rule leaves comes last.
 - A total below zero is all excluded, as a negative amount, and lowers no footprint.
 - Footprints, tiers and chains are those of the covered parts, added up by industry.
 - The summary gains "Excluded spending". Each department has a table of every category that it has rows for, in place of its uncovered spending, and the company's table has their sums. The order is most kilograms first, and then by name in byte order, with a blank one first, shown as "(no category given)".
-- A category's kilograms are the footprint of its covered parts, rounded by largest remainder to add up to the department's total. With nothing covered they're 0.
+- A category's kilograms are the footprint of its covered parts, rounded by largest remainder to add up to the department's total. With nothing covered they're 0. If two remainders are the same to the gram, the first category by name gets the spare kilogram.
+- The company's categories are sums of the departments', so each may be out by a kilogram for each department.
+- Above about 10^11 kg, the floats of a department's total can be out by more than rounding its categories can make up. They still add up, and the heaviest takes the difference.
+
+## Rules for the company's section
+- `--company` adds a section "All departments" just before the first department's, even with one department or none. It has just a table of tiers and a table of chains, and changes nothing else in the report.
+- Each tier's total is the sum of the departments' totals for that tier. The summary's listed chains and remainder add up the departments' own, so they may differ from the section's.
+- The chains, and their kilograms, are those of one department that did all the covered spending. So a chain may be listed that no department lists, and with one department the two sections agree.
+- A tier's remainder is what its chains leave of its total, so it takes up the departments' rounding.
+- If the chains don't fit in their tier, they're lowered just until they do, lightest first. First they're rounded down, and then they go as far as the sum of their departments' parts, each rounded down. They only go further if a huge footprint's floats, or thousands of parts that were each taken to the gram, leave the tier shorter still.
+- Chains are chosen by their weights before any rounding, and put in order by the kilograms that are shown.
+- With `--company`, the limit of 10^15 kg also applies to the company's footprint before its departments are rounded.
