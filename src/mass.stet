@@ -138,6 +138,26 @@ fn grams_between(kg: F64) -> Grams {
   1000 * below + (1000.0 * (kg - F64(below))).round().to_int_clamped(1, 999)
 }
 
+// Takes a figure to the gram, and then to the kilogram below.
+pub fn round_down(kg: F64) -> Size {
+  ((1000.0 * kg).round().to_int(0, Int.max_value()) else panic("that's a mass")) / 1000
+}
+
+// Lowers the parts just until they fit in `whole`, starting with the last. None is taken below its
+// floor, so they may still not fit.
+pub fn lower_to_fit(whole: Kilograms, parts: [Kilograms], floors: [Size]) -> List<Kilograms> {
+  require floors.size == parts.size
+
+  var lowered = copy parts, excess = max(parts.sum(part => Int(part)) - whole, 0)
+  for at in reverse 0..parts.size {
+    cut = min(excess, max(parts[at] - floors[at], 0))
+    lowered[at] -= cut
+    excess -= cut
+  }
+
+  lowered
+}
+
 // The method of largest remainders: rounds every part down, and then rounds up just enough of them.
 fn apportion(kg: Size, parts: [Grams]) -> List<Mass> {
   proved require is_rounded(kg, parts.sum())

@@ -79,3 +79,20 @@ test "every share is under a kilogram from its figure" (ten_thousandths: List<u3
   kgs = shares((ten_thousandths.sum(part => Int(part)) + 5000) / 10_000, parts)
   for at, part in parts { expect (F64(kgs[at]) - part).abs() < 1.0 }
 }
+
+test "a figure is taken to the gram before it's rounded down" {
+  expect [0.0, 0.9994, 0.9996, 10.6, 1e15].map(kg => Int(round_down(kg))) == [0, 0, 1, 10, max_kg]
+}
+
+test "parts are lowered from the last, and no further than they have to be, or may be" {
+  (whole, expected): (Kilograms, List<Kilograms>) = each(
+    (61, [30, 20, 10]),
+    (60, [30, 20, 10]),
+    (58, [30, 20, 8]),
+    (55, [28, 20, 7]),
+    (0, [25, 20, 7]),
+  )
+
+  expect lower_to_fit(whole, [30, 20, 10], [25, 21, 7]) == expected
+  expect lower_to_fit(whole, [], []) == []
+}
