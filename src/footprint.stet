@@ -6,7 +6,7 @@ import ./economy { Economy }
 import ./mass { Kilograms, Mass }
 import ./spending { Department }
 
-pub data ListedChain { industries: List<Int>, kg: Kilograms }
+pub data ListedChain { industries: List<Int>, kg: Kilograms, unrounded_kg: F64 }
 
 // Tier n is emitted by the last industries of the chains that have n industries.
 pub type Tier {
@@ -19,6 +19,16 @@ pub type Tier {
 // The last tier also has all the deeper ones.
 pub type Footprint { pub readonly tiers: List<Tier>, pub readonly total: Kilograms }
   claim @tiers.sum(tier => tier.total) == @total
+
+pub fn Tier.of(take chains: List<ListedChain>, total: Kilograms) -> Tier {
+  listed = chains.sum(chain => Int(chain.kg))
+  Tier { chains, remainder: total - listed, total }
+}
+
+pub fn Footprint.of(take tiers: List<Tier>) -> Footprint {
+  total = tiers.sum(tier => Int(tier.total))
+  Footprint { tiers, total }
+}
 
 // The company's footprint is more than `mass.max_kg`.
 pub data TooLarge {}
@@ -187,7 +197,11 @@ fn split_tier(total: Mass, chains: [Chain], doubt_kg: F64) -> Tier {
   masses = total.split(chains.map(chain => chain.kg), doubt_kg)
   var listed = List<ListedChain>()
   for at, chain in chains {
-    listed.push(ListedChain { industries: chain.industries, kg: masses[at].kg })
+    listed.push(ListedChain {
+      industries: chain.industries,
+      kg: masses[at].kg,
+      unrounded_kg: chain.kg,
+    })
   }
 
   Tier { chains: listed, remainder: masses[chains.size].kg, total: total.kg }
