@@ -4,8 +4,9 @@ import cores
 import io
 import system
 import ./categories
+import ./company
 import ./economy { Economy, Refusal, TierCount }
-import ./footprint
+import ./footprint { Footprint }
 import ./industries { Industries }
 import ./input { Mistake }
 import ./mass
@@ -26,6 +27,7 @@ data Options {
   tiers: TierCount = 5,  // show N tiers by themselves, and the deeper ones together
   chains: Size = 10,     // list each department's N heaviest chains
   unit: Unit = 1,        // the two tables count money in units of N, such as 1000000
+  company: Bool,         // show the tiers and chains of all departments together too
 }
 
 Options is cli.Cli {
@@ -35,7 +37,8 @@ Options is cli.Cli {
   map as "--map FILE",
   tiers as "--tiers N",
   chains as "--chains N",
-  unit as "--unit N"
+  unit as "--unit N",
+  company as "--company"
 }
 
 type Spending = by_industry(List<Department>) | by_category(List<Account>, Rules)
@@ -83,16 +86,35 @@ fn load_spending(options: Options, listed: Industries) -> Spending {
   :by_industry(departments)
 }
 
-fn report_on(spent: Spending, economy: Economy, listed: Industries, chains: Size) -> List<Text> {
+fn report_on(
+  spent: Spending,
+  economy: Economy,
+  listed: Industries,
+  options: Options,
+) -> List<Text> {
   match spent {
     :by_industry(departments) => {
-      report.render(listed.all, departments, footprint.trace_all(economy, departments, chains))
+      footprints = footprint.trace_all(economy, departments, options.chains)
+      whole = trace_company(economy, departments, footprints, options)
+      report.render(listed.all, departments, footprints, company: whole)
     }
     :by_category(accounts, map) => {
-      traced = categories.trace_all(economy, accounts, map, listed, chains)
-      report.render(listed.all, traced.departments, traced.footprints, traced.tables[..])
+      traced = categories.trace_all(economy, accounts, map, listed, options.chains)
+      whole = trace_company(economy, traced.departments, traced.footprints, options)
+      report.render(listed.all, traced.departments, traced.footprints, traced.tables[..], whole)
     }
   }
+}
+
+// Returns none unless it was asked for.
+fn trace_company(
+  economy: Economy,
+  departments: [Department],
+  footprints: [Footprint],
+  options: Options,
+) -> Footprint? {
+  if not options.company { return none }
+  company.trace(economy, departments, footprints, options.chains)
 }
 
 fn explain(refusal: Refusal, listed: Industries) -> Text {
@@ -117,7 +139,7 @@ fn run(options: Options) {
     fail Failure.refused("{options.purchases}: {explain(refusal, listed)}")
   }
 
-  pages = report_on(spent, economy, listed, options.chains) catch footprint.TooLarge(_) {
+  pages = report_on(spent, economy, listed, options) catch footprint.TooLarge(_) {
     fail Failure.refused(
       "the footprint is over {mass.max_kg.with_commas()} kg, which is too large to count"
     )

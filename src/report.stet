@@ -7,17 +7,20 @@ import ./footprint { Footprint, Totals, company_totals }
 import ./industries { Industry }
 import ./spending { Department, Expense, Money }
 
+const company_name = "All departments"
+
 // Returns the report in parts, which are to be printed in order. If there's a map, `tables` has
-// each department's categories.
+// each department's categories. If `company` is given, it gets a section before theirs.
 pub fn render(
   industries: [Industry],
   departments: [Department],
   footprints: [Footprint],
   tables: [Table]? = none,
+  company: Footprint? = none,
 ) -> List<Text> {
   require departments.size == footprints.size
 
-  parallel.filled_by(1 + departments.size, part => if part == 0 {
+  var parts = parallel.filled_by(1 + departments.size, part => if part == 0 {
     "Supply chain emissions, in kg\n\n" + summary(departments, footprints, tables)
   } else {
     section(
@@ -27,6 +30,12 @@ pub fn render(
       industries,
     )
   })
+
+  if company is some(whole) {
+    parts.insert(1, tiers_and_chains(company_name, whole, industries))
+  }
+
+  parts
 }
 
 fn section(
@@ -35,8 +44,7 @@ fn section(
   table: [Category]?,
   industries: [Industry],
 ) -> Text {
-  var text = "\n== {printf.replace_control_chars(department.name)} ==\n"
-  text.add("\n{tier_table(footprint)}\n{chain_table(footprint, industries)}")
+  var text = tiers_and_chains(department.name, footprint, industries)
   if table is some(lines) {
     text.add("\n{category_table(lines)}")
   } else if not department.uncovered.is_empty() {
@@ -44,6 +52,11 @@ fn section(
   }
 
   text
+}
+
+fn tiers_and_chains(name: Str, footprint: Footprint, industries: [Industry]) -> Text {
+  title = printf.replace_control_chars(name)
+  "\n== {title} ==\n\n{tier_table(footprint)}\n{chain_table(footprint, industries)}"
 }
 
 const totals_header: List<Text> = ["Listed chains", "Remainder", "Total"]
@@ -59,7 +72,7 @@ fn summary(departments: [Department], footprints: [Footprint], tables: [Table]?)
     rows.push(summary_row(department.name, departments[at..at + 1], footprints[at].totals()))
   }
 
-  rows.push(summary_row("All departments", departments, company_totals(footprints)))
+  rows.push(summary_row(company_name, departments, company_totals(footprints)))
   alignments: [unicode.Align; 7] = [:left, :right, :right, :right, :right, :right, :right]
   all = tables else return unicode.format_table(rows, alignments)
 
