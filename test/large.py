@@ -4,7 +4,7 @@
 Each industry's whole footprint for a unit of money is chosen first, and its direct emissions are
 worked out backward from that. So the check needs no solver. usage: large.py [INDUSTRIES DEPARTMENTS]
 """
-import operator, os, random, re, subprocess, sys, time
+import collections, operator, os, random, re, subprocess, sys, time
 
 size, department_count = map(int, sys.argv[1:] or [2000, 300])
 rng = random.Random(1)
@@ -127,3 +127,14 @@ for budget, chains in zip(budgets, deeper):
     check_chains(budget, rows(chains)[:-2], 100)
 
 assert run(STET_CORES="1") == report, "the report depends on the number of cores"
+
+with_company = run("--company")
+heading, summary, title, tiers, chains, *sections = with_company.split("\n\n")
+assert title == "== All departments ==" and "\n\n".join([heading, summary, *sections]) == report
+own_totals = [[total for _, _, total in check_totals(table)] for table in sections[1::3]]
+assert [total for _, _, total in check_totals(tiers)] == [sum(kgs) for kgs in zip(*own_totals)]
+pooled = collections.Counter()
+for budget in budgets:
+    pooled.update(budget)
+check_chains(pooled, rows(chains)[:-2], 10)
+assert run("--company", STET_CORES="1") == with_company, "the company depends on the number of cores"

@@ -132,5 +132,17 @@ write("covered.csv", "department,industry,amount", covered_rows)
 unmapped = run("covered.csv").rstrip("\n").split("\n\n")[2:]
 assert unmapped == [part for at, part in enumerate(sections) if at % 4 != 3]
 
+# The company's section follows its categories, and changes nothing else.
+start = time.monotonic()
+parts = run("spending.csv", "--map", "map.csv", "--company").split("\n\n")
+print(f"with --company in {time.monotonic() - start:.1f} s")
+assert parts[3] == "== All departments ==" and "\n\n".join(parts[:3] + parts[6:]) == report
+own_totals = [[figures[2] for _, figures in rows(table)] for table in sections[1::4]]
+assert [figures[2] for _, figures in rows(parts[4])] == [sum(kgs) for kgs in zip(*own_totals)]
+
+# Its chains are those of one department that bought all the covered parts.
+write("pooled.csv", "department,industry,amount", (("All", *row[1:]) for row in covered_rows))
+assert parts[5].splitlines()[:-2] == run("pooled.csv").split("\n\n")[4].splitlines()[:-2]
+
 with open("spending.csv", encoding="utf-8") as file:
     assert run("/dev/stdin", "--map", "map.csv", piped=file.read(), STET_CORES="1") == report
