@@ -1,6 +1,7 @@
 // Turns spending by category into orders from industries, and ties each footprint back to its
 // categories.
 import parallel
+import ./chains { Finder }
 import ./economy { Economy }
 import ./footprint { Footprint }
 import ./industries { Industries }
@@ -60,8 +61,9 @@ pub fn trace_all(
   accounts: [Account],
   rules: Rules,
   industries: Industries,
-  chain_count: Size,
+  finder: Finder,
 ) -> Traced {
+  proved require identical(finder.economy, proof_only(economy))
   claim if succeeds {
     result.departments.size == accounts.size
       and result.footprints.size == accounts.size
@@ -74,7 +76,7 @@ pub fn trace_all(
 
   mapped = parallel.map(accounts, account => apply(rules, account, industries, economy.intensities))
   departments = parallel.map(mapped, ((department, _)) => department)
-  footprints = footprint.trace_all(economy, departments, chain_count)
+  footprints = footprint.trace_all(economy, departments, finder)
   tables = parallel.filled_by(mapped.size, at => {
     table_of(mapped[at].1, footprints[at].total, economy.rounding_share())
   })

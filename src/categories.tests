@@ -12,12 +12,13 @@ const direct: List<F64> = [2.0, 3.0, 0.0]
 // A unit spent on Steel or on Power causes 4 kg.
 fn traced(ledger: Str, map: Str, emissions: [F64] = direct) -> Traced {
   listed = listing.read("industry,output,emissions_kg\nSteel,1,2\nPower,1,3\nIdle,0,0")
+  economy = Economy.new(emissions, examples.needs_of(needs), 2)
   trace_all(
-    Economy.new(emissions, examples.needs_of(needs), 2),
+    economy,
     spending.read_accounts("department,category,amount\n{ledger}"),
     mapping.read("category,industry,percent,department\n{map}", listed),
     listed,
-    5,
+    Finder.new(economy, 5),
   )
 }
 

@@ -17,7 +17,7 @@ const lightest_kg = 0.5
 // `choices` has each industry's, best first.
 pub type Finder {
   pub readonly economy: ProofOnly<Economy>,
-  count: Size,
+  pub readonly count: Size,
   choices: List<List<Choice>>,
 }
   claim every buyer, choices in @choices { are_choices(choices, @economy, buyer) }
@@ -57,7 +57,7 @@ spec fn are_bought(choices: [Choice], budget: [Purchase]) -> Bool {
 
 // Prepares to find `count` chains at a time. All departments share this work.
 pub fn Finder.new(economy: Economy, count: Size) -> Finder {
-  claim identical(result.economy, proof_only(economy))
+  claim identical(result.economy, proof_only(economy)) and result.count == count
 
   Finder { economy: proof_only(economy), count, choices: ranking.rank(economy, count) }
 }

@@ -2,6 +2,7 @@
 //
 // Its chains are those of one department that does all the spending. But its tiers are sums of the
 // departments' rounded ones, so they may have less room for those chains.
+import ./chains { Finder }
 import ./economy { Economy }
 import ./footprint { Footprint, ListedChain, Tier }
 import ./mass { Kilograms }
@@ -12,10 +13,12 @@ pub fn trace(
   economy: Economy,
   departments: [Department],
   footprints: [Footprint],
-  chain_count: Size,
+  finder: Finder,
 ) -> Footprint {
+  proved require identical(finder.economy, proof_only(economy))
+
   amounts = amounts_by_supplier(departments, economy.direct.size)
-  pooled = footprint.trace_all(economy, [pool(amounts)], chain_count)[0]
+  pooled = footprint.trace_all(economy, [pool(amounts)], finder)[0]
 
   // Rounding moves a tier by under a kilogram in each footprint. Floats can add to that in a huge
   // one, both when it's pooled and when it isn't.

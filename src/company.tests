@@ -14,7 +14,8 @@ fn department(cents: [Int]) -> Department {
 
 fn company_of(economy: Economy, cents: [List<Int>], chain_count: Size = 10) -> Footprint {
   departments = cents.map(budget => department(budget))
-  trace(economy, departments, footprint.trace_all(economy, departments, chain_count), chain_count)
+  finder = Finder.new(economy, chain_count)
+  trace(economy, departments, footprint.trace_all(economy, departments, finder), finder)
 }
 
 // Three industries that buy nothing, and emit ten grams for a cent.
@@ -70,11 +71,13 @@ test "chains fit even if their parts' grams come to more than the tier" {
 
 test "tiers that are further out than rounding can explain stop the program" {
   sim.allow_panics(1)
-  footprints = footprint.trace_all(no_trade(), [department([10_000])], 1)
+  economy = no_trade()
+  finder = Finder.new(economy, 1)
+  footprints = footprint.trace_all(economy, [department([10_000])], finder)
   (near, far) = each((10_200, 10_300), (9800, 9700))
-  expect trace(no_trade(), [department([near])], footprints, 1).total == 100
+  expect trace(economy, [department([near])], footprints, finder).total == 100
   expect tasks.isolated(
-    () => trace(no_trade(), [department([far])], footprints, 1)
+    () => trace(economy, [department([far])], footprints, finder)
   ) fails tasks.StopReport { .. }
 }
 
@@ -105,7 +108,7 @@ test "with one department, the company's figures are that department's" (seed: u
   (size, count) = (1 + rng.below(6), rng.below(20))
   economy = sparse_table(size, 0.9, edit rng).economy(1 + rng.below(4))
   cents = List.filled_by(size, _ => rng.below(10.pow(rng.below(16))))
-  own = footprint.trace_all(economy, [department(cents)], count)[0]
+  own = footprint.trace_all(economy, [department(cents)], Finder.new(economy, count))[0]
   expect company_of(economy, [cents], count) == own
 }
 
@@ -118,7 +121,11 @@ test "the company's figures are the plain ones" (seed: u32) {
     List.filled_by(size, _ => rng.below(10.pow(rng.below(6))))
   })
 
-  own = footprint.trace_all(economy, cents.map(budget => department(budget)), count)
+  own = footprint.trace_all(
+    economy,
+    cents.map(budget => department(budget)),
+    Finder.new(economy, count),
+  )
   whole = company_of(economy, cents, count)
   budgets = cents.map(budget => budget.map(amount => F64(amount) / 100.0))
   spent = List.filled_by(size, industry => budgets.sum(budget => budget[industry]))

@@ -88,12 +88,9 @@ spec fn has_shares(tier: Tier, shares: [Mass]) -> Bool {
     and every at, chain in tier.chains { chain.kg == shares[at].kg }
 }
 
-// Returns a footprint for each department, which lists at most `chain_count` chains.
-pub fn trace_all(
-  economy: Economy,
-  departments: [Department],
-  chain_count: Size,
-) -> List<Footprint> {
+// Returns a footprint for each department, which lists the chains that `finder` finds.
+pub fn trace_all(economy: Economy, departments: [Department], finder: Finder) -> List<Footprint> {
+  proved require identical(finder.economy, proof_only(economy))
   claim if succeeds { result.size == departments.size }
   claim if succeeds {
     every at, department in departments {
@@ -101,13 +98,15 @@ pub fn trace_all(
         result[at],
         budgets.of(department),
         economy,
-        Finder.new(economy, chain_count).find(budgets.of(department)),
+        finder.find(budgets.of(department)),
       )
     }
   }
 
   claim if succeeds {
-    every footprint in result { footprint.tiers.sum(tier => tier.chains.size) <= chain_count }
+    every footprint in result {
+      footprint.tiers.sum(tier => tier.chains.size) <= finder.count
+    }
   }
 
   claim if succeeds { result.sum(footprint => footprint.total) <= mass.max_kg }
@@ -115,7 +114,6 @@ pub fn trace_all(
   spent = parallel.map(departments, department => budgets.of(department))
   totals = count_kilograms(budgets.weigh(spent, economy.intensities))
   tiers = parallel.map(economy.tiers, tier => budgets.weigh(spent, tier))
-  finder = Finder.new(economy, chain_count)
   rounding = economy.rounding_share()
   footprints = parallel.filled_by(spent.size, at => {
     split_footprint(totals[at], tiers.map(tier => tier[at]), finder.find(spent[at]), rounding)

@@ -17,10 +17,18 @@ fn steel_and_power() -> Economy {
   Economy.new([2.0, 3.0], examples.needs_of([[0.0, 0.25], [0.5, 0.0]]), 2)
 }
 
+fn footprints_of(
+  economy: Economy,
+  departments: [Department],
+  chain_count: Size,
+) -> List<Footprint> {
+  trace_all(economy, departments, Finder.new(economy, chain_count))
+}
+
 test "a footprint, worked by hand" {
   // The chains are 1400, 1050, 175, 131.25, 21.875 and so on, which come to 2800.
   [footprint] =
-    trace_all(steel_and_power(), [department([700, 0])], 4) else panic("there's one department")
+    footprints_of(steel_and_power(), [department([700, 0])], 4) else panic("there's one department")
 
   expect footprint.total == 2800
   expect footprint.tiers.map(tier => (tier.total, tier.remainder))
@@ -30,16 +38,20 @@ test "a footprint, worked by hand" {
 
 test "a footprint that's too large to count is refused, for a department or for the company" {
   large = department([200_000_000_000_000, 0])
-  expect trace_all(steel_and_power(), [large], 1) succeeds
-  expect trace_all(steel_and_power(), [large, large], 1) fails TooLarge {}
-  expect trace_all(steel_and_power(), [department([0, 300_000_000_000_000])], 1) fails TooLarge {}
+  expect footprints_of(steel_and_power(), [large], 1) succeeds
+  expect footprints_of(steel_and_power(), [large, large], 1) fails TooLarge {}
+  expect footprints_of(
+    steel_and_power(),
+    [department([0, 300_000_000_000_000])],
+    1,
+  ) fails TooLarge {}
 }
 
 // At 10^14 kg, floats are 16 grams apart, so the second tier can come out lighter than its chain.
 test "a tiny tier of a huge footprint still has room for its chains" {
   need = each(6e-15, 6.3e-15, 7.1e-15, 33e-15)
   economy = Economy.new([1.0, 1.0], examples.needs_of([[0.0, 0.0], [need, 0.0]]), each(1, 5))
-  footprint = trace_all(economy, [department([100_000_000_000_000, 0])], 10)[0]
+  footprint = footprints_of(economy, [department([100_000_000_000_000, 0])], 10)[0]
   expect footprint.chains().map(chain => chain.industries) == [[0], [0, 1]]
   expect footprint.chains().map(chain => F64(chain.kg)) == [1e14, (1e14 * need).round()]
   expect footprint.totals().remainder == 0
@@ -98,7 +110,7 @@ test "rounding never stops a huge footprint whose later tiers are tiny" (seed: u
     department(List.filled_by(size, _ => rng.below(most)))
   })
 
-  expect trace_all(economy, departments, 3 * size) succeeds
+  expect footprints_of(economy, departments, 3 * size) succeeds
 }
 
 data Detail { tiers: Size, chains: Size }
@@ -114,7 +126,7 @@ fn expect_plain_figures(seed: Int, size: Size, department_count: Size, detail: D
 
   matrix = List.filled_by(size, i => List.filled_by(size, j => F64(Int(i == j)) - needs[i][j]))
   economy = Economy.new(direct, examples.needs_of(needs), detail.tiers)
-  footprints = trace_all(economy, amounts.map(budget => department(budget)), detail.chains)
+  footprints = footprints_of(economy, amounts.map(budget => department(budget)), detail.chains)
   expect footprints.size == department_count
   for at, footprint in footprints {
     spent = amounts[at].map(amount => F64(amount))
@@ -153,7 +165,7 @@ test "numbers of wildly different sizes are answered or refused" (seed: u16) {
     needs = List.filled_by(size, _ => List.filled_by(size, _ => wild_number(edit rng)))
     budget = List.filled_by(size, _ => rng.below(2) * 10.pow(rng.below(17)))
     economy = Economy.new(direct, examples.needs_of(needs), 4) catch _ { continue }
-    footprints = trace_all(economy, [department(budget)], 8) catch TooLarge(_) { continue }
+    footprints = footprints_of(economy, [department(budget)], 8) catch TooLarge(_) { continue }
 
     spent = budget.map(amount => F64(amount))
     for chain in footprints[0].chains() {
@@ -193,6 +205,6 @@ test "a chain of huge and tiny numbers keeps its weight, in any order, or is ref
       continue
     }
 
-    expect F64(trace_all(economy, [department(budget)], 0)[0].total).is_near(kg, 0.501)
+    expect F64(footprints_of(economy, [department(budget)], 0)[0].total).is_near(kg, 0.501)
   }
 }

@@ -4,9 +4,10 @@ import cores
 import io
 import system
 import ./categories
+import ./chains { Finder }
 import ./company
 import ./economy { Economy, Refusal, TierCount }
-import ./footprint { Footprint }
+import ./footprint
 import ./industries { Industries }
 import ./input { Mistake }
 import ./mass
@@ -92,29 +93,29 @@ fn report_on(
   listed: Industries,
   options: Options,
 ) -> List<Text> {
+  finder = Finder.new(economy, options.chains)
   match spent {
     :by_industry(departments) => {
-      footprints = footprint.trace_all(economy, departments, options.chains)
-      whole = trace_company(economy, departments, footprints, options)
+      footprints = footprint.trace_all(economy, departments, finder)
+      whole = if options.company {
+        company.trace(economy, departments, footprints, finder)
+      } else {
+        none
+      }
+
       report.render(listed.all, departments, footprints, company: whole)
     }
     :by_category(accounts, map) => {
-      traced = categories.trace_all(economy, accounts, map, listed, options.chains)
-      whole = trace_company(economy, traced.departments, traced.footprints, options)
+      traced = categories.trace_all(economy, accounts, map, listed, finder)
+      whole = if options.company {
+        company.trace(economy, traced.departments, traced.footprints, finder)
+      } else {
+        none
+      }
+
       report.render(listed.all, traced.departments, traced.footprints, traced.tables[..], whole)
     }
   }
-}
-
-// Returns none unless it was asked for.
-fn trace_company(
-  economy: Economy,
-  departments: [Department],
-  footprints: [Footprint],
-  options: Options,
-) -> Footprint? {
-  if not options.company { return none }
-  company.trace(economy, departments, footprints, options.chains)
 }
 
 fn explain(refusal: Refusal, listed: Industries) -> Text {

@@ -1,4 +1,5 @@
 import random
+import ./chains { Finder }
 import ./economy { Economy }
 import ./examples
 import ./footprint as tracing
@@ -11,7 +12,7 @@ fn report_on(departments: [Department]) -> Text {
   ]
 
   economy = Economy.new([2.0, 3.0], examples.needs_of([[0.0, 0.25], [0.5, 0.0]]), 2)
-  footprints = tracing.trace_all(economy, departments, 3)
+  footprints = tracing.trace_all(economy, departments, Finder.new(economy, 3))
   render(industries, departments, footprints).join("")
 }
 
