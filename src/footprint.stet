@@ -21,6 +21,8 @@ pub type Footprint { pub readonly tiers: List<Tier>, pub readonly total: Kilogra
   claim @tiers.sum(tier => tier.total) == @total
 
 pub fn Tier.of(take chains: List<ListedChain>, total: Kilograms) -> Tier {
+  proved require chains.sum(chain => chain.kg) <= total
+
   listed = chains.sum(chain => Int(chain.kg))
   Tier { chains, remainder: total - listed, total }
 }
@@ -56,7 +58,7 @@ spec fn is_split_of(footprint: Footprint, total: Mass, tier_kgs: [F64]) -> Bool 
 
 // Whether each chain is listed in the tier of its length, or in the last if it's longer, and
 // nothing else is. The count shows that none falls outside all the tiers.
-spec fn lists_each_once(tiers: [Tier], found: [Chain]) -> Bool {
+pub spec fn lists_each_once(tiers: [Tier], found: [Chain]) -> Bool {
   tiers.sum(tier => tier.chains.size) == found.size and every at, tier in tiers {
     lists_just(tier, found.filter(chain => min(chain.industries.size, tiers.size) == at + 1))
   }

@@ -147,9 +147,21 @@ pub fn round_down(kg: F64) -> Size {
 // floor, so they may still not fit.
 pub fn lower_to_fit(whole: Kilograms, parts: [Kilograms], floors: [Size]) -> List<Kilograms> {
   require floors.size == parts.size
+  claim result.size == parts.size
+  claim every at, part in parts { min(part, floors[at]) <= result[at] <= part }
+  claim result.sum() >= min(parts.sum(), whole)
+  claim result.sum() <= whole or every at, floor in floors { result[at] <= floor }
+  claim if floors.sum() <= whole { result.sum() <= whole }
 
   var lowered = copy parts, excess = max(parts.sum(part => Int(part)) - whole, 0)
   for at in reverse 0..parts.size {
+    invariant lowered.size == parts.size and every left in 0..at { lowered[left] == parts[left] }
+    invariant excess == max(lowered.sum() - whole, 0) and lowered.sum() >= min(parts.sum(), whole)
+    invariant every done in at..parts.size {
+      min(parts[done], floors[done]) <= lowered[done] <= parts[done]
+        and (excess == 0 or lowered[done] <= floors[done])
+    }
+
     cut = min(excess, max(parts[at] - floors[at], 0))
     lowered[at] -= cut
     excess -= cut
