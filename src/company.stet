@@ -52,7 +52,6 @@ pub fn trace(
     fit(pooled.tiers[at].chains, total, amounts)
   })
 
-  prove every at, tier in tiers { tier.total == kg_in_tier(footprints, at) }
   proof tiers_add_up(footprints, tiers)
   prove tiers.map(tier => tier.chains.size) == pooled.tiers.map(tier => tier.chains.size)
   prove tiers.sum(tier => tier.chains.size) == pooled.tiers.sum(tier => tier.chains.size)

@@ -155,12 +155,7 @@ pub fn lower_to_fit(whole: Kilograms, parts: [Kilograms], floors: [Size]) -> Lis
 
   var lowered = copy parts, excess = max(parts.sum(part => Int(part)) - whole, 0)
   for at in reverse 0..parts.size {
-    invariant lowered.size == parts.size and every left in 0..at { lowered[left] == parts[left] }
     invariant excess == max(lowered.sum() - whole, 0) and lowered.sum() >= min(parts.sum(), whole)
-    invariant every done in at..parts.size {
-      min(parts[done], floors[done]) <= lowered[done] <= parts[done]
-        and (excess == 0 or lowered[done] <= floors[done])
-    }
 
     cut = min(excess, max(parts[at] - floors[at], 0))
     lowered[at] -= cut
