@@ -28,7 +28,7 @@
 - Spending with a blank industry is uncovered. Spending with a blank department is refused.
 - Without a map, a department whose refunds under one name are more than it spent there is refused, since that would be a negative footprint.
 - The headers of the industries, the spending and the map may be in any order and any case, and other columns are ignored. A column that's used may only be there once.
-- A footprint is rounded to the nearest kilogram. Its tiers, and then each tier's chains and remainder, are rounded by largest remainder, so that they add up. So `--chains` never changes a tier's total, but may move a chain by a kilogram. The other figures are sums of those.
+- A footprint is rounded to the nearest kilogram. Its tiers, and then each tier's chains and remainder, are rounded by largest remainder, so that they add up. So `--chains` never changes a tier's total, but may move a chain by a kilogram. The summary's figures are sums of those.
 - A figure that falls exactly on half a gram may be taken to either gram, by the order in which it was summed. That can move a kilogram between two tiers, but doesn't depend on the number of cores.
 - The run stops if a tier's chains outweigh it by more than a millionth and two grams. A tier is allowed more only as far as the rounding of a far larger footprint can have left it short.
 - A chain of less than half a kilogram is never listed, so there may be fewer than were asked for.
@@ -59,5 +59,6 @@
 - The chains, and their kilograms, are those of one department that did all the covered spending. So a chain may be listed that no department lists, and with one department the two sections agree.
 - A tier's remainder is what its chains leave of its total, so it takes up the departments' rounding.
 - If the chains don't fit in their tier, they're lowered just until they do, lightest first. First they're rounded down, and then they go as far as the sum of their departments' parts, each rounded down. They only go further if a huge footprint's floats, or thousands of parts that were each taken to the gram, leave the tier shorter still.
+- The run stops if a tier's total is further from that one department's than a kilogram for each department and one more, or in a huge footprint than its floats can explain.
 - Chains are chosen by their weights before any rounding, and put in order by the kilograms that are shown.
 - With `--company`, the limit of 10^15 kg also applies to the company's footprint before its departments are rounded.
