@@ -26,3 +26,26 @@ These follow the ticket or NOTES.md, but could mislead an auditor. Each uses the
 5. **A point is never a thousands separator.** An amount of `1.500` is read as 1.50, though `1.505` is refused. Should three decimal places always be refused?
 6. **With a map, money that's moved between departments keeps its emissions.** If B has 1,000 of Steel and C has -1,000, the company's line for Steel has spending of 0.00 and 2,387 kg. The -1,000.00 does show as excluded.
 7. **A department may be called "All departments",** as shared costs might be. The summary then has two lines of that name, and `--company` gives two sections with the same heading and different figures. Should that name be refused, or marked?
+
+## 2027-01-07, at c770636
+A second review of the same code, which looked where the first didn't. No new bug was found. The bug above is still there, and reaches the purchases too.
+
+### What was tried
+- 23,000 small tables with extreme numbers and loops near the limit, each hidden among 401 to 600 industries so that the fast solver is tried on it. Each was refused or answered as it is by itself, and none panicked.
+- About 3,400 runs on sparse tables of 700 to 4,000 industries, against a separate model. They had ties, few emitters, nine ways of writing a number, shuffled rows and columns, `--unit`, and notes of several lines that look like spending. Every tier, chain and choice of chains agreed.
+- A build without AVX-512 ran about 3,500 of those cases. It gave the world table's report to the byte, on one core and on four.
+- For time, 17 more tables of 9,800 industries, 15 million rows of spending, and `--chains 5000`, all in 10 s or less. Slower were a million lines whose rules each have 1,000 industries (22 s), `--tiers 2000` on the world table (43 s), and refusing an endless table of 20,000 industries (54 s).
+- Stray quotes, lone carriage returns, invisible characters, huge and repeated options, a closed output, pipes that don't block, and a file name that isn't UTF-8. README.md's examples match the program.
+
+### The same bug: purchases that are rewritten during a run can give a mixed report
+- **Input:** 1,500 industries that each have an output of 10,000 and emit 10,000 kg, a table with 1 in every cell, and one row of spending, 1,000,000 on the first industry. Just after the program has opened the table, another process overwrites it in place with 4 in every cell, in ten writes that are 0.1 s apart.
+- **Right answer:** the old table's 1,176,471 kg, the new one's 2,500,000 kg, or a refusal, since any other figure is for a table that nobody supplied.
+- **What it did:** it exited with 0 and no warning, and reported 1,241,289 kg, in five runs of five.
+
+### For the owner to decide
+These go on from the seven above, and break no rule. Each uses the sample's tables, and exits with 0 and no warning.
+
+8. **An industry may sell far more than it produces.** With one zero dropped from Mining's output, it makes 2,500,000 and sells 21,250,000, and the sample gives 43,589,269 kg in place of 518,152. The same slip for Power gives 72,549,244. NOTES.md allows buying more than the output, and says nothing of selling more. Should either get a warning?
+9. **Two stray quotes can swallow rows of spending.** With a fourth column for notes, the rows `A,Steel,100,bars`, `A,Steel,1000,"` and `A,Steel,10000,"` give 1,100.00 covered and nothing uncovered. The two ditto marks make one cell of two lines, which is valid CSV, so the 10,000 is in no figure. It takes an export that doesn't escape quotes, or an edit by hand. Should the report say how many rows it read, or that a cell had several lines?
+10. **A table that's the wrong way round is taken as it stands.** The sample's purchases with a row for each buyer give 431,747 kg in place of 518,152, even with `buyer` in the corner cell. Should that word there be refused?
+11. **Names that look the same can be different.** `Steel` followed by an invisible direction mark (U+200E), as pasted text can have, is listed as uncovered under the name `Steel`, with the mark left out. A department with and without such a mark gets two lines in the summary under one name. Should those marks be trimmed, as spaces are, or shown?
