@@ -1,7 +1,8 @@
 // These tests run the real main on a simulated machine.
+import file_details
 import random
 import sim
-import server/scenarios { CommandResult, run_command, start_command, write_file }
+import server/scenarios { CommandResult, main_host, run_command, start_command, wait, write_file }
 import ./examples
 
 const industries_file = "industry,output,emissions_kg\nSteel,100,200\nPower,200,600\n"
@@ -179,6 +180,96 @@ test "spending that's rewritten while it's read isn't mixed with what was there"
 
     if operation == 60 { expect rewrite is none }  // So no operation was left out.
     expect outcome == before or outcome == run_command("i p s")
+  })
+}
+
+// How a writer leaves a file. A `backdated` one has its old size, and its old time too.
+type Change = overwritten | backdated | cut_short | emptied | grown | not_utf8
+
+fn change_file(name: Str, change: Change) {
+  path = system.any_path(name)
+  main_host().run_function(() => {
+    file = io.open_to_write(path)
+    was = file_details.metadata_of(file)
+    digit = io.read(path).find_last('5') else io.read(path).find_last('6') else panic("it's there")
+    match change {
+      :overwritten | :backdated => file.write_at(digit, "4")
+      :cut_short => file.resize(digit + 1)
+      :emptied => file.resize(0)
+      :grown => file.add("Tea,")
+      :not_utf8 => file.write_at(digit, [0xff])
+    }
+
+    if change is :backdated { file_details.set_times(path, was.modified, was.accessed) }
+  })
+}
+
+// Runs the command once for each of its file operations, with `interfere` just before that one.
+// Returns each outcome, and whether the tool had a file open at that point.
+fn outcomes_during(
+  arguments: Str,
+  files: [(Str, Str)],
+  interfere: concurrent fn(),
+) -> List<(CommandResult, Bool)> {
+  var outcomes = List<(CommandResult, Bool)>()
+  loop {
+    for (name, contents) in files { write_file(name, contents) }
+    wait(1s)
+    (outcome, is_open) = sim.pause_at_file_operation(
+      outcomes.size + 1,
+      1m,
+      () => run_command(arguments),
+      _ => {
+        is_open = main_host().edit_disk(disk => disk.open_count() > 0)
+        interfere()
+        is_open
+      },
+    )
+
+    outcomes.push((outcome, is_open else return outcomes))
+  }
+}
+
+fn changed(name: Str) -> CommandResult {
+  stderr = "emissions: {name}: the file changed while it was being read\n"
+  CommandResult { exit_code: 2, stderr }
+}
+
+// A cell of two lines makes the quick reader give up, so that file is read twice.
+const noted_spending = "department,industry,amount,note\nWorks,Steel,750,\"a\nb\"\n"
+const noted_ledger = "department,category,amount,note\nWorks,Metal,750,\"a\nb\"\n"
+const noted_purchases = "\"a\nb\",Steel,Power\nSteel,,50\nPower,50,0\n"
+const ledger_and_map = "department,category,amount,industry,percent\nWorks,Metal,700,Steel,50\n"
+
+test "a change to a file is refused, from its first reading to the end of its last" with scenarios {
+  (arguments, name, contents) = each(
+    ("i p s", "i", industries_file),
+    ("i p s", "p", purchases_file),
+    ("i p s", "p", noted_purchases),
+    ("i p s", "s", spending_file),
+    ("i p s", "s", noted_spending),
+    ("i p l --map m", "l", ledger_file),
+    ("i p l --map m", "l", noted_ledger),
+    ("i p l --map m", "m", map_file),
+    ("i p l --map l", "l", ledger_and_map),
+  )
+
+  change = each(Change.all)
+  with_map(() => {
+    write_file(name, contents)
+    before = run_command(arguments)
+    change_file(name, change)
+    after = run_command(arguments)
+    expect before.exit_code == 0 and after != before
+
+    outcomes = outcomes_during(arguments, [(name, contents)], () => change_file(name, change))
+    var stages = outcomes.map(((outcome, _)) => outcome)
+    stages.dedup()
+    expect stages == [after, changed(name), before]
+
+    // The refusals begin before the file is open, so no reading saw the change and went on.
+    first_refused = outcomes.first_where(((outcome, _)) => outcome != after)
+    expect first_refused == (changed(name), false)
   })
 }
 
