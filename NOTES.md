@@ -12,6 +12,7 @@
 6. A table whose supply loops never die away is refused, even if nobody spends money on that loop.
 7. Categories' kilograms add up to their department's total, and to the company's. None of a department's is more than a kilogram from its own footprint, wherever its total allows that.
 8. The map changes no answer unless `--map` is given.
+9. No report comes from a file that changed while it was being read, or between two readings of it. README.md says which changes can't be seen.
 
 ## Other rules
 - The input is three CSV files, and a fourth with `--map`. The purchases are a square table, and each industry has its total output. `--unit` applies to the money in those two files, and never to spending.
@@ -36,7 +37,8 @@
 - Departments are in the order that they first appear. Chains and uncovered spending are largest first.
 - A table is refused as too large if a unit of spending could call for about 10^291 units of output, since the money on a chain could then overflow. It's also refused if that output, times the most kilograms that a unit could cause, is about 10^291, since a need that's too small for a float could then matter.
 - Spending is refused if its amounts, with refunds counted as positive, come to more than about 9 × 10^16, since cents are counted in 64 bits.
-- A file that changes while it's being read is read again from the start.
+- A file that changed is refused for that, and not for any mistake that the change left in it. One that's given twice, such as for both the spending and the map, has two readings.
+- A change before a file's first reading, or after its last, doesn't count. Nor does removing an open file or renaming another over it, unless it then has to be opened again.
 - A company footprint of more than 10^15 kg is refused, since whole kilograms can't be counted much further.
 
 ## Rules for the map

@@ -1,4 +1,4 @@
-// The command. It's the only module that reads files or prints.
+// The command. It's the only module that prints.
 import cli
 import cores
 import io
@@ -7,11 +7,11 @@ import ./categories
 import ./chains { Finder }
 import ./company
 import ./economy { Economy, Refusal, TierCount }
+import ./files { Readings, read_at }
 import ./footprint
 import ./industries { Industries }
 import ./input { Mistake }
 import ./mass
-import ./pieces { Sizes, Unusual }
 import ./purchases
 import ./report
 import ./rules { Rules }
@@ -44,45 +44,29 @@ Options is cli.Cli {
 
 type Spending = by_industry(List<Department>) | by_category(List<Account>, Rules)
 
-type Failure = refused(Text) | read_failed(Text) | write_failed(Text)
+type Failure = refused(Text) | write_failed(Text)
 
-fn load<T: Owned>(file: cli.File, read: fn(Str) -> T fails Mistake) -> T {
-  text = io.read_text(file.path()) catch e { fail Failure.read_failed("{e.unquoted()}") }
+fn load<T: Owned>(edit readings: Readings, file: cli.File, read: fn(Str) -> T fails Mistake) -> T {
+  text = readings.read_text(file.path())
   read(text) catch mistake {
     place = if mistake.line is some(line) { "{file}:{line}" } else { "{file}" }
     fail Failure.refused("{place}: {mistake.reason}")
   }
 }
 
-// Returns none if anything is amiss, or if it's a pipe, which could only be read once.
-fn load_quickly<T: Owned>(file: cli.File, read: fn(Sizes, io.File) -> T fails Unusual) -> T? {
-  {
-    stat = try io.stat(file.path())
-    if stat.kind is not :file { return none }
-    opened = io.open(file.path())
-    opened.fail_if_changed(() => read(Sizes.of(opened.size()), opened))
-  } catch _ {
-    return none
-  }
-}
-
-fn read_at(file: io.File, at: Int, edit into: [u8]) -> Int {
-  file.read_at(at, edit into) catch _ { fail Unusual {} }
-}
-
-fn load_spending(options: Options, listed: Industries) -> Spending {
+fn load_spending(edit readings: Readings, options: Options, listed: Industries) -> Spending {
   if options.map is some(map_file) {
-    map = load(map_file, text => rules.read(text, listed))
-    accounts = load_quickly(options.spending, (sizes, file) => {
+    map = load(edit readings, map_file, text => rules.read(text, listed))
+    accounts = readings.read_quickly(options.spending.path(), (sizes, file) => {
       spending.read_accounts_quickly(sizes, (at, edit into) => read_at(file, at, edit into), listed)
-    }) else load(options.spending, text => spending.read_accounts(text))
+    }) else load(edit readings, options.spending, text => spending.read_accounts(text))
 
     return :by_category(accounts, map)
   }
 
-  departments = load_quickly(options.spending, (sizes, file) => {
+  departments = readings.read_quickly(options.spending.path(), (sizes, file) => {
     spending.read_quickly(sizes, (at, edit into) => read_at(file, at, edit into), listed)
-  }) else load(options.spending, text => spending.read(text, listed))
+  }) else load(edit readings, options.spending, text => spending.read(text, listed))
 
   :by_industry(departments)
 }
@@ -128,11 +112,12 @@ fn explain(refusal: Refusal, listed: Industries) -> Text {
 }
 
 fn run(options: Options) {
-  listed = load(options.industries, text => industries.read(text))
-  spent = load_spending(options, listed)
-  needs = load_quickly(options.purchases, (sizes, file) => {
+  var readings = Readings.new()
+  listed = load(edit readings, options.industries, text => industries.read(text))
+  spent = load_spending(edit readings, options, listed)
+  needs = readings.read_quickly(options.purchases.path(), (sizes, file) => {
     purchases.read_quickly(sizes, (at, edit into) => read_at(file, at, edit into), listed)
-  }) else load(options.purchases, text => purchases.read(text, listed))
+  }) else load(edit readings, options.purchases, text => purchases.read(text, listed))
 
   // Needs are ratios of money to money, so only the emissions depend on the tables' unit.
   direct = listed.all.map(industry => industry.direct / F64(options.unit))
@@ -151,6 +136,11 @@ fn run(options: Options) {
   }
 }
 
+fn why_unread(error: io.Error) -> Text {
+  if error.reason is not :changed { return error.unquoted() }
+  "{error.path}: the file changed while it was being read"
+}
+
 // Prints the message on standard error, with any control characters escaped, and returns the code.
 fn report_error(exit_code: u8, message: Str) -> u8 {
   io.report(exit_code, "emissions: {system.unquoted_line(message)}")
@@ -161,9 +151,9 @@ fn main() -> u8 {
   options = cli.read<Options>("emissions") catch e { return cli.report(e) }
   run(options) catch failure {
     return match failure {
-      :refused(message) => report_error(1, message)
-      :read_failed(message) => report_error(2, message)
-      :write_failed(message) => report_error(3, message)
+      Failure(:refused(message)) => report_error(1, message)
+      io.Error(error) => report_error(2, why_unread(error))
+      Failure(:write_failed(message)) => report_error(3, message)
     }
   }
 

@@ -179,7 +179,7 @@ test "spending that's rewritten while it's read isn't mixed with what was there"
     )
 
     if operation == 60 { expect rewrite is none }  // So no operation was left out.
-    expect outcome == before or outcome == run_command("i p s")
+    expect outcome == before or outcome == changed("s") or outcome == run_command("i p s")
   })
 }
 
@@ -194,7 +194,7 @@ fn change_file(name: Str, change: Change) {
     digit = io.read(path).find_last('5') else io.read(path).find_last('6') else panic("it's there")
     match change {
       :overwritten | :backdated => file.write_at(digit, "4")
-      :cut_short => file.resize(digit + 1)
+      :cut_short => file.resize(digit)
       :emptied => file.resize(0)
       :grown => file.add("Tea,")
       :not_utf8 => file.write_at(digit, [0xff])
@@ -205,7 +205,8 @@ fn change_file(name: Str, change: Change) {
 }
 
 // Runs the command once for each of its file operations, with `interfere` just before that one.
-// Returns each outcome, and whether the tool had a file open at that point.
+// Returns each outcome, and whether the tool had a file open at that point. The last run ends
+// before it's disturbed.
 fn outcomes_during(
   arguments: Str,
   files: [(Str, Str)],
@@ -226,8 +227,15 @@ fn outcomes_during(
       },
     )
 
-    outcomes.push((outcome, is_open else return outcomes))
+    outcomes.push((outcome, is_open else false))
+    if is_open is none { return outcomes }
   }
+}
+
+fn stages_of(outcomes: [(CommandResult, Bool)]) -> List<CommandResult> {
+  var stages = outcomes.map(((outcome, _)) => outcome)
+  stages.dedup()
+  stages
 }
 
 fn changed(name: Str) -> CommandResult {
@@ -235,9 +243,9 @@ fn changed(name: Str) -> CommandResult {
   CommandResult { exit_code: 2, stderr }
 }
 
-// A cell of two lines makes the quick reader give up, so that file is read twice.
-const noted_spending = "department,industry,amount,note\nWorks,Steel,750,\"a\nb\"\n"
-const noted_ledger = "department,category,amount,note\nWorks,Metal,750,\"a\nb\"\n"
+// A header of two lines makes the quick reader give up, so that file is read twice.
+const noted_spending = "department,industry,amount,\"a\nb\"\nWorks,Steel,750,\n"
+const noted_ledger = "department,category,amount,\"a\nb\"\nWorks,Metal,750,\n"
 const noted_purchases = "\"a\nb\",Steel,Power\nSteel,,50\nPower,50,0\n"
 const ledger_and_map = "department,category,amount,industry,percent\nWorks,Metal,700,Steel,50\n"
 
@@ -263,13 +271,32 @@ test "a change to a file is refused, from its first reading to the end of its la
     expect before.exit_code == 0 and after != before
 
     outcomes = outcomes_during(arguments, [(name, contents)], () => change_file(name, change))
-    var stages = outcomes.map(((outcome, _)) => outcome)
-    stages.dedup()
-    expect stages == [after, changed(name), before]
+    expect stages_of(outcomes) == [after, changed(name), before]
 
     // The refusals begin before the file is open, so no reading saw the change and went on.
     first_refused = outcomes.first_where(((outcome, _)) => outcome != after)
     expect first_refused == (changed(name), false)
+  })
+}
+
+test "a file that's renamed over or removed is only refused if it has yet to be opened"
+    with scenarios {
+  (contents, is_removed) = (each(spending_file, noted_spending), each(false, true))
+  with_tool(() => {
+    write_file("s", contents)
+    before = run_command("i p s")
+    unlink_spending(is_removed)
+    after = run_command("i p s")
+
+    outcomes = outcomes_during("i p s", [("s", contents)], () => unlink_spending(is_removed))
+    expect stages_of(outcomes) == [after, changed("s"), before]
+    expect outcomes.has((changed("s"), true)) == (contents == noted_spending)
+  })
+}
+
+fn unlink_spending(is_removed: Bool) {
+  main_host().run_function(() => {
+    if is_removed { io.remove("s") } else { io.save("s", "{spending_file}Works,Power,1\n") }
   })
 }
 
