@@ -332,13 +332,7 @@ data Files {
 }
 
 fn expect_with_map(files: Files, options: Str, expected: CommandResult) {
-  with_tool(() => {
-    write_file("i", files.industries)
-    write_file("p", files.purchases)
-    write_file("s", files.spending)
-    write_file("m", files.map)
-    expect run_command("i p s --map m {options}") == expected
-  })
+  with_tool(() => { expect run_on(files, "--map m {options}") == expected })
 }
 
 test "a report with a map, from the files to the page" with scenarios {
@@ -1237,5 +1231,65 @@ test "--company takes no value" with scenarios {
   with_tool(() => {
     expect run_command("--company i p s") == run_command("i p s --company")
     expect run_command(each("i p s --company 3", "i p s --company=3")).exit_code == 2
+  })
+}
+
+// Writes the files, and runs the tool on them.
+fn run_on(files: Files, options: Str) -> CommandResult {
+  write_file("i", files.industries)
+  write_file("p", files.purchases)
+  write_file("s", files.spending)
+  write_file("m", files.map)
+  run_command("i p s {options}")
+}
+
+fn mining(spent: Str, map: Str = "") -> Files {
+  Files { industries: mining_industries, purchases: mining_purchases, spending: spent, map }
+}
+
+test "a mistyped department in the map gets a warning, and the report stays" with scenarios {
+  map = """
+    category,industry,percent,department
+    Utilities,Power,80,
+    Utilities,Freight,20,
+    Utilities,Power,90,works
+    Utilities,Mining,10,works
+
+    """
+
+  stdout = """
+    Supply chain emissions, in kg
+
+    Department       Covered spending  Uncovered spending  Excluded spending  Listed chains  Remainder   Total
+    Works                   10,000.00                0.00               0.00         27,200      4,600  31,800
+    All departments         10,000.00                0.00               0.00         27,200      4,600  31,800
+
+    Category         Spending    Covered  Uncovered  Excluded      kg
+    Utilities       10,000.00  10,000.00       0.00      0.00  31,800
+    All categories  10,000.00  10,000.00       0.00      0.00  31,800
+
+    == Works ==
+
+    Tier          Listed chains  Remainder   Total
+    1                    24,000      1,400  25,400
+    2 and beyond          3,200      3,200   6,400
+    All tiers            27,200      4,600  31,800
+
+        kg  Tier  Chain
+    24,000     1  Power
+     3,200     2  Power <- Mining
+     4,600        Remainder
+    31,800        Total
+
+    Category         Spending    Covered  Uncovered  Excluded      kg
+    Utilities       10,000.00  10,000.00       0.00      0.00  31,800
+    All categories  10,000.00  10,000.00       0.00      0.00  31,800
+
+    """
+
+  stderr = "emissions: m:4: warning: no spending has the department \"works\"\n"
+  files = mining("department,category,amount\nWorks,Utilities,10000\n", map)
+  with_tool(() => {
+    expect run_on(files, "--map m --tiers 1 --chains 2") == CommandResult { stdout, stderr }
   })
 }
