@@ -1293,3 +1293,41 @@ test "a mistyped department in the map gets a warning, and the report stays" wit
     expect run_on(files, "--map m --tiers 1 --chains 2") == CommandResult { stdout, stderr }
   })
 }
+
+// The refusals come from each stage that follows the reading of the map.
+test "each department in the map has spending or one warning, unless the run is refused" (seed: u32)
+    with scenarios {
+  var rng = random.new(seed)
+  teams = ["Works", "works", "Depot", "Lab 2", "Büro"]
+  var spent = "department,category,amount\n", spenders = Set<Text>()
+  for _ in 0..rng.below(5) {
+    team = teams[rng.below(teams.size)]
+    spent.add(" {team},C{rng.below(3)},{rng.below(3) - 1}\n")
+    spenders.add(team)
+  }
+
+  var map = "category,industry,percent,department\n", named = Set<Text>(), warnings = ""
+  for row in 0..rng.below(12) {
+    map.add("\n".repeat(rng.below(2)))
+    (line, team) = (map.count("\n") + 1, teams.get(rng.below(teams.size + 1)) else "")
+    map.add("C{row % 3},{["Steel", "Power", "Mining", "(excluded)"][row / 3]},10,{team} \n")
+    if team != "" and named.add(team) and not spenders.has(team) {
+      warnings.add("emissions: m:{line}: warning: no spending has the department \"{team}\"\n")
+    }
+  }
+
+  files = mining(spent, map)
+  refused = [
+    Files { ..files, spending: "{spent},Steel,1\n" },
+    Files { ..files, purchases: mining_purchases.replace("400,500", "400,1000") },
+    Files { ..files, spending: "{spent}Other,Steel,1000000000000000\n" },
+  ][rng.below(3)]
+
+  with_tool(() => {
+    outcome = run_on(files, "--map m")
+    expect outcome.exit_code == 0 and outcome.stderr == warnings
+    failed = run_on(refused, "--map m")
+    expect failed.exit_code == 1 and failed.stderr.lines().size == 1
+    expect not failed.stderr.contains("warning")
+  })
+}
