@@ -47,6 +47,7 @@
 - A row sends its percent to an industry, which is never mapped again, or to `(excluded)`, even if an industry has that name. What a rule leaves of 100 is uncovered, and so is a part for an industry with no output.
 - A category with no rule for the department is matched by its own name. So a ledger can't exclude money by calling it "(excluded)".
 - Every rule is checked, even if it's unused. The first line at fault is refused: a blank category, an unlisted industry, an industry or `(excluded)` twice in one rule, a percent that isn't above 0 in whole hundredths, or a row that takes its rule over 100.
+- The warnings of departments with no spending are in the map's order, and come just before the report. Rows that add up to zero still count as rows. A refused run gives only its refusal.
 - A department's rows in a category are added up, and then split in whole cents. Each part is rounded down, and the spare cents go to the largest fractions. A tie goes to the earlier row of the map, and what the rule leaves comes last.
 - A total below zero is all excluded, as a negative amount, and lowers no footprint.
 - Footprints, tiers and chains are those of the covered parts, added up by industry.

@@ -111,6 +111,16 @@ fn explain(refusal: Refusal, listed: Industries) -> Text {
   }
 }
 
+// One map may serve several ledgers, so this isn't a mistake.
+fn warn_of_absent_departments(accounts: [Account], map: Rules, file: cli.File) {
+  present = Set.of(accounts.map(account => account.name))
+  for name, line in map.first_lines {
+    if not present.has(name) {
+      print_message("{file}:{line}: warning: no spending has the department \"{name}\"")
+    }
+  }
+}
+
 fn run(options: Options) {
   var readings = Readings.new()
   listed = load(edit readings, options.industries, text => industries.read(text))
@@ -131,6 +141,11 @@ fn run(options: Options) {
     )
   }
 
+  // Nothing can be refused from here on, and a reader that leaves early would end the program.
+  if spent is :by_category(accounts, map) and options.map is some(file) {
+    warn_of_absent_departments(accounts, map, file)
+  }
+
   io.with_stdout(add => for page in pages { add(page) }) catch e {
     fail Failure.write_failed("the report is incomplete: {e.text()}")
   }
@@ -141,9 +156,12 @@ fn why_unread(error: io.Error) -> Text {
   "{error.path}: the file changed while it was being read"
 }
 
-// Prints the message on standard error, with any control characters escaped, and returns the code.
+// Prints it on standard error, with any control characters escaped.
+fn print_message(message: Str) { Log.line("emissions: {system.unquoted_line(message)}") }
+
 fn report_error(exit_code: u8, message: Str) -> u8 {
-  io.report(exit_code, "emissions: {system.unquoted_line(message)}")
+  print_message(message)
+  exit_code
 }
 
 fn main() -> u8 {

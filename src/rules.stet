@@ -27,7 +27,11 @@ fn Rule.add(edit self, share: Share) -> Bool {
 }
 
 // By category and then by department. A general rule is under "", which no department is called.
-pub type Rules { by_category: Map<Text, Map<Text, Rule>> = Map() }
+// `first_lines` has each department that the map names, in the map's order.
+pub type Rules {
+  by_category: Map<Text, Map<Text, Rule>> = Map(),
+  pub readonly first_lines: Map<Text, Int> = Map(),
+}
 
 pub fn Rules.find(self, category: Str, department: Str) -> read Rule? {
   from self
@@ -50,6 +54,8 @@ pub fn read(text: Str, industries: Industries) -> Rules {
     if not rule.add(share) {
       fail Mistake { line, reason: "{rule_name(category, department)} comes to over 100 percent" }
     }
+
+    if not department.is_empty() { _ = rules.first_lines.get_or_insert(department, line) }
   })
 
   rules
