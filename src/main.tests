@@ -1331,3 +1331,113 @@ test "each department in the map has spending or one warning, unless the run is 
     expect not failed.stderr.contains("warning")
   })
 }
+
+test "pasted names in the spending match" with scenarios {
+  spent = """
+    department,industry,amount
+    Works,Steel\u{200e},6000
+    Works\u{200e},\u{feff} Steel \u{200b},4000
+    \u{202a}Works\u{202c},\u{2066}Power\u{2069},5000
+    all departments,Freight\u{2060},1000
+
+    """
+
+  stdout = """
+    Supply chain emissions, in kg
+
+    Department       Covered spending  Uncovered spending  Listed chains  Remainder   Total
+    Works                   15,000.00                0.00         35,000     13,600  48,600
+    all departments          1,000.00                0.00            700          0     700
+    All departments         16,000.00                0.00         35,700     13,600  49,300
+
+    == Works ==
+
+    Tier          Listed chains  Remainder   Total
+    1                    35,000          0  35,000
+    2 and beyond              0     13,600  13,600
+    All tiers            35,000     13,600  48,600
+
+        kg  Tier  Chain
+    20,000     1  Steel
+    15,000     1  Power
+    13,600        Remainder
+    48,600        Total
+
+    == all departments ==
+
+    Tier          Listed chains  Remainder  Total
+    1                       700          0    700
+    2 and beyond              0          0      0
+    All tiers               700          0    700
+
+     kg  Tier  Chain
+    700     1  Freight
+      0        Remainder
+    700        Total
+
+    """
+
+  with_tool(() => {
+    expect run_on(mining(spent), "--tiers 1 --chains 2") == CommandResult { stdout }
+  })
+}
+
+test "pasted names match across all four files" with scenarios {
+  listed = mining_industries.replace("Power", "Power\u{200e}")
+  table =
+    mining_purchases.replace(",Steel", ",Steel\u{200f}").replace("\nMining", "\n\u{2060}Mining")
+  spent = "department,category,amount\nWorks,Utilities\u{200f},10000\nWorks,\u{200b},25\n"
+  map = """
+    category,industry,percent,department
+    Utilities,Freight,100,\u{200e}
+    \u{200e}Utilities,Power\u{200b},60,Works\u{200e}
+    Utilities,Steel,40,Works
+
+    """
+
+  stdout = """
+    Supply chain emissions, in kg
+
+    Department       Covered spending  Uncovered spending  Excluded spending  Listed chains  Remainder   Total
+    Works                   10,000.00               25.00               0.00         26,000      8,640  34,640
+    All departments         10,000.00               25.00               0.00         26,000      8,640  34,640
+
+    Category              Spending    Covered  Uncovered  Excluded      kg
+    Utilities            10,000.00  10,000.00       0.00      0.00  34,640
+    (no category given)      25.00       0.00      25.00      0.00       0
+    All categories       10,025.00  10,000.00      25.00      0.00  34,640
+
+    == Works ==
+
+    Tier          Listed chains  Remainder   Total
+    1                    26,000          0  26,000
+    2 and beyond              0      8,640   8,640
+    All tiers            26,000      8,640  34,640
+
+        kg  Tier  Chain
+    18,000     1  Power
+     8,000     1  Steel
+     8,640        Remainder
+    34,640        Total
+
+    Category              Spending    Covered  Uncovered  Excluded      kg
+    Utilities            10,000.00  10,000.00       0.00      0.00  34,640
+    (no category given)      25.00       0.00      25.00      0.00       0
+    All categories       10,025.00  10,000.00      25.00      0.00  34,640
+
+    """
+
+  expect_with_map(
+    Files { industries: listed, purchases: table, spending: spent, map },
+    "--tiers 1 --chains 2",
+    CommandResult { stdout },
+  )
+}
+
+test "a department of nothing but marks is blank" with scenarios {
+  spent = "department,industry,amount\nWorks,Steel,10\n\u{200e} \u{200b},Steel,10\n"
+  with_tool(() => {
+    expect run_on(mining(spent), "--tiers 1 --chains 2")
+      == refusal("s:3: the department has no name")
+  })
+}
