@@ -73,3 +73,16 @@ pub fn damaged(text: Str, edit rng: random.Rng) -> List<u8> {
   stray: List<u8> = if rng.below(15) == 0 { [0xff] } else { strays[rng.below(strays.size)].bytes }
   concat([text.bytes[..start], stray, text.bytes[end..]])
 }
+
+// The invisible marks that are trimmed from a name.
+pub const marks = "\u{200b}\u{200e}\u{200f}\u{202a}\u{202b}\u{202c}\u{202d}\u{202e}\u{2060}\u{2066}\u{2067}\u{2068}\u{2069}\u{feff}"
+
+// Puts a mix of marks and spaces on each side of a name.
+pub fn pasted(name: Str, edit rng: random.Rng) -> Text {
+  choices = "{marks}  \t\u{a0}\u{feff}\u{feff}".char_list()
+  sides = List.filled_by(2, _ => {
+    List.filled_by(rng.below(4), _ => "{choices[rng.below(choices.size)]}").join("")
+  })
+
+  sides.join(name)
+}

@@ -1,3 +1,5 @@
+import ./examples
+
 const header = "industry,output,emissions_kg\n"
 
 test "columns are found by name, and cells are trimmed" {
@@ -37,5 +39,15 @@ test "other mistakes say where they are" {
   expect read("{header}A,0,1") fails Mistake {
     line: 2,
     reason: "\"A\" has emissions, but no output to spread them over",
+  }
+}
+
+test "a name loses just the spaces and marks at its ends" {
+  for code in 0..=0xffff {
+    char = Char.of(u32(code)) else continue
+    if char == '"' { continue }
+    name = "{char}A{char}B{char}"
+    expect read("{header}\"{name}\",1,1").all[0].name
+      == if char.is_space() or examples.marks.contains("{char}") { "A{char}B" } else { name }
   }
 }

@@ -1441,3 +1441,71 @@ test "a department of nothing but marks is blank" with scenarios {
       == refusal("s:3: the department has no name")
   })
 }
+
+// In these, each name is in angle brackets. A first cell of two lines leaves a file to the plain
+// reader. Some of the spending and the maps are refused, and some get a warning.
+const bracketed_industries = "output,industry,emissions_kg\n100,<Steel>,200\n200,<Power>,600\n"
+
+const bracketed_purchases = ["supplier", "\"a\nb\""].map(corner => {
+  "{corner},<Power>,\"<Steel>\"\n<Steel>,50,\n\"<Power>\",0,50\n"
+})
+
+const bracketed_spending: List<Text> = [
+  "department,industry,category,amount\n<A>,<Steel>,<Metal>,700\n<A>,<Tea>,<Power>,9\n<B>,<>,<>,1",
+  "category,industry,department,amount\n\"<Metal>\",<Power>,<B>,7\n<Metal>,<Power>,\"<B>\",-2\n",
+  "\"a\nb\",department,industry,category,amount\n,<A>,<Steel>,<Metal>,7\n,<A>,<Tea>,<>,9\n",
+  "department,industry,category,amount\n<A>,<Steel>,<Metal>,700\n<>,<Steel>,<Metal>,1\n",
+]
+
+const bracketed_maps: List<Text> = [
+  "category,industry,percent,department\n<Metal>,<Steel>,50,<>\n<Metal>,<Power>,9,<A>\n",
+  "industry,category,percent,department\n<(excluded)>,<Metal>,5,<>\n<Steel>,<Tea>,9,<C>\n",
+  "category,industry,percent\n<Metal>,<Steel>,50\n<Metal>,<Steel>,9\n",
+  "category,industry,percent\n<>,<Steel>,50\n",
+]
+
+fn with_names(bracketed: Str, write: fn(Str) -> Text) -> Text {
+  var text = ""
+  for part in bracketed.split('<') {
+    (name, rest) = part.cut('>')
+    text.add(if rest is some(after) { write(name) + after } else { name })
+  }
+
+  text
+}
+
+test "marks around any name, in any file, change nothing that's printed" (seed: u32)
+    with scenarios {
+  var rng = random.new(seed)
+  chosen: List<Text> = [
+    bracketed_industries,
+    bracketed_purchases[rng.below(2)],
+    bracketed_spending[rng.below(4)],
+    bracketed_maps[rng.below(4)],
+  ]
+
+  bare = chosen.map(file => with_names(file, name => name))
+  pasted = chosen.map(file => with_names(file, name => examples.pasted(name, edit rng)))
+  with_tool(() => {
+    for options in ["--company", "--map m"] {
+      outcomes = [bare, pasted].map(texts => {
+        files = Files {
+          industries: texts[0],
+          purchases: texts[1],
+          spending: texts[2],
+          map: texts[3],
+        }
+
+        run_on(files, options)
+      })
+
+      expect outcomes[1] == outcomes[0]
+    }
+  })
+}
+
+test "a mark isn't trimmed from a number, or from a column's heading" with scenarios {
+  spent =
+    each("amount,department,industry\n\u{feff}5,A,Steel", "department\u{200e},industry,amount")
+  with_tool(() => { expect run_on(mining(spent), "").exit_code == 1 })
+}

@@ -197,3 +197,12 @@ test "both readers refuse a bad purchase wherever it is in a wide table" (seed: 
     listed,
   ) fails Unusual {}
 }
+
+// The other reader stores its rows another way, which could move a figure that's on half a gram.
+test "marks around names don't make the quick reader give up on a table" (seed: u32) {
+  var rng = random.new(seed)
+  names = List.filled_by(4, at => examples.pasted(["A", "Idle", "Tiny", "A"][at], edit rng))
+  other = "\"{examples.pasted("B, \"\"b\"\"", edit rng)}\""
+  rows = "{names[3]},1,,,2\n{names[1]},,,,\n{names[2]},3,,,\n{other},4,,,5\n"
+  expect is_read_quickly("supplier,{names[..3].join(",")},{other}\n{rows}", 1 + rng.below(100))
+}

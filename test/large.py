@@ -138,3 +138,17 @@ for budget in budgets:
     pooled.update(budget)
 check_chains(pooled, rows(chains)[:-2], 10)
 assert run("--company", STET_CORES="1") == with_company, "the company depends on the number of cores"
+
+# Invisible marks around the names change nothing, in files or through a pipe.
+marks = ["", " ", "\ufeff", "\u200e", "\u2066 \u200b"]
+files = ["industries.csv", "purchases.csv", "spending.csv"]
+pasted = {}
+for name in files:
+    with open(name, "r+", encoding="utf-8") as file:
+        pasted[name] = re.sub(r"[ID]\d+", lambda found: found[0].join(rng.choices(marks, k=2)), file.read())
+        file.seek(0)
+        file.write(pasted[name])
+assert run() == report, "marks around names change the report"
+for name in files:
+    command = [os.environ["PROGRAM"], *["/dev/stdin" if file == name else file for file in files]]
+    assert subprocess.check_output(command, input=pasted[name], encoding="utf-8") == report, name
