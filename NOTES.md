@@ -13,6 +13,7 @@
 7. Categories' kilograms add up to their department's total, and to the company's. None of a department's is more than a kilogram from its own footprint, wherever its total allows that.
 8. The map changes no answer unless `--map` is given.
 9. No report comes from a file that changed while it was being read, or between two readings of it. README.md says which changes can't be seen.
+10. The invisible marks that README.md lists never change a report when they're around a name, however large the file is and however it's supplied.
 
 ## Other rules
 - The input is three CSV files, and a fourth with `--map`. The purchases are a square table, and each industry has its total output. `--unit` applies to the money in those two files, and never to spending.
@@ -20,6 +21,7 @@
 - A large table's factors may be rough, and the answer is then refined to full precision. Only exact factors ever refuse a table, and their answer isn't checked against its equations on every run.
 - A table is refused if the purchases that reach some industry have gone through more than a million tiers on average, since rounding can't tell such loops from endless ones.
 - A file needn't end with a line break. So one that's cut short inside its last number is read as it stands, with 700 as 7.
+- Invisible marks are only trimmed from names, and not from numbers or the headings of columns. Like spaces, they have to be inside any quotes.
 - A point is always a decimal point, so an amount of 12.000 is twelve.
 - A number with thousands separators is refused, with its line, and so is a row of empty cells.
 - An industry with no output may be listed, but it may not emit, buy or sell. Spending on it is uncovered.

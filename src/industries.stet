@@ -24,7 +24,7 @@ pub fn Industries.find(self, name: Str) -> Size? {
 pub fn read(text: Str) -> Industries {
   var industries = Industries {}
   input.each_row(text, ["industry", "output", "emissions_kg"], (line, cells) => {
-    industry = read_industry(line, cells[0], cells[1], cells[2])
+    industry = read_industry(line, input.name_in(cells[0]), cells[1], cells[2])
     if industries.positions.has(industry.name) {
       fail Mistake { line, reason: "\"{industry.name}\" is listed twice" }
     }

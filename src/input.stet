@@ -56,6 +56,19 @@ fn find_column(names: [Text], column: Str, line: Int) -> Int? {
   names.find_where(name => name == column)
 }
 
+// Reads the name of an industry, a department or a category.
+pub inline fn name_in(cell: Str) -> Str {
+  // Most have nothing to trim, and a ledger has millions.
+  if cell.bytes.first() is some('!'..='~') and cell.bytes.last() is some('!'..='~') { return cell }
+  unicode.trim_where(cell, char => char.is_space() or is_invisible_mark(char))
+}
+
+// Pasted text often has these at its ends.
+fn is_invisible_mark(char: Char) -> Bool {
+  char is '\u{200b}' | '\u{200e}' | '\u{200f}' | '\u{202a}'..='\u{202e}' | '\u{2060}'
+    | '\u{2066}'..='\u{2069}' | '\u{feff}'
+}
+
 // Reads a finite number that isn't negative.
 pub fn quantity(cell: Str) -> F64? {
   number = try cell.to_float()

@@ -2,7 +2,6 @@
 // buyer. It can be hundreds of megabytes, so each core reads pieces of its own.
 import csv
 import parallel
-import unicode
 import csv/split
 import ./decimals { Code }
 import ./industries { Industries, Industry }
@@ -63,7 +62,7 @@ fn read_header(text: Str, industries: Industries) -> Header {
 }
 
 fn position_of(cell: Str, line: Int, industries: Industries) -> Size {
-  name = unicode.trim(cell)
+  name = input.name_in(cell)
   industries.find(name) else fail Mistake { line, reason: "\"{name}\" isn't a listed industry" }
 }
 
@@ -187,10 +186,12 @@ fn scan_row(line: Lines, layout: Layout, industries: Industries) -> SupplierRow 
   SupplierRow { line: none, supplier, sales: :needs(needs) }
 }
 
+const mark_before_quote = "{pieces.byte_order_mark}\""
+
 // Returns a line as far as its first comma outside quotes, including that.
 fn first_cell(line: [u8]) -> Str? {
-  // The CSV reader would drop this, though it's part of the name.
-  if line.starts_with(pieces.byte_order_mark) { return none }
+  // The CSV reader would drop this, and so miss that the quote isn't at the start of its cell.
+  if line.starts_with(mark_before_quote) { return none }
   var is_quoted = false
   for at, byte in line {
     if byte == '"' { is_quoted = not is_quoted }

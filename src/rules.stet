@@ -43,11 +43,12 @@ pub fn Rules.find(self, category: Str, department: Str) -> read Rule? {
 pub fn read(text: Str, industries: Industries) -> Rules {
   var rules = Rules {}, seen = Set<(Text, Text, Target)>()
   input.each_row(text, ["category", "industry", "percent"], "department", (line, cells) => {
-    (category, department) = (cells[0], cells.get(3) else "")
+    (category, industry) = (input.name_in(cells[0]), input.name_in(cells[1]))
+    department = input.name_in(cells.get(3) else "")
     if category.is_empty() { fail Mistake { line, reason: "the category has no name" } }
-    share = read_share(line, cells[1], cells[2], industries)
+    share = read_share(line, industry, cells[2], industries)
     if not seen.add((category, department, share.target)) {
-      fail Mistake { line, reason: "{rule_name(category, department)} has \"{cells[1]}\" twice" }
+      fail Mistake { line, reason: "{rule_name(category, department)} has \"{industry}\" twice" }
     }
 
     edit rule = rules.by_category.get_or_insert(category, Map()).get_or_insert(department, Rule {})

@@ -171,7 +171,8 @@ pub fn read_accounts(text: Str) -> List<Account> { read_tally(text, by_category)
 fn read_tally(text: Str, columns: [Str]) -> Tally {
   var tally = Tally {}, turnover: Money = 0
   input.each_row(text, columns, (line, cells) => {
-    if cells[0].is_empty() { fail Mistake { line, reason: "the department has no name" } }
+    (department, industry) = (input.name_in(cells[0]), input.name_in(cells[1]))
+    if department.is_empty() { fail Mistake { line, reason: "the department has no name" } }
     amount = Money.read(cells[2]) else fail Mistake {
       line,
       reason: "amount must be a number with at most two decimal places, but is \"{cells[2]}\"",
@@ -184,7 +185,7 @@ fn read_tally(text: Str, columns: [Str]) -> Tally {
       turnover.checked_add(amount)
     }) else fail Mistake { line, reason: "the amounts add up to more than can be counted" }
 
-    tally.add(cells[0], cells[1], amount)
+    tally.add(department, industry, amount)
   })
 
   tally
@@ -329,8 +330,8 @@ fn add_lines(edit ledger: Ledger, lines: Lines, layout: Layout) {
       == (old ledger).rows.size + csv.table_of(text, ',').size
 
     if reader.row.size != layout.cell_count { fail Unusual {} }
-    department = unicode.trim(reader.row[layout.department])
-    industry = unicode.trim(reader.row[layout.industry])
+    department = input.name_in(reader.row[layout.department])
+    industry = input.name_in(reader.row[layout.industry])
     amount = Money.read(unicode.trim(reader.row[layout.amount])) else fail Unusual {}
     if department.is_empty() { fail Unusual {} }
     ledger.add(department, industry, amount)
