@@ -1509,3 +1509,22 @@ test "a mark isn't trimmed from a number, or from a column's heading" with scena
     each("amount,department,industry\n\u{feff}5,A,Steel", "department\u{200e},industry,amount")
   with_tool(() => { expect run_on(mining(spent), "").exit_code == 1 })
 }
+
+const company_refusal = "\"All departments\" is the report's name for the whole company, so give this department another name"
+
+const total_refusal =
+  "\"All categories\" is the report's name for their total, so give this category another name"
+
+test "a department can't pass for the company" with scenarios {
+  spent = "department,industry,amount\nC,Steel,100\n All departments\u{200e},Steel,1000\n"
+  with_tool(() => {
+    expect run_on(mining(spent), "--tiers 1 --chains 2 --company")
+      == refusal("s:3: {company_refusal}")
+  })
+}
+
+test "a category can't pass for the total" with scenarios {
+  spent = "department,category,amount\nWorks,Steel,100\nWorks,Power,50\nWorks,All categories,150\n"
+  files = mining(spent, "category,industry,percent\nUtilities,Power,100\n")
+  expect_with_map(files, "--tiers 1 --chains 2", refusal("s:4: {total_refusal}"))
+}
