@@ -1528,3 +1528,38 @@ test "a category can't pass for the total" with scenarios {
   files = mining(spent, "category,industry,percent\nUtilities,Power,100\n")
   expect_with_map(files, "--tiers 1 --chains 2", refusal("s:4: {total_refusal}"))
 }
+
+// The first cell of each line of a table, or a section's title.
+fn labels_in(page: Str) -> List<Text> {
+  page.lines().map(line => "{line.trim_chars("=").trim().cut_text("  ").0}")
+}
+
+// The names come from a report, so a total can't be given a name that spending may have.
+test "a name from the report is refused just if it would pass for its table's total" (seed: u32)
+    with scenarios {
+  var rng = random.new(seed)
+  (is_mapped, is_department) = (rng.below(2) == 0, rng.below(2) == 0)
+  options = if is_mapped { "--company --map m" } else { "--company" }
+  note = ["note", "\"a\nb\""][rng.below(2)]  // The second leaves it to the plain reader.
+  start = "department,industry,category,amount,{note}\nWorks,Steel,Metal,5,\n"
+  with_tool(() => {
+    sample = run_on(mining(start, map_file), "--company --map m").stdout
+    [_, summary, by_category, ..] = sample.split_text("\n\n").list() else panic("it has those")
+    (company, total) = (labels_in(summary).last() else "", labels_in(by_category).last() else "")
+    labels = [company, total] + labels_in(sample).filter(label => label != "")
+    label = labels[rng.below(if rng.below(3) == 0 { labels.size } else { 2 })]
+    name = [label, label, label.lower_ascii(), label.upper_ascii(), "{label}."][rng.below(5)]
+
+    cell = "\"{examples.pasted(name, edit rng)}\""
+    cells = if is_department { "{cell},Steel,Metal" } else { "Works,{cell},{cell}" }
+    outcome = run_on(mining("{start}{cells},{rng.below(3)},\n", map_file), options)
+    line = start.count("\n") + 1
+    if is_department and name == company {
+      expect outcome == refusal("s:{line}: {company_refusal}")
+    } else if is_mapped and not is_department and name == total {
+      expect outcome == refusal("s:{line}: {total_refusal}")
+    } else {
+      expect outcome.exit_code == 0 and outcome.stdout.count("\n== {company} ==\n") == 1
+    }
+  })
+}
