@@ -29,6 +29,7 @@
 - An industry may buy more than it produces, as long as the loops still die away.
 - The refusal of an endless loop names one industry that's on it.
 - Spending with a blank industry is uncovered. Spending with a blank department is refused.
+- Only the exact names `All departments` and `All categories` are refused, once they're trimmed, and only in the spending. Other capitals are accepted, and so is `All categories` without a map.
 - Without a map, a department whose refunds under one name are more than it spent there is refused, since that would be a negative footprint.
 - The headers of the industries, the spending and the map may be in any order and any case, and other columns are ignored. A column that's used may only be there once.
 - A footprint is rounded to the nearest kilogram. Its tiers, and then each tier's chains and remainder, are rounded by largest remainder, so that they add up. So `--chains` never changes a tier's total, but may move a chain by a kilogram. The summary's figures are sums of those.

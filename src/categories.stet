@@ -254,7 +254,7 @@ pub fn total_of(table: [Category]) -> Category {
     cents_of(result.coverage, column) == column_of(table, column)
   }
 
-  var sum = Category.empty("All categories")
+  var sum = Category.empty(spending.all_categories)
   for category in table { sum.add(category) }
   sum
 }

@@ -5,9 +5,7 @@ import unicode
 import ./categories { Category, Table }
 import ./footprint { Footprint, Totals, company_totals }
 import ./industries { Industry }
-import ./spending { Department, Expense, Money }
-
-const company_name = "All departments"
+import ./spending { Department, Expense, Money, company_name }
 
 // Returns the report in parts, which are to be printed in order. If there's a map, `tables` has
 // each department's categories. If `company` is given, it gets a section before theirs.

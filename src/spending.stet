@@ -11,6 +11,10 @@ import ./pieces { Lines, Sizes, Unusual }
 const by_industry: [Str; 3] = ["department", "industry", "amount"]
 const by_category: [Str; 3] = ["department", "category", "amount"]
 
+// What the report calls its totals, which no department or category may pass for.
+pub const company_name = "All departments"
+pub const all_categories = "All categories"
+
 pub type Money = Decimal(2)
 
 // All that a department spent under one name, less its refunds.
@@ -170,9 +174,13 @@ pub fn read_accounts(text: Str) -> List<Account> { read_tally(text, by_category)
 
 fn read_tally(text: Str, columns: [Str]) -> Tally {
   var tally = Tally {}, turnover: Money = 0
+  is_by_category = columns == by_category
   input.each_row(text, columns, (line, cells) => {
     (department, industry) = (input.name_in(cells[0]), input.name_in(cells[1]))
-    if department.is_empty() { fail Mistake { line, reason: "the department has no name" } }
+    if fault_in_names(department, industry, is_by_category) is some(reason) {
+      fail Mistake { line, reason }
+    }
+
     amount = Money.read(cells[2]) else fail Mistake {
       line,
       reason: "amount must be a number with at most two decimal places, but is \"{cells[2]}\"",
@@ -189,6 +197,19 @@ fn read_tally(text: Str, columns: [Str]) -> Tally {
   })
 
   tally
+}
+
+inline fn fault_in_names(department: Str, industry: Str, is_by_category: Bool) -> Text? {
+  if department.is_empty() { return "the department has no name" }
+  if department == company_name {
+    return "\"{department}\" is the report's name for the whole company, so give this department another name"
+  }
+
+  if is_by_category and industry == all_categories {
+    return "\"{industry}\" is the report's name for their total, so give this category another name"
+  }
+
+  none
 }
 
 fn settle(name: Str, expenses: [Expense], industries: Industries) -> Department {
@@ -254,7 +275,7 @@ pub fn covering(industries: Industries, name: Str) -> Size? {
   if industries.all[position].is_idle() { none } else { position }
 }
 
-type Layout { cell_count: Size, department: Int, industry: Int, amount: Int }
+type Layout { cell_count: Size, department: Int, industry: Int, amount: Int, is_by_category: Bool }
 
 // Gives what `read` does, or fails with `Unusual`.
 pub fn read_quickly(
@@ -310,6 +331,7 @@ fn read_layout(first_line: Str, columns: [Str]) -> Layout {
     department: header.positions[0],
     industry: header.positions[1],
     amount: header.positions[2],
+    is_by_category: columns == by_category,
   }
 }
 
@@ -333,7 +355,7 @@ fn add_lines(edit ledger: Ledger, lines: Lines, layout: Layout) {
     department = input.name_in(reader.row[layout.department])
     industry = input.name_in(reader.row[layout.industry])
     amount = Money.read(unicode.trim(reader.row[layout.amount])) else fail Unusual {}
-    if department.is_empty() { fail Unusual {} }
+    if fault_in_names(department, industry, layout.is_by_category) is not none { fail Unusual {} }
     ledger.add(department, industry, amount)
   }
 }
