@@ -1563,3 +1563,31 @@ test "a name from the report is refused just if it would pass for its table's to
     }
   })
 }
+
+test "more than 1,000 tiers is a wrong command line" with scenarios {
+  count = each("1001", "1000000000", "99999999999999999999999")
+  with_tool(() => {
+    outcome = run_command("i p s --tiers {count}")
+    expect outcome.exit_code == 2 and outcome.stdout == ""
+    expect outcome.stderr.contains("--tiers") and outcome.stderr.contains("1000")
+  })
+}
+
+test "1,000 tiers are allowed, as the help says" with scenarios {
+  stdout = """
+    Supply chain emissions, in kg
+
+    Department       Covered spending  Uncovered spending  Listed chains  Remainder  Total
+    All departments              0.00                0.00              0          0      0
+
+    """
+
+  with_tool(() => {
+    expect words_of(run_command("i p s --tiers 1000").stdout)
+      .contains(" 1000 0 0 0 1001 and beyond ")
+    expect run_on(mining("department,industry,amount\n"), "--tiers 1000")
+      == CommandResult { stdout }
+    help = run_command("--help").stdout
+    expect help.lines().any(line => line.contains("--tiers") and line.contains("1000"))
+  })
+}
