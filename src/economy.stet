@@ -41,6 +41,9 @@ pub type Economy {
   claim @needs.size() == @direct.size and are_tiers(@tiers, @direct, @needs)
   claim if @is_refined { is_solved(@direct, @needs, @intensities) }
 
+  // Each tier has a number for every industry, so too many would exhaust memory.
+  claim @tiers.size <= 1000
+
 // Whether making `scale` of each industry's output takes less than that of every one, by a
 // millionth. Any spending is under some multiple of `scale`, and so shrinks at each tier.
 spec fn dies_away(needs: Needs, scale: [F64]) -> Bool {
