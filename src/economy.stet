@@ -16,7 +16,9 @@ const least_decay = 1e-6
 // More than a company can spend, since its cents are counted in 64 bits.
 const most_spending = 1e17
 
-pub type TierCount = Int where it >= 1
+pub const most_tiers = 1000
+
+pub type TierCount = Int where 1 <= it <= most_tiers
 
 pub type Refusal =
   | endless_loop(industry: Int)  // The industry is on such a loop.

@@ -6,7 +6,7 @@ import system
 import ./categories
 import ./chains { Finder }
 import ./company
-import ./economy { Economy, Refusal, TierCount }
+import ./economy { Economy, Refusal, TierCount, most_tiers }
 import ./files { Readings, read_at }
 import ./footprint
 import ./industries { Industries }
@@ -164,9 +164,15 @@ fn report_error(exit_code: u8, message: Str) -> u8 {
   exit_code
 }
 
+// For a number that's too large even for an Int, `cli` only says that it's out of range.
+fn with_tier_limit(error: cli.Error) -> cli.Error {
+  if error.reason is not :invalid or "{error.name}" != "--tiers" { return error }
+  cli.invalid("emissions", "--tiers must be 1 to {most_tiers}")
+}
+
 fn main() -> u8 {
   cores.use_huge_pages()
-  options = cli.read<Options>("emissions") catch e { return cli.report(e) }
+  options = cli.read<Options>("emissions") catch e { return cli.report(with_tier_limit(e)) }
   run(options) catch failure {
     return match failure {
       Failure(:refused(message)) => report_error(1, message)
