@@ -1,11 +1,13 @@
 # Notes
 
 ## Open questions about the spec
-- **What if the company's chains outweigh their tier?** A tier's total is a sum of rounded figures, so it can be short. If three departments each buy 10.4 kg of Steel, tier 1 is 30 kg, and the chain weighs 31.2. It's listed as 30, which is its departments' parts, each rounded down. To list 31 would take a negative remainder, or a tier that isn't the departments' sum, and to leave it out would hide the heaviest chain. So rule 2 is taken to hold for each department's part of such a chain, as it does for the company's tiers and footprint.
+- **Should `--chains` have a limit too?** Only chains of half a kilogram or more are kept, so a billion is harmless on the sample. But with 10^14 spent on Steel, it takes gigabytes within seconds. No limit is given, so there's none.
+- **Should a mark inside a total's name be refused?** `All departments` with U+200E after `All` is another name, so it's accepted. The summary leaves that mark out, and so shows two lines of one name. The section's heading does show the difference.
+- **Should a file be read twice, to catch the changes that its size and times don't show?** README.md lists them. It would slow every run, so it isn't.
 
 ## Rules that must always hold
 1. The listed chains plus the remainder equal each reported total, in whole kilograms: for a tier, for a department and for the company. A department's tiers add up to its total too.
-2. No figure in kilograms is negative. A chain, a tier or a footprint is worked out to the gram, and then only rounded to the kilogram above or below. The company's figures are sums of its departments' parts, each rounded in that way.
+2. No figure in kilograms is negative. A chain, a tier or a footprint is worked out to the gram, and then only rounded to the kilogram above or below. The company's figures are sums of its departments' parts, each rounded in that way. That goes for a chain of the company's too, if it has to be lowered to fit in its tier.
 3. A footprint is what plain elimination gives, to one part in a hundred million before rounding, whichever departments are solved beside it.
 4. No chain that's left out is heavier than one that's listed, and none is listed twice.
 5. No spending goes missing. Every cent is covered, uncovered or excluded, exactly once, for each category, each department and the company. Only the map, or a total below zero with a map, excludes money. Other spending with no matching industry is listed as uncovered, and never passed off as free of emissions.
@@ -26,7 +28,9 @@
 - A number with thousands separators is refused, with its line, and so is a row of empty cells.
 - An industry with no output may be listed, but it may not emit, buy or sell. Spending on it is uncovered.
 - Every listed industry needs exactly one row and one column of purchases, and the table may name no others. So a table that has lost rows is refused.
-- An industry may buy more than it produces, as long as the loops still die away.
+- An industry may buy or sell more than it produces, with no warning, as long as the loops still die away.
+- The purchases' corner cell may say anything, so a table that's the wrong way round is taken as it stands.
+- A quoted cell may have several lines, with no warning. So two stray quotes in a column of notes swallow the rows after the first, up to the second.
 - The refusal of an endless loop names one industry that's on it.
 - Spending with a blank industry is uncovered. Spending with a blank department is refused.
 - Only the exact names `All departments` and `All categories` are refused, once they're trimmed, and only in the spending. Other capitals are accepted, and so is `All categories` without a map.
@@ -52,7 +56,7 @@
 - Every rule is checked, even if it's unused. The first line at fault is refused: a blank category, an unlisted industry, an industry or `(excluded)` twice in one rule, a percent that isn't above 0 in whole hundredths, or a row that takes its rule over 100.
 - The warnings of departments with no spending are in the map's order, and come just before the report. Rows that add up to zero still count as rows. A refused run gives only its refusal.
 - A department's rows in a category are added up, and then split in whole cents. Each part is rounded down, and the spare cents go to the largest fractions. A tie goes to the earlier row of the map, and what the rule leaves comes last.
-- A total below zero is all excluded, as a negative amount, and lowers no footprint.
+- A total below zero is all excluded, as a negative amount, and lowers no footprint. So money that's moved between departments keeps its emissions.
 - Footprints, tiers and chains are those of the covered parts, added up by industry.
 - The summary gains "Excluded spending". Each department has a table of every category that it has rows for, in place of its uncovered spending, and the company's table has their sums. The order is most kilograms first, and then by name in byte order, with a blank one first, shown as "(no category given)".
 - A category's kilograms are the footprint of its covered parts, rounded by largest remainder to add up to the department's total. With nothing covered they're 0. If two remainders are the same to the gram, the first category by name gets the spare kilogram.
@@ -63,7 +67,8 @@
 - `--company` adds a section "All departments" just before the first department's, even with one department or none. It has just a table of tiers and a table of chains, and changes nothing else in the report.
 - Each tier's total is the sum of the departments' totals for that tier. The summary's listed chains and remainder add up the departments' own, so they may differ from the section's.
 - The chains, and their kilograms, are those of one department that did all the covered spending. So a chain may be listed that no department lists, and with one department the two sections agree.
-- A tier's remainder is what its chains leave of its total, so it takes up the departments' rounding.
+- A tier's remainder is what its chains leave of its total, so it takes up the departments' rounding. That needn't cancel out, so a tier may be out by a kilogram for each department.
+- The company's chains can outweigh their tier, and then the tier's total stands. If three departments each buy 10.4 kg of Steel, tier 1 is 30 kg, and the chain of 31.2 is listed as 30. The report doesn't say that a chain was lowered.
 - If the chains don't fit in their tier, they're lowered just until they do, lightest first. First they're rounded down, and then they go as far as the sum of their departments' parts, each rounded down. They only go further if a huge footprint's floats, or thousands of parts that were each taken to the gram, leave the tier shorter still.
 - The run stops if a tier's total is further from that one department's than a kilogram for each department and one more, or in a huge footprint than its floats can explain.
 - Chains are chosen by their weights before any rounding, and put in order by the kilograms that are shown.

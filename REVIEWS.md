@@ -1,4 +1,5 @@
 # Reviews
+The bug that these two reviews found is fixed, and so are cases 7 and 11, and the mistyped department of case 3. The owner settled the rest as the program behaves, and NOTES.md has them as rules.
 
 ## 2027-01-07, at a6b7301
 One bug, which needs a spending file to be written during the run. No wrong figure was found on files that stay as they are.
