@@ -3,7 +3,7 @@
 
 The program is stopped while the file is rewritten, so the machine's speed doesn't matter.
 """
-import contextlib, os, signal, subprocess, sys
+import contextlib, os, signal, subprocess, sys, time
 
 if not os.path.exists("/proc/self/fdinfo"):
     with open(os.environ["SKIP_FILE"], "w") as file:
@@ -11,6 +11,7 @@ if not os.path.exists("/proc/self/fdinfo"):
     sys.exit()
 
 names = [b"I%d" % at for at in range(1500)]
+note = b"x" * 20_000  # This keeps the smaller files open for long enough to be seen.
 
 
 def table(cell):
@@ -23,12 +24,12 @@ def ledger(row):
 
 
 def rules(industry):
-    rows = [b"C%d,%s,100\n" % (at, industry) for at in range(10**5)]
-    return b"category,industry,percent\n" + b"".join(rows)
+    rows = [b"C%d,%s,100,%s\n" % (at, industry, note) for at in range(1500)]
+    return b"category,industry,percent,note\n" + b"".join(rows)
 
 
 def listing(emitted):
-    rows = [b"%s,10000,%s,%s\n" % (name, emitted, b"x" * 5000) for name in names]
+    rows = [b"%s,10000,%s,%s\n" % (name, emitted, note) for name in names]
     return b"industry,output,emissions_kg,note\n" + b"".join(rows)
 
 
@@ -60,7 +61,7 @@ def run_during(change, name):
     """Returns the outcome, or none if the program had closed the file before it could be stopped."""
     with subprocess.Popen(command, stdout=subprocess.PIPE, stderr=subprocess.PIPE) as process:
         while process.poll() is None and not has_open(process, name):
-            pass
+            time.sleep(0.0001)  # On one core, a busy loop would seldom get its turn in time.
         was_open = False
         if process.returncode is None:
             os.kill(process.pid, signal.SIGSTOP)
