@@ -5,13 +5,54 @@ import sim
 import server/scenarios { CommandResult, main_host, run_command, start_command, wait, write_file }
 import ./examples
 
-const industries_file = "industry,output,emissions_kg\nSteel,100,200\nPower,200,600\n"
-const purchases_file = "supplier,Steel,Power\nSteel,,50\n\"Power\",50,0\n"
-const spending_file = "department,industry,amount\nWorks,Steel,700\nWorks,Tea,9.50\n"
+// The contents of the files i, p, s and m.
+data Files {
+  industries: Text = "industry,output,emissions_kg\nSteel,100,200\nPower,200,600\n",
+  purchases: Text = "supplier,Steel,Power\nSteel,,50\n\"Power\",50,0\n",
+  spending: Text = "department,industry,amount\nWorks,Steel,700\nWorks,Tea,9.50\n",
+  map: Text = "",
+}
 
-fn with_tool(scene: fn()) {
-  files = [("i", industries_file), ("p", purchases_file), ("s", spending_file)]
-  scenarios.run(main, autostart: false, files: files.map(x => (x.0, x.1.bytes)), scene)
+const unmapped = Files {}
+
+const mapped = Files {
+  spending: "department,category,amount\nWorks,Metal,700\nWorks,Refunds,-123456.05\n",
+  map: "category,industry,percent,department\nMetal,Steel,50,\nMetal,Power,12.5,Works\n",
+}
+
+const mining_industries = """
+  industry,output,emissions_kg
+  Steel,1000,2000
+  Power,1000,3000
+  Mining,1000,1000
+  Freight,1000,700
+
+  """
+
+const mining_purchases = """
+  supplier,Steel,Power,Mining,Freight
+  Steel,,,,
+  Power,200,,,
+  Mining,100,400,500,
+  Freight,,,,
+
+  """
+
+fn mining(spending: Str, map: Str = "") -> Files {
+  Files { industries: mining_industries, purchases: mining_purchases, spending, map }
+}
+
+fn Files.by_name(self) -> List<(Str, [u8])> {
+  [("i", @industries.bytes), ("p", @purchases.bytes), ("s", @spending.bytes), ("m", @map.bytes)]
+}
+
+// Runs `scene` on a machine that has the tool and these files.
+fn with_files(files: Files, scene: fn()) {
+  scenarios.run(main, autostart: false, files: files.by_name(), scene)
+}
+
+fn write_files(files: Files) {
+  for (name, contents) in files.by_name() { write_file(name, contents) }
 }
 
 fn refusal(message: Str) -> CommandResult {
@@ -44,13 +85,13 @@ test "a report, from the files to the page" with scenarios {
 
     """
 
-  with_tool(() => {
+  with_files(unmapped, () => {
     expect run_command("i p s --tiers 1 --chains 2") == CommandResult { stdout: expected }
   })
 }
 
 test "tables in thousands give the same report" with scenarios {
-  with_tool(() => {
+  with_files(unmapped, () => {
     in_ones = run_command("i p s --chains 3")
     write_file("i", "industry,output,emissions_kg\nSteel,0.1,200\nPower,0.2,600\n")
     write_file("p", "supplier,Steel,Power\nSteel,0,0.05\nPower,0.05,0\n")
@@ -64,7 +105,7 @@ test "columns that aren't used may share a name" with scenarios {
     ("s", "department,Code,industry,code,amount\nWorks,7,Steel,24,700\nWorks,7,Tea,,9.50\n"),
   )
 
-  with_tool(() => {
+  with_files(unmapped, () => {
     without = run_command("i p s")
     write_file(file, contents)
     expect run_command("i p s") == without
@@ -72,17 +113,20 @@ test "columns that aren't used may share a name" with scenarios {
 }
 
 test "the page has as many chains as were asked for, even if that's a thousand" with scenarios {
-  with_tool(() => {
-    write_file("p", "supplier,Steel,Power\nSteel,25,50\nPower,25,50\n")
-    write_file("s", "department,industry,amount\nWorks,Steel,1000000000\n")
+  files = Files {
+    purchases: "supplier,Steel,Power\nSteel,25,50\nPower,25,50\n",
+    spending: "department,industry,amount\nWorks,Steel,1000000000\n",
+  }
+
+  with_files(files, () => {
     page = run_command("i p s --chains 1000").stdout
     expect page.lines().count(line => line.contains("  Steel")) == 1000
   })
 }
 
 test "a company that spent nothing has a footprint of nothing" with scenarios {
-  with_tool(() => {
-    write_file("s", "department,industry,amount\n")
+  files = Files { spending: "department,industry,amount\n" }
+  with_files(files, () => {
     expect run_command("i p s").stdout
       .words()
       .list()
@@ -92,8 +136,8 @@ test "a company that spent nothing has a footprint of nothing" with scenarios {
 }
 
 test "an endless loop is refused, even if nobody spends money on it" with scenarios {
-  with_tool(() => {
-    write_file("p", "supplier,Steel,Power\nSteel,0,0\nPower,0,200\n")
+  files = Files { purchases: "supplier,Steel,Power\nSteel,0,0\nPower,0,200\n" }
+  with_files(files, () => {
     expect run_command("i p s")
       == refusal("p: the supply loops through \"Power\" never die away, or too slowly to tell")
   })
@@ -101,22 +145,22 @@ test "an endless loop is refused, even if nobody spends money on it" with scenar
 
 test "other refusals name the file and the line, and print no report" with scenarios {
   (file, contents, message) = each(
-    ("i", "{industries_file}Steel,1,1", "i:4: \"Steel\" is listed twice"),
+    ("i", "{unmapped.industries}Steel,1,1", "i:4: \"Steel\" is listed twice"),
     ("p", "supplier,Steel,Power\nSteel,1,1", "p: \"Power\" has no row"),
     (
       "p",
       "supplier,Steel,Power\nSteel,0,1e300\nPower,0,0",
       "p: the table's numbers are too large to work with",
     ),
-    ("s", "{spending_file},Steel,1", "s:4: the department has no name"),
+    ("s", "{unmapped.spending},Steel,1", "s:4: the department has no name"),
     (
       "s",
-      "{spending_file}Works,Steel,1000000000000000",
+      "{unmapped.spending}Works,Steel,1000000000000000",
       "the footprint is over 1,000,000,000,000,000 kg, which is too large to count",
     ),
   )
 
-  with_tool(() => {
+  with_files(unmapped, () => {
     write_file(file, contents)
     expect run_command("i p s") == refusal(message)
   })
@@ -124,17 +168,20 @@ test "other refusals name the file and the line, and print no report" with scena
 
 // A <- B <- C <- D weighs 9 kg. C is eliminated first, and B's need of D is too small for a float.
 test "a table is refused if its solution could lose a chain by underflow" with scenarios {
-  with_tool(() => {
-    write_file("i", "industry,output,emissions_kg\nC,1,0\nA,1,0\nB,1,0\nD,1,5e157\n")
-    write_file("p", "supplier,A,B,C,D\nA,,,,\nB,1e150,,,\nC,,1e-162,,\nD,,,2e-162,\n")
-    write_file("s", "department,industry,amount\nWorks,A,90000000000000000\n")
+  files = Files {
+    industries: "industry,output,emissions_kg\nC,1,0\nA,1,0\nB,1,0\nD,1,5e157\n",
+    purchases: "supplier,A,B,C,D\nA,,,,\nB,1e150,,,\nC,,1e-162,,\nD,,,2e-162,\n",
+    spending: "department,industry,amount\nWorks,A,90000000000000000\n",
+  }
+
+  with_files(files, () => {
     expect run_command(each("i p s --tiers 1 --chains 0", "i p s"))
       == refusal("p: the table's numbers are too large to work with")
   })
 }
 
 test "a wrong command line, or a file that can't be read, exits with 2" with scenarios {
-  with_tool(() => {
+  with_files(unmapped, () => {
     expect run_command("i p x")
       == CommandResult { exit_code: 2, stderr: "emissions: x: no such file or folder\n" }
     for arguments in ["i p", "i p s --tiers 0", "i p s --chains -1", "i p s --unit 0"] {
@@ -144,7 +191,7 @@ test "a wrong command line, or a file that can't be read, exits with 2" with sce
 }
 
 test "a reader that goes away ends the tool with 141" with scenarios {
-  with_tool(() => {
+  with_files(unmapped, () => {
     process = start_command("i p s")
     process.close_output()
     expect process.wait_for_exit(1m) == 141
@@ -153,8 +200,8 @@ test "a reader that goes away ends the tool with 141" with scenarios {
 
 test "whichever read or write fails, the tool gives the whole report or says why not"
     with scenarios {
-  arguments = each("i p s", "i p l --map m")
-  with_map(() => {
+  (files, arguments) = each((unmapped, "i p s"), (mapped, "i p s --map m"))
+  with_files(files, () => {
     whole = run_command(arguments)
     outcome = simulate(() => run_command(arguments))
     match outcome.exit_code {
@@ -168,7 +215,7 @@ test "whichever read or write fails, the tool gives the whole report or says why
 
 // The quick reader learns the file's size and its columns before it reads the rows.
 test "spending that's rewritten while it's read isn't mixed with what was there" with scenarios {
-  with_tool(() => {
+  with_files(unmapped, () => {
     before = run_command("i p s")
     operation = each(1..=60)
     (outcome, rewrite) = sim.pause_at_file_operation(
@@ -209,12 +256,12 @@ fn change_file(name: Str, change: Change) {
 // before it's disturbed.
 fn outcomes_during(
   arguments: Str,
-  files: [(Str, Str)],
+  files: Files,
   interfere: concurrent fn(),
 ) -> List<(CommandResult, Bool)> {
   var outcomes = List<(CommandResult, Bool)>()
   loop {
-    for (name, contents) in files { write_file(name, contents) }
+    write_files(files)
     wait(1s)
     (outcome, is_open) = sim.pause_at_file_operation(
       outcomes.size + 1,
@@ -250,27 +297,26 @@ const noted_purchases = "\"a\nb\",Steel,Power\nSteel,,50\nPower,50,0\n"
 const ledger_and_map = "department,category,amount,industry,percent\nWorks,Metal,700,Steel,50\n"
 
 test "a change to a file is refused, from its first reading to the end of its last" with scenarios {
-  (arguments, name, contents) = each(
-    ("i p s", "i", industries_file),
-    ("i p s", "p", purchases_file),
-    ("i p s", "p", noted_purchases),
-    ("i p s", "s", spending_file),
-    ("i p s", "s", noted_spending),
-    ("i p l --map m", "l", ledger_file),
-    ("i p l --map m", "l", noted_ledger),
-    ("i p l --map m", "m", map_file),
-    ("i p l --map l", "l", ledger_and_map),
+  (files, arguments, name) = each(
+    (unmapped, "i p s", "i"),
+    (unmapped, "i p s", "p"),
+    (Files { purchases: noted_purchases }, "i p s", "p"),
+    (unmapped, "i p s", "s"),
+    (Files { spending: noted_spending }, "i p s", "s"),
+    (mapped, "i p s --map m", "s"),
+    (Files { ..mapped, spending: noted_ledger }, "i p s --map m", "s"),
+    (mapped, "i p s --map m", "m"),
+    (Files { spending: ledger_and_map }, "i p s --map s", "s"),
   )
 
   change = each(Change.all)
-  with_map(() => {
-    write_file(name, contents)
+  with_files(files, () => {
     before = run_command(arguments)
     change_file(name, change)
     after = run_command(arguments)
     expect before.exit_code == 0 and after != before
 
-    outcomes = outcomes_during(arguments, [(name, contents)], () => change_file(name, change))
+    outcomes = outcomes_during(arguments, files, () => change_file(name, change))
     expect stages_of(outcomes) == [after, changed(name), before]
 
     // The refusals begin before the file is open, so no reading saw the change and went on.
@@ -281,14 +327,14 @@ test "a change to a file is refused, from its first reading to the end of its la
 
 test "a file that's renamed over or removed is only refused if it has yet to be opened"
     with scenarios {
-  (contents, is_removed) = (each(spending_file, noted_spending), each(false, true))
-  with_tool(() => {
-    write_file("s", contents)
+  (contents, is_removed) = (each(unmapped.spending, noted_spending), each(false, true))
+  files = Files { spending: contents }
+  with_files(files, () => {
     before = run_command("i p s")
     unlink_spending(is_removed)
     after = run_command("i p s")
 
-    outcomes = outcomes_during("i p s", [("s", contents)], () => unlink_spending(is_removed))
+    outcomes = outcomes_during("i p s", files, () => unlink_spending(is_removed))
     expect stages_of(outcomes) == [after, changed("s"), before]
     expect outcomes.has((changed("s"), true)) == (contents == noted_spending)
   })
@@ -296,18 +342,19 @@ test "a file that's renamed over or removed is only refused if it has yet to be 
 
 fn unlink_spending(is_removed: Bool) {
   main_host().run_function(() => {
-    if is_removed { io.remove("s") } else { io.save("s", "{spending_file}Works,Power,1\n") }
+    if is_removed { io.remove("s") } else { io.save("s", "{unmapped.spending}Works,Power,1\n") }
   })
 }
 
 // Changes one byte of one file, or cuts the file short there.
 test "damaged input gives a report or one message" (which: u8, position: u16, new_byte: u8?)
     with scenarios {
-  (name, text) = [("i", industries_file), ("p", purchases_file), ("s", spending_file)][which % 3]
+  (name, text) =
+    [("i", unmapped.industries), ("p", unmapped.purchases), ("s", unmapped.spending)][which % 3]
   var bytes = copy text.bytes
   at = Int(position) % bytes.size
   if new_byte is some(byte) { bytes[at] = byte } else { bytes.truncate(at) }
-  with_tool(() => {
+  with_files(unmapped, () => {
     write_file(name, bytes)
     outcome = run_command("i p s")
     if outcome.exit_code == 0 {
@@ -319,20 +366,14 @@ test "damaged input gives a report or one message" (which: u8, position: u16, ne
   })
 }
 
-const peat_industries =
-  "industry,output,emissions_kg\nSteel,1000,200000\nPower,1000,500000\nPeat,0,0\n"
-
-const peat_purchases = "supplier,Steel,Power,Peat\nSteel,,100,\nPower,300,,\nPeat,,,\n"
-
-data Files {
-  industries: Str = peat_industries,
-  purchases: Str = peat_purchases,
-  spending: Str,
-  map: Str,
-}
-
-fn expect_with_map(files: Files, options: Str, expected: CommandResult) {
-  with_tool(() => { expect run_on(files, "--map m {options}") == expected })
+// Peat has no output.
+fn peat(spending: Str, map: Str) -> Files {
+  Files {
+    industries: "industry,output,emissions_kg\nSteel,1000,200000\nPower,1000,500000\nPeat,0,0\n",
+    purchases: "supplier,Steel,Power,Peat\nSteel,,100,\nPower,300,,\nPeat,,,\n",
+    spending,
+    map,
+  }
 }
 
 test "a report with a map, from the files to the page" with scenarios {
@@ -449,11 +490,10 @@ test "a report with a map, from the files to the page" with scenarios {
 
     """
 
-  expect_with_map(
-    Files { industries: listed, purchases: table, spending: ledger, map },
-    "--tiers 2 --chains 3",
-    CommandResult { stdout },
-  )
+  files = Files { industries: listed, purchases: table, spending: ledger, map }
+  with_files(files, () => {
+    expect run_command("i p s --map m --tiers 2 --chains 3") == CommandResult { stdout }
+  })
 }
 
 test "rows are added up before they're split, and ties for a cent go by the map" with scenarios {
@@ -542,7 +582,9 @@ test "rows are added up before they're split, and ties for a cent go by the map"
 
     """
 
-  expect_with_map(Files { spending: ledger, map }, "--tiers 1 --chains 1", CommandResult { stdout })
+  with_files(peat(ledger, map), () => {
+    expect run_command("i p s --map m --tiers 1 --chains 1") == CommandResult { stdout }
+  })
 }
 
 test "refunds, idle industries and blank categories, with a map" with scenarios {
@@ -630,7 +672,9 @@ test "refunds, idle industries and blank categories, with a map" with scenarios 
 
     """
 
-  expect_with_map(Files { spending: ledger, map }, "--tiers 1 --chains 2", CommandResult { stdout })
+  with_files(peat(ledger, map), () => {
+    expect run_command("i p s --map m --tiers 1 --chains 2") == CommandResult { stdout }
+  })
 }
 
 test "categories are rounded by largest remainder" with scenarios {
@@ -687,7 +731,9 @@ test "categories are rounded by largest remainder" with scenarios {
 
     """
 
-  expect_with_map(Files { spending: ledger, map }, "--tiers 1 --chains 1", CommandResult { stdout })
+  with_files(peat(ledger, map), () => {
+    expect run_command("i p s --map m --tiers 1 --chains 1") == CommandResult { stdout }
+  })
 }
 
 test "a fault in the map is refused with its line, even if the rule is unused" with scenarios {
@@ -702,18 +748,24 @@ test "a fault in the map is refused with its line, even if the rule is unused" w
 
   (ledger, map) =
     ("department,category,amount\nLab,{category},10\n", "category,industry,percent\n{rows}")
-  expect_with_map(Files { spending: ledger, map }, "--tiers 1 --chains 2", refusal(message))
+  with_files(peat(ledger, map), () => {
+    expect run_command("i p s --map m --tiers 1 --chains 2") == refusal(message)
+  })
 }
 
 test "an endless loop is refused, even if the map excludes everything" with scenarios {
   files = Files {
+    ..peat(
+      "department,category,amount\nLab,Wages,10\n",
+      "category,industry,percent\nWages,(excluded),100\n",
+    ),
     purchases: "supplier,Steel,Power,Peat\nSteel,,1000,\nPower,1000,,\nPeat,,,\n",
-    spending: "department,category,amount\nLab,Wages,10\n",
-    map: "category,industry,percent\nWages,(excluded),100\n",
   }
 
   message = "p: the supply loops through \"Power\" never die away, or too slowly to tell"
-  expect_with_map(files, "--tiers 1 --chains 1", refusal(message))
+  with_files(files, () => {
+    expect run_command("i p s --map m --tiers 1 --chains 1") == refusal(message)
+  })
 }
 
 test "a huge footprint with a tiny last tier is answered" with scenarios {
@@ -739,39 +791,31 @@ test "a huge footprint with a tiny last tier is answered" with scenarios {
 
     """
 
-  with_tool(() => {
-    write_file("i", "industry,output,emissions_kg\nA,1,1\nB,1,1\n")
-    write_file("p", "supplier,A,B\nA,,\nB,6e-15,\n")
-    write_file("s", "department,industry,amount\nD,A,100000000000000\n")
+  files = Files {
+    industries: "industry,output,emissions_kg\nA,1,1\nB,1,1\n",
+    purchases: "supplier,A,B\nA,,\nB,6e-15,\n",
+    spending: "department,industry,amount\nD,A,100000000000000\n",
+  }
+
+  with_files(files, () => {
     expect run_command("i p s --tiers 1") == CommandResult { stdout }
-  })
-}
-
-const ledger_file = "department,category,amount\nWorks,Metal,700\nWorks,Refunds,-123456.05\n"
-const map_file = "category,industry,percent,department\nMetal,Steel,50,\nMetal,Power,12.5,Works\n"
-
-fn with_map(scene: fn()) {
-  with_tool(() => {
-    write_file("l", ledger_file)
-    write_file("m", map_file)
-    scene()
   })
 }
 
 fn words_of(page: Str) -> Text { page.words().list().join(" ") }
 
 test "a large refund is shown with its sign and its commas" with scenarios {
-  with_map(() => {
-    page = words_of(run_command("i p l --map m").stdout)
+  with_files(mapped, () => {
+    page = words_of(run_command("i p s --map m").stdout)
     expect page.contains("All departments 87.50 612.50 -123,456.05 ")
     expect page.ends_with("All categories -122,756.05 87.50 612.50 -123,456.05 350")
   })
 }
 
 test "a ledger with no rows still has the map's columns and table" with scenarios {
-  with_map(() => {
-    write_file("l", "department,category,amount\n")
-    expect words_of(run_command("i p l --map m").stdout).ends_with(
+  files = Files { ..mapped, spending: "department,category,amount\n" }
+  with_files(files, () => {
+    expect words_of(run_command("i p s --map m").stdout).ends_with(
       "All departments 0.00 0.00 0.00 0 0 0 Category Spending Covered Uncovered Excluded kg "
         + "All categories 0.00 0.00 0.00 0.00 0"
     )
@@ -779,34 +823,35 @@ test "a ledger with no rows still has the map's columns and table" with scenario
 }
 
 test "a category's name can't add a line to the report, or move the cursor" with scenarios {
-  with_map(() => {
-    write_file("l", "department,category,amount\nWorks,\"A\n\u{1b}[2J\",1\n")
-    page = run_command("i p l --map m").stdout
+  files = Files { ..mapped, spending: "department,category,amount\nWorks,\"A\n\u{1b}[2J\",1\n" }
+  with_files(files, () => {
+    page = run_command("i p s --map m").stdout
     expect page.contains("[2J") and not page.contains("A\n") and not page.contains("\u{1b}")
   })
 }
 
 test "the other refusals hold with a map, and it has to be there" with scenarios {
-  with_map(() => {
-    expect run_command("i p s --map m") == refusal("s: the header has no column \"category\"")
-    expect run_command("i p l") == refusal("l: the header has no column \"industry\"")
-    expect run_command("i p l --map x")
+  with_files(mapped, () => {
+    expect run_command("i p s") == refusal("s: the header has no column \"industry\"")
+    expect run_command("i p s --map x")
       == CommandResult { exit_code: 2, stderr: "emissions: x: no such file or folder\n" }
 
-    write_file("l", "{ledger_file},Metal,1")
-    expect run_command("i p l --map m") == refusal("l:4: the department has no name")
-    write_file("l", "{ledger_file}Works,Steel,1000000000000000")
-    expect run_command("i p l --map m")
+    write_file("s", unmapped.spending)
+    expect run_command("i p s --map m") == refusal("s: the header has no column \"category\"")
+    write_file("s", "{mapped.spending},Metal,1")
+    expect run_command("i p s --map m") == refusal("s:4: the department has no name")
+    write_file("s", "{mapped.spending}Works,Steel,1000000000000000")
+    expect run_command("i p s --map m")
       == refusal("the footprint is over 1,000,000,000,000,000 kg, which is too large to count")
   })
 }
 
 test "a damaged map gives one message, or a report with all the money" (seed: u32) with scenarios {
   var rng = random.new(seed)
-  bytes = examples.damaged(map_file, edit rng)
-  with_map(() => {
+  bytes = examples.damaged(mapped.map, edit rng)
+  with_files(mapped, () => {
     write_file("m", bytes)
-    outcome = run_command("i p l --map m")
+    outcome = run_command("i p s --map m")
     if outcome.exit_code == 0 {
       expect words_of(outcome.stdout).contains("All categories -122,756.05 ")
     } else {
@@ -815,24 +860,6 @@ test "a damaged map gives one message, or a report with all the money" (seed: u3
     }
   })
 }
-
-const mining_industries = """
-  industry,output,emissions_kg
-  Steel,1000,2000
-  Power,1000,3000
-  Mining,1000,1000
-  Freight,1000,700
-
-  """
-
-const mining_purchases = """
-  supplier,Steel,Power,Mining,Freight
-  Steel,,,,
-  Power,200,,,
-  Mining,100,400,500,
-  Freight,,,,
-
-  """
 
 const two_departments = """
   department,industry,amount
@@ -844,17 +871,11 @@ const two_departments = """
   """
 
 // The report has to be `expected` with --company, and without it just that less the one section.
-fn expect_with_company(spent: Str, options: Str, expected: Str, map: Str = "") {
+fn expect_with_and_without_company(arguments: Str, expected: Str) {
   [before, rest] = expected.split_text("\n== All departments ==\n").list() else panic("it's there")
   after = rest[(rest.find_bytes("\n== ") else rest.size)..]
-  with_tool(() => {
-    write_file("i", mining_industries)
-    write_file("p", mining_purchases)
-    write_file("s", spent)
-    write_file("m", map)
-    expect run_command("i p s {options} --company") == CommandResult { stdout: expected }
-    expect run_command("i p s {options}") == CommandResult { stdout: before + after }
-  })
+  expect run_command("{arguments} --company") == CommandResult { stdout: expected }
+  expect run_command(arguments) == CommandResult { stdout: before + after }
 }
 
 test "a chain that two departments bought is one chain of the company's" with scenarios {
@@ -913,7 +934,9 @@ test "a chain that two departments bought is one chain of the company's" with sc
 
     """
 
-  expect_with_company(two_departments, "--tiers 2 --chains 3", expected)
+  with_files(mining(two_departments), () => {
+    expect_with_and_without_company("i p s --tiers 2 --chains 3", expected)
+  })
 }
 
 test "the company's chains are its own heaviest, and the summary's are the departments'"
@@ -996,7 +1019,9 @@ test "the company's chains are its own heaviest, and the summary's are the depar
 
     """
 
-  expect_with_company(spent, "--tiers 2 --chains 2", expected)
+  with_files(mining(spent), () => {
+    expect_with_and_without_company("i p s --tiers 2 --chains 2", expected)
+  })
 }
 
 test "with a map, the company's section follows its categories" with scenarios {
@@ -1086,7 +1111,9 @@ test "with a map, the company's section follows its categories" with scenarios {
 
     """
 
-  expect_with_company(spent, "--map m --tiers 2 --chains 2", expected, map)
+  with_files(mining(spent, map), () => {
+    expect_with_and_without_company("i p s --map m --tiers 2 --chains 2", expected)
+  })
 }
 
 test "the company's section is there with one department, and has no uncovered spending"
@@ -1141,7 +1168,9 @@ test "the company's section is there with one department, and has no uncovered s
 
     """
 
-  expect_with_company(spent, "--tiers 1 --chains 4", expected)
+  with_files(mining(spent), () => {
+    expect_with_and_without_company("i p s --tiers 1 --chains 4", expected)
+  })
 }
 
 test "the company's section may list no chains" with scenarios {
@@ -1188,7 +1217,9 @@ test "the company's section may list no chains" with scenarios {
 
     """
 
-  expect_with_company(two_departments, "--tiers 1 --chains 0", expected)
+  with_files(mining(two_departments), () => {
+    expect_with_and_without_company("i p s --tiers 1 --chains 0", expected)
+  })
 }
 
 test "the company's section is there with no departments" with scenarios {
@@ -1211,15 +1242,20 @@ test "the company's section is there with no departments" with scenarios {
 
     """
 
-  expect_with_company("department,industry,amount\n", "--tiers 1", expected)
+  with_files(mining("department,industry,amount\n"), () => {
+    expect_with_and_without_company("i p s --tiers 1", expected)
+  })
 }
 
 // Each department's chain is 10.4 kg.
 test "the company's figures add up where its chain outweighs its departments' tiers"
     with scenarios {
-  with_tool(() => {
-    write_file("p", "supplier,Steel,Power\nSteel,,\nPower,,\n")
-    write_file("s", "department,industry,amount\nA,Steel,5.20\nB,Steel,5.20\nC,Steel,5.20\n")
+  files = Files {
+    purchases: "supplier,Steel,Power\nSteel,,\nPower,,\n",
+    spending: "department,industry,amount\nA,Steel,5.20\nB,Steel,5.20\nC,Steel,5.20\n",
+  }
+
+  with_files(files, () => {
     expect words_of(run_command("i p s --tiers 1 --company").stdout).contains(
       "== All departments == Tier Listed chains Remainder Total 1 30 0 30 2 and beyond 0 0 0 "
         + "All tiers 30 0 30 kg Tier Chain 30 1 Steel 0 Remainder 30 Total == A =="
@@ -1228,23 +1264,10 @@ test "the company's figures add up where its chain outweighs its departments' ti
 }
 
 test "--company takes no value" with scenarios {
-  with_tool(() => {
+  with_files(unmapped, () => {
     expect run_command("--company i p s") == run_command("i p s --company")
     expect run_command(each("i p s --company 3", "i p s --company=3")).exit_code == 2
   })
-}
-
-// Writes the files, and runs the tool on them.
-fn run_on(files: Files, options: Str) -> CommandResult {
-  write_file("i", files.industries)
-  write_file("p", files.purchases)
-  write_file("s", files.spending)
-  write_file("m", files.map)
-  run_command("i p s {options}")
-}
-
-fn mining(spent: Str, map: Str = "") -> Files {
-  Files { industries: mining_industries, purchases: mining_purchases, spending: spent, map }
 }
 
 test "a mistyped department in the map gets a warning, and the report stays" with scenarios {
@@ -1289,8 +1312,8 @@ test "a mistyped department in the map gets a warning, and the report stays" wit
 
   stderr = "emissions: m:4: warning: no spending has the department \"works\"\n"
   files = mining("department,category,amount\nWorks,Utilities,10000\n", map)
-  with_tool(() => {
-    expect run_on(files, "--map m --tiers 1 --chains 2") == CommandResult { stdout, stderr }
+  with_files(files, () => {
+    expect run_command("i p s --map m --tiers 1 --chains 2") == CommandResult { stdout, stderr }
   })
 }
 
@@ -1323,10 +1346,11 @@ test "each department in the map has spending or one warning, unless the run is 
     Files { ..files, spending: "{spent}Other,Steel,1000000000000000\n" },
   ][rng.below(3)]
 
-  with_tool(() => {
-    outcome = run_on(files, "--map m")
+  with_files(files, () => {
+    outcome = run_command("i p s --map m")
     expect outcome.exit_code == 0 and outcome.stderr == warnings
-    failed = run_on(refused, "--map m")
+    write_files(refused)
+    failed = run_command("i p s --map m")
     expect failed.exit_code == 1 and failed.stderr.lines().size == 1
     expect not failed.stderr.contains("warning")
   })
@@ -1377,8 +1401,8 @@ test "pasted names in the spending match" with scenarios {
 
     """
 
-  with_tool(() => {
-    expect run_on(mining(spent), "--tiers 1 --chains 2") == CommandResult { stdout }
+  with_files(mining(spent), () => {
+    expect run_command("i p s --tiers 1 --chains 2") == CommandResult { stdout }
   })
 }
 
@@ -1427,18 +1451,16 @@ test "pasted names match across all four files" with scenarios {
 
     """
 
-  expect_with_map(
-    Files { industries: listed, purchases: table, spending: spent, map },
-    "--tiers 1 --chains 2",
-    CommandResult { stdout },
-  )
+  files = Files { industries: listed, purchases: table, spending: spent, map }
+  with_files(files, () => {
+    expect run_command("i p s --map m --tiers 1 --chains 2") == CommandResult { stdout }
+  })
 }
 
 test "a department of nothing but marks is blank" with scenarios {
   spent = "department,industry,amount\nWorks,Steel,10\n\u{200e} \u{200b},Steel,10\n"
-  with_tool(() => {
-    expect run_on(mining(spent), "--tiers 1 --chains 2")
-      == refusal("s:3: the department has no name")
+  with_files(mining(spent), () => {
+    expect run_command("i p s --tiers 1 --chains 2") == refusal("s:3: the department has no name")
   })
 }
 
@@ -1486,17 +1508,17 @@ test "marks around any name, in any file, change nothing that's printed" (seed: 
 
   bare = chosen.map(file => with_names(file, name => name))
   pasted = chosen.map(file => with_names(file, name => examples.pasted(name, edit rng)))
-  with_tool(() => {
+  with_files(unmapped, () => {
     for options in ["--company", "--map m"] {
       outcomes = [bare, pasted].map(texts => {
-        files = Files {
+        write_files(Files {
           industries: texts[0],
           purchases: texts[1],
           spending: texts[2],
           map: texts[3],
-        }
+        })
 
-        run_on(files, options)
+        run_command("i p s {options}")
       })
 
       expect outcomes[1] == outcomes[0]
@@ -1507,7 +1529,7 @@ test "marks around any name, in any file, change nothing that's printed" (seed: 
 test "a mark isn't trimmed from a number, or from a column's heading" with scenarios {
   spent =
     each("amount,department,industry\n\u{feff}5,A,Steel", "department\u{200e},industry,amount")
-  with_tool(() => { expect run_on(mining(spent), "").exit_code == 1 })
+  with_files(mining(spent), () => { expect run_command("i p s").exit_code == 1 })
 }
 
 const company_refusal = "\"All departments\" is the report's name for the whole company, so give this department another name"
@@ -1517,16 +1539,17 @@ const total_refusal =
 
 test "a department can't pass for the company" with scenarios {
   spent = "department,industry,amount\nC,Steel,100\n All departments\u{200e},Steel,1000\n"
-  with_tool(() => {
-    expect run_on(mining(spent), "--tiers 1 --chains 2 --company")
-      == refusal("s:3: {company_refusal}")
+  with_files(mining(spent), () => {
+    expect run_command("i p s --tiers 1 --chains 2 --company") == refusal("s:3: {company_refusal}")
   })
 }
 
 test "a category can't pass for the total" with scenarios {
   spent = "department,category,amount\nWorks,Steel,100\nWorks,Power,50\nWorks,All categories,150\n"
   files = mining(spent, "category,industry,percent\nUtilities,Power,100\n")
-  expect_with_map(files, "--tiers 1 --chains 2", refusal("s:4: {total_refusal}"))
+  with_files(files, () => {
+    expect run_command("i p s --map m --tiers 1 --chains 2") == refusal("s:4: {total_refusal}")
+  })
 }
 
 // The first cell of each line of a table, or a section's title.
@@ -1542,8 +1565,8 @@ test "a name from the report is refused just if it would pass for its table's to
   options = if is_mapped { "--company --map m" } else { "--company" }
   note = ["note", "\"a\nb\""][rng.below(2)]  // The second leaves it to the plain reader.
   start = "department,industry,category,amount,{note}\nWorks,Steel,Metal,5,\n"
-  with_tool(() => {
-    sample = run_on(mining(start, map_file), "--company --map m").stdout
+  with_files(mining(start, mapped.map), () => {
+    sample = run_command("i p s --company --map m").stdout
     [_, summary, by_category, ..] = sample.split_text("\n\n").list() else panic("it has those")
     (company, total) = (labels_in(summary).last() else "", labels_in(by_category).last() else "")
     labels = [company, total] + labels_in(sample).filter(label => label != "")
@@ -1552,7 +1575,8 @@ test "a name from the report is refused just if it would pass for its table's to
 
     cell = "\"{examples.pasted(name, edit rng)}\""
     cells = if is_department { "{cell},Steel,Metal" } else { "Works,{cell},{cell}" }
-    outcome = run_on(mining("{start}{cells},{rng.below(3)},\n", map_file), options)
+    write_file("s", "{start}{cells},{rng.below(3)},\n")
+    outcome = run_command("i p s {options}")
     line = start.count("\n") + 1
     if is_department and name == company {
       expect outcome == refusal("s:{line}: {company_refusal}")
@@ -1566,7 +1590,7 @@ test "a name from the report is refused just if it would pass for its table's to
 
 test "more than 1,000 tiers is a wrong command line" with scenarios {
   count = each("1001", "1000000000", "99999999999999999999999")
-  with_tool(() => {
+  with_files(unmapped, () => {
     outcome = run_command("i p s --tiers {count}")
     expect outcome.exit_code == 2 and outcome.stdout == ""
     expect outcome.stderr.contains("--tiers") and outcome.stderr.contains("1000")
@@ -1582,11 +1606,11 @@ test "1,000 tiers are allowed, as the help says" with scenarios {
 
     """
 
-  with_tool(() => {
+  with_files(unmapped, () => {
     expect words_of(run_command("i p s --tiers 1000").stdout)
       .contains(" 1000 0 0 0 1001 and beyond ")
-    expect run_on(mining("department,industry,amount\n"), "--tiers 1000")
-      == CommandResult { stdout }
+    write_files(mining("department,industry,amount\n"))
+    expect run_command("i p s --tiers 1000") == CommandResult { stdout }
     help = run_command("--help").stdout
     expect help.lines().any(line => line.contains("--tiers") and line.contains("1000"))
   })
