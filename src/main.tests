@@ -213,23 +213,6 @@ test "whichever read or write fails, the tool gives the whole report or says why
   })
 }
 
-// The quick reader learns the file's size and its columns before it reads the rows.
-test "spending that's rewritten while it's read isn't mixed with what was there" with scenarios {
-  with_files(unmapped, () => {
-    before = run_command("i p s")
-    operation = each(1..=60)
-    (outcome, rewrite) = sim.pause_at_file_operation(
-      operation,
-      1m,
-      () => run_command("i p s"),
-      _ => write_file("s", "industry,department,amount\nPower,Office,20\n"),
-    )
-
-    if operation == 60 { expect rewrite is none }  // So no operation was left out.
-    expect outcome == before or outcome == changed("s") or outcome == run_command("i p s")
-  })
-}
-
 // How a writer leaves a file. A `backdated` one has its old size, and its old time too.
 type Change = overwritten | backdated | cut_short | emptied | grown | not_utf8
 
@@ -322,6 +305,19 @@ test "a change to a file is refused, from its first reading to the end of its la
     // The refusals begin before the file is open, so no reading saw the change and went on.
     first_refused = outcomes.first_where(((outcome, _)) => outcome != after)
     expect first_refused == (changed(name), false)
+  })
+}
+
+// The quick reader learns the file's size and its columns before it reads the rows.
+test "spending that's rewritten while it's read isn't mixed with what was there" with scenarios {
+  reordered = "industry,department,amount\nPower,Office,20\n"
+  with_files(unmapped, () => {
+    before = run_command("i p s")
+    write_file("s", reordered)
+    after = run_command("i p s")
+
+    outcomes = outcomes_during("i p s", unmapped, () => write_file("s", reordered))
+    expect stages_of(outcomes) == [after, changed("s"), before]
   })
 }
 
