@@ -403,3 +403,68 @@ test "the company's figures add up where its chain outweighs its departments' ti
     )
   })
 }
+
+// Each department's chain is 10.36 kg.
+test "nothing in the report says that a chain was lowered to fit" with scenarios {
+  spent = "department,industry,amount\nA,Freight,14.80\nB,Freight,14.80\nC,Freight,14.80\n"
+  expected = """
+    Supply chain emissions, in kg
+
+    Department       Covered spending  Uncovered spending  Listed chains  Remainder  Total
+    A                           14.80                0.00             10          0     10
+    B                           14.80                0.00             10          0     10
+    C                           14.80                0.00             10          0     10
+    All departments             44.40                0.00             30          0     30
+
+    == All departments ==
+
+    Tier          Listed chains  Remainder  Total
+    1                        30          0     30
+    2 and beyond              0          0      0
+    All tiers                30          0     30
+
+    kg  Tier  Chain
+    30     1  Freight
+     0        Remainder
+    30        Total
+
+    == A ==
+
+    Tier          Listed chains  Remainder  Total
+    1                        10          0     10
+    2 and beyond              0          0      0
+    All tiers                10          0     10
+
+    kg  Tier  Chain
+    10     1  Freight
+     0        Remainder
+    10        Total
+
+    == B ==
+
+    Tier          Listed chains  Remainder  Total
+    1                        10          0     10
+    2 and beyond              0          0      0
+    All tiers                10          0     10
+
+    kg  Tier  Chain
+    10     1  Freight
+     0        Remainder
+    10        Total
+
+    == C ==
+
+    Tier          Listed chains  Remainder  Total
+    1                        10          0     10
+    2 and beyond              0          0      0
+    All tiers                10          0     10
+
+    kg  Tier  Chain
+    10     1  Freight
+     0        Remainder
+    10        Total
+
+    """
+
+  with_files(mining(spent), () => expect_with_and_without_company("i p s --tiers 1", expected))
+}

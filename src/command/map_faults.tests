@@ -52,6 +52,13 @@ test "the other refusals hold with a map, and it has to be there" with scenarios
   })
 }
 
+test "a missing map isn't done without, even if every category is an industry" with scenarios {
+  with_files(mining("department,category,amount\nWorks,Steel,100\n"), () => {
+    expect run_command("i p s --map missing.csv")
+      == CommandResult { exit_code: 2, stderr: "emissions: missing.csv: no such file or folder\n" }
+  })
+}
+
 test "a damaged map gives one message, or a report with all the money" (seed: u32) with scenarios {
   var rng = random.new(seed)
   bytes = examples.damaged(mapped.map, edit rng)
@@ -111,6 +118,51 @@ test "a mistyped department in the map gets a warning, and the report stays" wit
   files = mining("department,category,amount\nWorks,Utilities,10000\n", map)
   with_files(files, () => {
     expect run_command("i p s --map m --tiers 1 --chains 2") == CommandResult { stdout, stderr }
+  })
+}
+
+test "rows that add up to zero still count, and a department is only warned of once"
+    with scenarios {
+  ledger = "department,category,amount\nWorks,Utilities,300\nWorks,Utilities,-300\n"
+  map = """
+    category,industry,percent,department
+    Utilities,Power,100,Works
+    Utilities,Power,50,Yard
+    Rent,Freight,10,Yard
+
+    """
+
+  stderr = "emissions: m:3: warning: no spending has the department \"Yard\"\n"
+  stdout = """
+    Supply chain emissions, in kg
+
+    Department       Covered spending  Uncovered spending  Excluded spending  Listed chains  Remainder  Total
+    Works                        0.00                0.00               0.00              0          0      0
+    All departments              0.00                0.00               0.00              0          0      0
+
+    Category        Spending  Covered  Uncovered  Excluded  kg
+    Utilities           0.00     0.00       0.00      0.00   0
+    All categories      0.00     0.00       0.00      0.00   0
+
+    == Works ==
+
+    Tier          Listed chains  Remainder  Total
+    1                         0          0      0
+    2 and beyond              0          0      0
+    All tiers                 0          0      0
+
+    kg  Tier  Chain
+     0        Remainder
+     0        Total
+
+    Category        Spending  Covered  Uncovered  Excluded  kg
+    Utilities           0.00     0.00       0.00      0.00   0
+    All categories      0.00     0.00       0.00      0.00   0
+
+    """
+
+  with_files(mining(ledger, map), () => {
+    expect run_command("i p s --map m --tiers 1") == CommandResult { stdout, stderr }
   })
 }
 

@@ -1,6 +1,6 @@
 // Whole reports, with a map.
 import server/scenarios { CommandResult, run_command }
-import ../main { Files, mapped, peat, with_files, words_of }
+import ../main { Files, mapped, mining, peat, with_files, words_of }
 
 test "a report with a map, from the files to the page" with scenarios {
   listed = """
@@ -359,6 +359,60 @@ test "categories are rounded by largest remainder" with scenarios {
 
   with_files(peat(ledger, map), () => {
     expect run_command("i p s --map m --tiers 1 --chains 1") == CommandResult { stdout }
+  })
+}
+
+test "a column headed dept is ignored, and money that's moved keeps its emissions" with scenarios {
+  ledger = "department,category,amount\nOffice,Utilities,1000\nDepot,Utilities,-1000\n"
+  map = "category,industry,percent,dept\nUtilities,Power,100,Works\n"
+  stdout = """
+    Supply chain emissions, in kg
+
+    Department       Covered spending  Uncovered spending  Excluded spending  Listed chains  Remainder  Total
+    Office                   1,000.00                0.00               0.00          3,400        400  3,800
+    Depot                        0.00                0.00          -1,000.00              0          0      0
+    All departments          1,000.00                0.00          -1,000.00          3,400        400  3,800
+
+    Category        Spending   Covered  Uncovered   Excluded     kg
+    Utilities           0.00  1,000.00       0.00  -1,000.00  3,800
+    All categories      0.00  1,000.00       0.00  -1,000.00  3,800
+
+    == Office ==
+
+    Tier          Listed chains  Remainder  Total
+    1                     3,000          0  3,000
+    2 and beyond            400        400    800
+    All tiers             3,400        400  3,800
+
+       kg  Tier  Chain
+    3,000     1  Power
+      400     2  Power <- Mining
+      400        Remainder
+    3,800        Total
+
+    Category        Spending   Covered  Uncovered  Excluded     kg
+    Utilities       1,000.00  1,000.00       0.00      0.00  3,800
+    All categories  1,000.00  1,000.00       0.00      0.00  3,800
+
+    == Depot ==
+
+    Tier          Listed chains  Remainder  Total
+    1                         0          0      0
+    2 and beyond              0          0      0
+    All tiers                 0          0      0
+
+    kg  Tier  Chain
+     0        Remainder
+     0        Total
+
+    Category         Spending  Covered  Uncovered   Excluded  kg
+    Utilities       -1,000.00     0.00       0.00  -1,000.00   0
+    All categories  -1,000.00     0.00       0.00  -1,000.00   0
+
+    """
+
+  with_files(mining(ledger, map), () => {
+    expect run_command("i p s --map m --tiers 1 --chains 2") == CommandResult { stdout }
   })
 }
 

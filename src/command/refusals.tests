@@ -1,6 +1,6 @@
 // Files that are refused, and reads and writes that fail.
-import server/scenarios { run_command, start_command, write_file }
-import ../main { Files, mapped, refusal, unmapped, with_files }
+import server/scenarios { CommandResult, run_command, start_command, write_file }
+import ../main { Files, mapped, mining, refusal, unmapped, with_files }
 
 test "an endless loop is refused, even if nobody spends money on it" with scenarios {
   files = Files { purchases: "supplier,Steel,Power\nSteel,0,0\nPower,0,200\n" }
@@ -21,6 +21,22 @@ test "a table is refused if its solution could lose a chain by underflow" with s
   with_files(files, () => {
     expect run_command(each("i p s --tiers 1 --chains 0", "i p s"))
       == refusal("p: the table's numbers are too large to work with")
+  })
+}
+
+test "a refund of more than a department spent is refused, whatever the others spent"
+    with scenarios {
+  spent = "department,industry,amount\nWorks,Steel,100\nDepot,Steel,500\nWorks,Steel,-100.01\n"
+  with_files(mining(spent), () => {
+    expect run_command("i p s") == refusal("s: \"Works\" got back more than it spent on \"Steel\"")
+  })
+}
+
+test "a table that has lost its last row is refused, even if that row was empty" with scenarios {
+  whole = mining("department,industry,amount\nWorks,Steel,100\n")
+  files = Files { ..whole, purchases: whole.purchases.trim_suffix("Freight,,,,\n") }
+  with_files(files, () => {
+    expect run_command("i p s") == refusal("p: \"Freight\" has no row")
   })
 }
 
