@@ -53,7 +53,7 @@ test "the company's kilograms are the departments' sums, and aren't rounded agai
 test "each category is under a kilogram from its own footprint, and they add up" (seed: u32) {
   var rng = random.new(seed)
   emissions = [3.0 * rng.float(), rng.float().powi(8), 0.0]
-  matrix = List.filled_by(3, i => List.filled_by(3, j => F64(Int(i == j)) - needs[j][i]))
+  matrix = plain.identity_minus(plain.transposed(needs))
   intensities = plain.eliminate(matrix, emissions)
   var ledger = "", map = "", own = Map<Text, F64>()
   for at in 0..1 + rng.below(300) {

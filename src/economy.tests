@@ -5,15 +5,10 @@ fn economy_of(needs: List<List<F64>>) -> Economy {
   Economy.new(List.filled(needs.size, 1.0), examples.needs_of(needs))
 }
 
-// Every industry spends `share` of its output on the others, so that's what a tier passes on.
-fn spending_share(share: F64, size: Size, seed: Int) -> List<List<F64>> {
-  var rng = random.new(seed), needs = List.filled(size, List.filled(size, 0.0))
-  for buyer in 0..size {
-    weights = List.filled_by(size, _ => (0.01 + rng.float()).powi(8))
-    for supplier, weight in weights { needs[supplier][buyer] = share * weight / math.sum(weights) }
-  }
-
-  needs
+// Every industry buys from all the others, so the whole table is one group of loops.
+fn dense_needs(share: F64, size: Size, seed: Int) -> List<List<F64>> {
+  var rng = random.new(seed)
+  examples.spending_share(share, size, () => (0.01 + rng.float()).powi(8))
 }
 
 test "steel needs power, and power needs steel" {
@@ -47,16 +42,16 @@ test "the refusal doesn't blame a loop that would be accepted by itself" {
 }
 
 test "rounding never lets a closed economy through" (size: u8, seed: u16) {
-  expect economy_of(spending_share(1.0, 1 + size % 12, seed)) fails :endless_loop(_)
+  expect economy_of(dense_needs(1.0, 1 + size % 12, seed)) fails :endless_loop(_)
 }
 
 test "a closed economy of several tiles is refused" {
-  expect economy_of(spending_share(1.0, 200, each(0..4))) fails :endless_loop(_)
+  expect economy_of(dense_needs(1.0, 200, each(0..4))) fails :endless_loop(_)
 }
 
 test "loops that die away slowly are accepted, and summed" (size: u8, seed: u16) {
   count = 1 + size % 12
-  economy = economy_of(spending_share(0.99999, count, seed))
+  economy = economy_of(dense_needs(0.99999, count, seed))
   expect math.sum(economy.intensities).is_near(1e5 * F64(count), 1e-3 * F64(count))
 }
 
@@ -81,7 +76,7 @@ test "a table is refused if spending on it could overflow, however little it emi
 
 test "a large table is refined to the exact solver's answers" {
   set_time_limit(120s)
-  needs = examples.needs_of(spending_share(0.7, most_for_exact + 1, 1))
+  needs = examples.needs_of(dense_needs(0.7, most_for_exact + 1, 1))
   direct = List.filled_by(needs.size(), at => F64(at % 7))
   economy = Economy.new(direct, needs, 12)
   exact = solve_exactly(direct, needs)
@@ -100,8 +95,8 @@ test "a large table is refined to the exact solver's answers" {
 test "a large table that's near the limit is left to the exact solver" {
   set_time_limit(120s)
   size = most_for_exact + 1
-  expect economy_of(spending_share(1.0, size, 2)) fails :endless_loop(_)
-  economy = economy_of(spending_share(0.99999, size, 2))
+  expect economy_of(dense_needs(1.0, size, 2)) fails :endless_loop(_)
+  economy = economy_of(dense_needs(0.99999, size, 2))
   expect not economy.is_refined and economy.intensities.all(kg => kg.is_near(1e5, 1e-3))
 }
 
@@ -139,7 +134,7 @@ fn hidden_loop(size: Size, gain: F64, edit rng: random.Rng) -> (List<List<F64>>,
   }
 
   group = order[start..end]
-  within = spending_share(gain, group.size, rng.below(1000))
+  within = dense_needs(gain, group.size, rng.below(1000))
   for row, supplier in group {
     for column, buyer in group { needs[supplier][buyer] = within[row][column] }
   }

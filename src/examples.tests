@@ -1,8 +1,10 @@
 // Inputs that the tests of several modules share.
+import math
 import random
 import ./budgets { Budget, Purchase }
 import ./decimals
 import ./needs { Needs, blocks_of, lanes }
+import ./plain
 
 // `amounts` has a number for every industry.
 pub fn budget(amounts: [F64]) -> Budget {
@@ -14,6 +16,17 @@ pub fn budget(amounts: [F64]) -> Budget {
 // `rows` has a row for each supplier, with the need of each buyer.
 pub fn needs_of(rows: [List<F64>]) -> Needs {
   Needs.new(rows.map(_ => 1.0), rows.map(row => :needs(blocks_of(row))))
+}
+
+// Returns rows of needs in which every industry spends `share` of its output, so that's what a tier
+// passes on. It's divided among the suppliers by the weights that are drawn. If those are all 0,
+// the industry buys nothing.
+pub fn spending_share(share: F64, size: Size, draw_weight: fn() -> F64) -> List<List<F64>> {
+  plain.transposed(List.filled_by(size, _ => {
+    weights = List.filled_by(size, _ => draw_weight())
+    sum = math.sum(weights)
+    weights.map(weight => if sum == 0.0 { 0.0 } else { share * weight / sum })
+  }))
 }
 
 // A table as a file has it. `amounts` has a row for each supplier, with what each buyer spent.

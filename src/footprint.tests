@@ -124,7 +124,7 @@ fn expect_plain_figures(seed: Int, size: Size, department_count: Size, detail: D
     List.filled_by(size, _ => rng.below(10.pow(rng.below(8))))
   })
 
-  matrix = List.filled_by(size, i => List.filled_by(size, j => F64(Int(i == j)) - needs[i][j]))
+  matrix = plain.identity_minus(needs)
   economy = Economy.new(direct, examples.needs_of(needs), detail.tiers)
   footprints = footprints_of(economy, amounts.map(budget => department(budget)), detail.chains)
   expect footprints.size == department_count

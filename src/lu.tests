@@ -1,24 +1,13 @@
 import random
+import ./examples
 import ./plain
 
-// The identity minus a table in which a third of the purchases are zero, and every industry spends
-// `share` of its output on the others.
-fn supply_matrix(size: Size, share: F64, edit rng: random.Rng) -> List<List<F64>> {
-  var matrix = List.filled(size, List.filled(size, 0.0))
-  for buyer in 0..size {
-    weights = List.filled_by(size, _ => if rng.below(3) == 0 { 0.0 } else { rng.float() })
-    var sum = 1e-9
-    for weight in weights { sum += weight }
-    for supplier, weight in weights { matrix[supplier][buyer] = -share * weight / sum }
-    matrix[buyer][buyer] += 1.0
-  }
-
-  matrix
-}
-
+// A third of the purchases are zero.
 fn expect_plain_answers(size: Size, share: F64, seed: Int) {
   var rng = random.new(seed)
-  matrix = supply_matrix(size, share, edit rng)
+  needs =
+    examples.spending_share(share, size, () => if rng.below(3) == 0 { 0.0 } else { rng.float() })
+  matrix = plain.identity_minus(needs)
   right_side = List.filled_by(size, _ => 1000.0 * rng.float())
   factors = factor(size, (row, column) => matrix[row][column])
   plain.expect_within_tolerance(factors.solve(right_side), plain.eliminate(matrix, right_side))

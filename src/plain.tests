@@ -33,6 +33,12 @@ pub fn transposed(matrix: [List<F64>]) -> List<List<F64>> {
   List.filled_by(matrix.size, column => matrix.map(row => row[column]))
 }
 
+pub fn identity_minus(matrix: [List<F64>]) -> List<List<F64>> {
+  List.filled_by(matrix.size, row => {
+    List.filled_by(matrix.size, column => F64(Int(row == column)) - matrix[row][column])
+  })
+}
+
 // What a chain's last industry emits for it.
 pub fn chain_kg(direct: [F64], needs: [List<F64>], spending: [F64], chain: [Int]) -> F64 {
   var flow = spending[chain[0]]

@@ -1,27 +1,20 @@
-import math
 import random
 import ./byte_tiles { side }
 import ./examples { Storage }
 import ./plain
 
-// Every industry spends `share` of its output, most of it at a few suppliers.
-fn uneven_table(size: Size, share: F64, edit rng: random.Rng) -> List<List<F64>> {
-  plain.transposed(List.filled_by(size, _ => {
-    weights = List.filled_by(size, _ => F64(min(rng.below(3), 1)) * rng.float().powi(20))
-    sum = math.sum(weights) + 1e-300
-    weights.map(weight => share * weight / sum)
-  }))
+// Most of what an industry spends goes to a few suppliers, and none to a third of them.
+fn concentrated_needs(size: Size, share: F64, edit rng: random.Rng) -> List<List<F64>> {
+  examples.spending_share(share, size, () => F64(min(rng.below(3), 1)) * rng.float().powi(20))
 }
 
 fn plain_intensities(direct: [F64], table: [List<F64>]) -> List<F64> {
-  var matrix = plain.transposed(table).map(row => row.map(need => -need))
-  for at, edit row in matrix { row[at] += 1.0 }
-  plain.eliminate(matrix, direct)
+  plain.eliminate(plain.identity_minus(plain.transposed(table)), direct)
 }
 
 fn expect_plain_answers(size: Size, share: F64, seed: Int) {
   var rng = random.new(seed)
-  table = uneven_table(size, share, edit rng)
+  table = concentrated_needs(size, share, edit rng)
   direct = List.filled_by(size, _ => 1e-3 + rng.float().powi(5))
   solution = solve(direct, examples.needs_of(table), 2) else panic("it gave up")
   plain.expect_within_tolerance(solution.intensities, plain_intensities(direct, table))
@@ -44,7 +37,7 @@ test "it matches plain elimination when the loops die away slowly" {
 test "the rough factors alone are right to a percent" {
   set_time_limit(120s)
   var rng = random.new(3)
-  table = uneven_table(2 * side + 100, 0.8, edit rng)
+  table = concentrated_needs(2 * side + 100, 0.8, edit rng)
   direct = table.map(_ => rng.float())
   factors = rough_lu.factor(examples.needs_of(table)) else panic("the pivots are positive")
   rough = factors.solve_transposed(direct)
@@ -72,7 +65,7 @@ test "four-byte rows with unequal outputs give good factors, and the plain answe
 // At first, this industry's shortfall is too small for an F32 beside the others'.
 test "an industry that's cut off, and far cleaner than the rest, is corrected too" {
   var rng = random.new(7)
-  var table = uneven_table(40, 0.8, edit rng)
+  var table = concentrated_needs(40, 0.8, edit rng)
   for edit row in table { row[0] = 0.0 }
   table[0][0] = 0.9
   direct = List.filled_by(40, at => if at == 0 { 1e-80 } else { rng.float() })
@@ -88,7 +81,7 @@ test "an industry with tiny emissions behind it, or none, is as exact as any oth
 
 test "it gives up on a table that might be refused, even if nothing emits" {
   var rng = random.new(4)
-  table = uneven_table(each(20, side + 20), each(1.0 - 1e-7, 1.0, 1.5, 1e200), edit rng)
+  table = concentrated_needs(each(20, side + 20), each(1.0 - 1e-7, 1.0, 1.5, 1e200), edit rng)
   expect solve(table.map(_ => 0.0), examples.needs_of(table), 1) is none
 }
 
