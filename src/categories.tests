@@ -1,15 +1,16 @@
 import random
-import ./examples
+import ./examples { steel_and_power }
 import ./industries as listing
 import ./plain
 import ./rules as mapping
 import ./spending
 
 const names: [Str; 3] = ["Steel", "Power", "Idle"]
-const needs: List<List<F64>> = [[0.0, 0.25, 0.0], [0.5, 0.0, 0.0], [0.0, 0.0, 0.0]]
-const direct: List<F64> = [2.0, 3.0, 0.0]
 
-// A unit spent on Steel or on Power causes 4 kg.
+// The third industry has no output, so it neither buys, sells nor emits.
+const needs: List<List<F64>> = steel_and_power.needs.map(row => row + [0.0]) + [List.filled(3, 0.0)]
+const direct: List<F64> = steel_and_power.direct + [0.0]
+
 fn traced(ledger: Str, map: Str, emissions: [F64] = direct) -> Traced {
   listed = listing.read("industry,output,emissions_kg\nSteel,1,2\nPower,1,3\nIdle,0,0")
   economy = Economy.new(emissions, examples.needs_of(needs), 2)

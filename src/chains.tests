@@ -1,5 +1,5 @@
 import random
-import ./examples { Storage }
+import ./examples { Storage, steel_and_power }
 import ./plain
 
 fn find(direct: List<F64>, needs: List<List<F64>>, spending: [F64], count: Size) -> List<Chain> {
@@ -7,7 +7,7 @@ fn find(direct: List<F64>, needs: List<List<F64>>, spending: [F64], count: Size)
 }
 
 test "chains go round a loop until they would round to nothing" {
-  expect find([2.0, 3.0], [[0.0, 0.25], [0.5, 0.0]], [4.0, 0.0], 10) == [
+  expect find(steel_and_power.direct, steel_and_power.needs, [4.0, 0.0], 10) == [
     Chain { industries: [0], kg: 8.0 },
     Chain { industries: [0, 1], kg: 6.0 },
     Chain { industries: [0, 1, 0], kg: 1.0 },

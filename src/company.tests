@@ -1,19 +1,18 @@
 import random
 import sim
 import tasks
-import ./examples
+import ./examples { Rates }
 import ./plain
 
-fn department(cents: [Int]) -> Department {
-  covered = List
-    .filled_by(cents.size, industry => Order { industry, amount: Money.units(cents[industry]) })
-    .filter(order => order.amount != 0)
-
-  Department { name: "", covered, uncovered: [] }
+// It has no order from an industry where it spent nothing.
+fn spender_of(cents: [Int]) -> Department {
+  var department = examples.department(cents.map(amount => Money.units(amount)))
+  department.covered.retain(order => order.amount != 0)
+  department
 }
 
 fn company_of(economy: Economy, cents: [List<Int>], chain_count: Size = 10) -> Footprint {
-  departments = cents.map(budget => department(budget))
+  departments = cents.map(budget => spender_of(budget))
   finder = Finder.new(economy, chain_count)
   trace(economy, departments, footprint.trace_all(economy, departments, finder), finder)
 }
@@ -73,11 +72,11 @@ test "tiers that are further out than rounding can explain stop the program" {
   sim.allow_panics(1)
   economy = no_trade()
   finder = Finder.new(economy, 1)
-  footprints = footprint.trace_all(economy, [department([10_000])], finder)
+  footprints = footprint.trace_all(economy, [spender_of([10_000])], finder)
   (near, far) = each((10_200, 10_300), (9800, 9700))
-  expect trace(economy, [department([near])], footprints, finder).total == 100
+  expect trace(economy, [spender_of([near])], footprints, finder).total == 100
   expect tasks.isolated(
-    () => trace(economy, [department([far])], footprints, finder)
+    () => trace(economy, [spender_of([far])], footprints, finder)
   ) fails tasks.StopReport { .. }
 }
 
@@ -87,43 +86,37 @@ test "the limit on a footprint applies before the departments are rounded" {
   expect company_of(no_trade(), [half, half] + List.filled(5, [0, 40])) fails footprint.TooLarge {}
 }
 
-data Table { direct: List<F64>, needs: List<List<F64>> }
-
 // Most needs are 0, so that the listed chains are often all of a tier.
-fn sparse_table(size: Size, most_need: F64, edit rng: random.Rng) -> Table {
+fn sparse_rates(size: Size, most_need: F64, edit rng: random.Rng) -> Rates {
   direct = List.filled_by(size, _ => rng.float())
   needs = List.filled_by(size, _ => List.filled_by(size, _ => {
     if rng.below(size) == 0 { most_need * rng.float() / F64(size) } else { 0.0 }
   }))
 
-  Table { direct, needs }
-}
-
-fn Table.economy(self, tier_count: Int) -> Economy {
-  Economy.new(@direct, examples.needs_of(@needs), tier_count)
+  Rates { direct, needs }
 }
 
 test "with one department, the company's figures are that department's" (seed: u32) {
   var rng = random.new(seed)
   (size, count) = (1 + rng.below(6), rng.below(20))
-  economy = sparse_table(size, 0.9, edit rng).economy(1 + rng.below(4))
+  economy = sparse_rates(size, 0.9, edit rng).economy(1 + rng.below(4))
   cents = List.filled_by(size, _ => rng.below(10.pow(rng.below(16))))
-  own = footprint.trace_all(economy, [department(cents)], Finder.new(economy, count))[0]
+  own = footprint.trace_all(economy, [spender_of(cents)], Finder.new(economy, count))[0]
   expect company_of(economy, [cents], count) == own
 }
 
 test "the company's figures are the plain ones" (seed: u32) {
   var rng = random.new(seed)
   (size, count, tier_count) = (1 + rng.below(4), rng.below(15), 1 + rng.below(4))
-  table = sparse_table(size, 0.9, edit rng)
-  economy = table.economy(tier_count)
+  rates = sparse_rates(size, 0.9, edit rng)
+  economy = rates.economy(tier_count)
   cents = List.filled_by(rng.below(40), _ => {
     List.filled_by(size, _ => rng.below(10.pow(rng.below(6))))
   })
 
   own = footprint.trace_all(
     economy,
-    cents.map(budget => department(budget)),
+    cents.map(budget => spender_of(budget)),
     Finder.new(economy, count),
   )
   whole = company_of(economy, cents, count)
@@ -132,42 +125,42 @@ test "the company's figures are the plain ones" (seed: u32) {
   expect whole.tiers.size == tier_count + 1
   for at, tier in whole.tiers {
     expect tier.total == own.sum(part => part.tiers[at].total)
-    kgs = tier.chains.map(chain => table.kg_of(chain.industries, spent))
+    kgs = tier.chains.map(chain => rates.kg_of(chain.industries, spent))
     has_room = kgs.sum(kg => (kg + 0.001).floor()) <= F64(tier.total)
     for place, chain in tier.chains {
       expect min(chain.industries.size, tier_count + 1) == at + 1
       expect F64(chain.kg) < kgs[place] + 1.001
-      expect F64(chain.kg) >= budgets.sum(budget => table.kg_of(chain.industries, budget).floor())
+      expect F64(chain.kg) >= budgets.sum(budget => rates.kg_of(chain.industries, budget).floor())
       if has_room { expect F64(chain.kg) > kgs[place] - 1.001 }
     }
   }
 
   listed = whole.chains().map(chain => chain.industries)
-  weights = listed.map(chain => table.kg_of(chain, spent))
+  weights = listed.map(chain => rates.kg_of(chain, spent))
   expect Set.of(listed).size == listed.size and listed.size <= count
   expect weights.all(kg => kg > 0.4999)
   lightest = if listed.size < count { 0.5 } else { weights.min_by(kg => kg) else return }
-  for chain in plain.chains_above(table.direct, table.needs, spent, lightest * (1.0 + 1e-9)) {
+  for chain in plain.chains_above(rates.direct, rates.needs, spent, lightest * (1.0 + 1e-9)) {
     expect listed.has(chain)
   }
 }
 
-fn Table.kg_of(self, chain: [Int], spent: [F64]) -> F64 {
+fn Rates.kg_of(self, chain: [Int], spent: [F64]) -> F64 {
   plain.chain_kg(@direct, @needs, spent, chain)
 }
 
 test "rounding never stops a huge company whose later tiers are tiny" (seed: u32) {
   var rng = random.new(seed)
   size = if rng.below(20) == 0 { 401 + rng.below(30) } else { 2 + rng.below(40) }
-  table = sparse_table(size, 10.0.pow(-5.0 - 10.0 * rng.float()), edit rng)
+  rates = sparse_rates(size, 10.0.pow(-5.0 - 10.0 * rng.float()), edit rng)
   department_count = 1 + rng.below(8)
   most = 10.pow(14 + rng.below(4)) / size / department_count
   cents = List.filled_by(department_count, _ => List.filled_by(size, _ => rng.below(most)))
-  whole = company_of(table.economy(1 + rng.below(3)), cents, 3 * size)
+  whole = company_of(rates.economy(1 + rng.below(3)), cents, 3 * size)
 
   spent = List.filled_by(size, industry => F64(cents.sum(budget => budget[industry])) / 100.0)
   allowed_kg = 1.001 + F64(department_count) + 1e-12 * F64(whole.total)
   for chain in whole.chains() {
-    expect F64(chain.kg).is_near(table.kg_of(chain.industries, spent), allowed_kg)
+    expect F64(chain.kg).is_near(rates.kg_of(chain.industries, spent), allowed_kg)
   }
 }

@@ -12,7 +12,7 @@ fn dense_needs(share: F64, size: Size, seed: Int) -> List<List<F64>> {
 }
 
 test "steel needs power, and power needs steel" {
-  economy = Economy.new([2.0, 3.0], examples.needs_of([[0.0, 0.25], [0.5, 0.0]]), 3)
+  economy = examples.steel_and_power.economy(3)
   expect economy.intensities == [4.0, 4.0]
   expect economy.tiers == [[2.0, 3.0], [1.5, 0.5], [0.25, 0.375]]
 }

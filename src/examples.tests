@@ -3,8 +3,16 @@ import math
 import random
 import ./budgets { Budget, Purchase }
 import ./decimals
+import ./economy { Economy }
 import ./needs { Needs, blocks_of, lanes }
 import ./plain
+import ./spending { Department, Money, Order }
+
+// It has an order from every industry, even where the amount is 0.
+pub fn department(amounts: [Money]) -> Department {
+  covered = List.filled_by(amounts.size, industry => Order { industry, amount: amounts[industry] })
+  Department { name: "", covered, uncovered: [] }
+}
 
 // `amounts` has a number for every industry.
 pub fn budget(amounts: [F64]) -> Budget {
@@ -17,6 +25,16 @@ pub fn budget(amounts: [F64]) -> Budget {
 pub fn needs_of(rows: [List<F64>]) -> Needs {
   Needs.new(rows.map(_ => 1.0), rows.map(row => :needs(blocks_of(row))))
 }
+
+// An economy as plain numbers, for a unit of each industry's output. `needs` is as for `needs_of`.
+pub data Rates { direct: List<F64>, needs: List<List<F64>> }
+
+pub fn Rates.economy(self, tier_count: Int) -> Economy {
+  Economy.new(@direct, needs_of(@needs), tier_count)
+}
+
+// Each buys from the other, and a unit that's spent on either causes 4 kg in all.
+pub const steel_and_power = Rates { direct: [2.0, 3.0], needs: [[0.0, 0.25], [0.5, 0.0]] }
 
 // Returns rows of needs in which every industry spends `share` of its output, so that's what a tier
 // passes on. It's divided among the suppliers by the weights that are drawn. If those are all 0,

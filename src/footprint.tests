@@ -1,21 +1,9 @@
 import random
 import sim
 import tasks
-import ./examples
+import ./examples { department, steel_and_power }
 import ./plain
-import ./spending { Money, Order }
-
-fn department(amounts: [Int]) -> Department {
-  covered = List.filled_by(amounts.size, industry => {
-    Order { industry, amount: Money.units(100 * amounts[industry]) }
-  })
-
-  Department { name: "", covered, uncovered: [] }
-}
-
-fn steel_and_power() -> Economy {
-  Economy.new([2.0, 3.0], examples.needs_of([[0.0, 0.25], [0.5, 0.0]]), 2)
-}
+import ./spending { Money }
 
 fn footprints_of(
   economy: Economy,
@@ -27,8 +15,8 @@ fn footprints_of(
 
 test "a footprint, worked by hand" {
   // The chains are 1400, 1050, 175, 131.25, 21.875 and so on, which come to 2800.
-  [footprint] =
-    footprints_of(steel_and_power(), [department([700, 0])], 4) else panic("there's one department")
+  [footprint] = footprints_of(steel_and_power.economy(2), [department([700, 0])], 4)
+    else panic("there's one department")
 
   expect footprint.total == 2800
   expect footprint.tiers.map(tier => (tier.total, tier.remainder))
@@ -38,10 +26,10 @@ test "a footprint, worked by hand" {
 
 test "a footprint that's too large to count is refused, for a department or for the company" {
   large = department([200_000_000_000_000, 0])
-  expect footprints_of(steel_and_power(), [large], 1) succeeds
-  expect footprints_of(steel_and_power(), [large, large], 1) fails TooLarge {}
+  expect footprints_of(steel_and_power.economy(2), [large], 1) succeeds
+  expect footprints_of(steel_and_power.economy(2), [large, large], 1) fails TooLarge {}
   expect footprints_of(
-    steel_and_power(),
+    steel_and_power.economy(2),
     [department([0, 300_000_000_000_000])],
     1,
   ) fails TooLarge {}
@@ -62,7 +50,7 @@ fn is_let_through(total_kg: F64, tier_kgs: [F64], tier: Size, chain_kg: F64) -> 
   sim.allow_panics(1)
   total = Mass.of(total_kg) else panic("that's in range")
   chain = Chain { industries: List.filled(tier, 0), kg: chain_kg }
-  rounding = steel_and_power().rounding_share()
+  rounding = steel_and_power.economy(2).rounding_share()
   _ = tasks.isolated(() => split_footprint(total, tier_kgs, [chain], rounding)) catch _ {
     return false
   }
@@ -107,7 +95,7 @@ test "rounding never stops a huge footprint whose later tiers are tiny" (seed: u
   economy = Economy.new(direct, examples.needs_of(needs), 1 + rng.below(3))
   departments = List.filled_by(8, _ => {
     most = 10.pow(11 + rng.below(4)) / size
-    department(List.filled_by(size, _ => rng.below(most)))
+    department(List.filled_by(size, _ => Money(rng.below(most))))
   })
 
   expect footprints_of(economy, departments, 3 * size) succeeds
@@ -126,7 +114,8 @@ fn expect_plain_figures(seed: Int, size: Size, department_count: Size, detail: D
 
   matrix = plain.identity_minus(needs)
   economy = Economy.new(direct, examples.needs_of(needs), detail.tiers)
-  footprints = footprints_of(economy, amounts.map(budget => department(budget)), detail.chains)
+  departments = amounts.map(budget => department(budget.map(Money)))
+  footprints = footprints_of(economy, departments, detail.chains)
   expect footprints.size == department_count
   for at, footprint in footprints {
     spent = amounts[at].map(amount => F64(amount))
@@ -165,7 +154,9 @@ test "numbers of wildly different sizes are answered or refused" (seed: u16) {
     needs = List.filled_by(size, _ => List.filled_by(size, _ => wild_number(edit rng)))
     budget = List.filled_by(size, _ => rng.below(2) * 10.pow(rng.below(17)))
     economy = Economy.new(direct, examples.needs_of(needs), 4) catch _ { continue }
-    footprints = footprints_of(economy, [department(budget)], 8) catch TooLarge(_) { continue }
+    footprints = footprints_of(economy, [department(budget.map(Money))], 8) catch TooLarge(_) {
+      continue
+    }
 
     spent = budget.map(amount => F64(amount))
     for chain in footprints[0].chains() {
@@ -205,6 +196,7 @@ test "a chain of huge and tiny numbers keeps its weight, in any order, or is ref
       continue
     }
 
-    expect F64(footprints_of(economy, [department(budget)], 0)[0].total).is_near(kg, 0.501)
+    expect F64(footprints_of(economy, [department(budget.map(Money))], 0)[0].total)
+      .is_near(kg, 0.501)
   }
 }

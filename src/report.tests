@@ -1,6 +1,5 @@
 import random
 import ./chains { Finder }
-import ./economy { Economy }
 import ./examples
 import ./footprint as tracing
 import ./spending { Order }
@@ -11,7 +10,7 @@ fn report_on(departments: [Department]) -> Text {
     Industry { name: "Power", output: 1.0, direct: 3.0 },
   ]
 
-  economy = Economy.new([2.0, 3.0], examples.needs_of([[0.0, 0.25], [0.5, 0.0]]), 2)
+  economy = examples.steel_and_power.economy(2)
   footprints = tracing.trace_all(economy, departments, Finder.new(economy, 3))
   render(industries, departments, footprints).join("")
 }
