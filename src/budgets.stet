@@ -1,5 +1,5 @@
 // Weighs the spending of many departments together, with one in each vector lane.
-import ./spending { Department }
+import ./spending { Order }
 
 pub data Purchase { supplier: Size, amount: F64 }
 
@@ -8,13 +8,13 @@ pub type Budget = List<Purchase>
 
 const lanes = 8
 
-pub fn of(department: Department) -> Budget {
+pub fn of(orders: [Order]) -> Budget {
   // Every order is there once, with all its money.
-  claim is_permutation(result, department.covered.map(order => {
+  claim is_permutation(result, orders.map(order => {
     Purchase { supplier: order.industry, amount: F64(order.amount.units) / 100.0 }
   }))
 
-  var budget = department.covered.map(order => {
+  var budget = orders.map(order => {
     Purchase { supplier: order.industry, amount: F64(order.amount.units) / 100.0 }
   })
 

@@ -76,7 +76,8 @@ pub fn trace_all(
 
   mapped = parallel.map(accounts, account => apply(rules, account, industries, economy.intensities))
   departments = parallel.map(mapped, ((department, _)) => department)
-  footprints = footprint.trace_all(economy, departments, finder)
+  footprints =
+    footprint.trace_all(economy, departments.map(department => department.covered[..]), finder)
   tables = parallel.filled_by(mapped.size, at => {
     table_of(mapped[at].1, footprints[at].total, economy.rounding_share())
   })

@@ -7,10 +7,10 @@ import ./chains { Finder }
 import ./economy { Economy }
 import ./footprint { Footprint, ListedChain, Tier, lists_each_once }
 import ./mass { Kilograms }
-import ./spending { Department, Money, Order, cents_if }
+import ./spending { Money, Order, cents_if }
 
-spec fn cents_at(department: Department, industry: Int) -> Int {
-  department.covered.sum(order => cents_if(order.industry == industry, order.amount))
+spec fn cents_at(orders: [Order], industry: Int) -> Int {
+  orders.sum(order => cents_if(order.industry == industry, order.amount))
 }
 
 spec fn kg_in_tier(footprints: [Footprint], at: Int) -> Int {
@@ -20,7 +20,7 @@ spec fn kg_in_tier(footprints: [Footprint], at: Int) -> Int {
 // `footprints` has each department's own.
 pub fn trace(
   economy: Economy,
-  departments: [Department],
+  departments: [[Order]],
   footprints: [Footprint],
   finder: Finder,
 ) -> Footprint {
@@ -78,30 +78,26 @@ spec fn kg_before(own: Footprint, end: Int) -> Int {
 }
 
 // Returns, for each industry, what each of the departments that buy from it spent there.
-fn amounts_by_supplier(departments: [Department], industry_count: Size) -> List<List<Money>> {
+fn amounts_by_supplier(departments: [[Order]], industry_count: Size) -> List<List<Money>> {
   claim result.size == industry_count and every industry, spent in result {
     spent.sum(amount => amount.units) == departments.sum(own => cents_at(own, industry))
   }
 
   var amounts = List.filled(industry_count, List<Money>())
-  for department in departments {
-    for order in department.covered { amounts[order.industry].push(order.amount) }
+  for orders in departments {
+    for order in orders { amounts[order.industry].push(order.amount) }
   }
 
   amounts
 }
 
-fn pool(amounts: [List<Money>]) -> Department {
-  claim result.covered.size == amounts.size and every industry, order in result.covered {
+fn pool(amounts: [List<Money>]) -> List<Order> {
+  claim result.size == amounts.size and every industry, order in result {
     order.industry == industry
       and order.amount.units == amounts[industry].sum(amount => amount.units)
   }
 
-  covered = List.filled_by(amounts.size, industry => {
-    Order { industry, amount: amounts[industry].sum() }
-  })
-
-  Department { name: "", covered, uncovered: [] }
+  List.filled_by(amounts.size, industry => Order { industry, amount: amounts[industry].sum() })
 }
 
 // Makes a tier of these chains, which are heaviest first. If they outweigh it, they give up their

@@ -4,15 +4,14 @@ import tasks
 import ./examples { Rates }
 import ./plain
 
-// It has no order from an industry where it spent nothing.
-fn spender_of(cents: [Int]) -> Department {
-  var department = examples.department(cents.map(amount => Money.units(amount)))
-  department.covered.retain(order => order.amount != 0)
-  department
+// There's no order from an industry where nothing was spent.
+fn orders_in_cents(cents: [Int]) -> List<Order> {
+  examples.orders_of(cents.map(amount => Money.units(amount))).filter(order => order.amount != 0)
 }
 
 fn company_of(economy: Economy, cents: [List<Int>], chain_count: Size = 10) -> Footprint {
-  departments = cents.map(budget => spender_of(budget))
+  orders = cents.map(budget => orders_in_cents(budget))
+  departments = orders.map(own => own[..])
   finder = Finder.new(economy, chain_count)
   trace(economy, departments, footprint.trace_all(economy, departments, finder), finder)
 }
@@ -72,11 +71,11 @@ test "tiers that are further out than rounding can explain stop the program" {
   sim.allow_panics(1)
   economy = no_trade()
   finder = Finder.new(economy, 1)
-  footprints = footprint.trace_all(economy, [spender_of([10_000])], finder)
+  footprints = footprint.trace_all(economy, [orders_in_cents([10_000])], finder)
   (near, far) = each((10_200, 10_300), (9800, 9700))
-  expect trace(economy, [spender_of([near])], footprints, finder).total == 100
+  expect trace(economy, [orders_in_cents([near])], footprints, finder).total == 100
   expect tasks.isolated(
-    () => trace(economy, [spender_of([far])], footprints, finder)
+    () => trace(economy, [orders_in_cents([far])], footprints, finder)
   ) fails tasks.StopReport { .. }
 }
 
@@ -101,7 +100,7 @@ test "with one department, the company's figures are that department's" (seed: u
   (size, count) = (1 + rng.below(6), rng.below(20))
   economy = sparse_rates(size, 0.9, edit rng).economy(1 + rng.below(4))
   cents = List.filled_by(size, _ => rng.below(10.pow(rng.below(16))))
-  own = footprint.trace_all(economy, [spender_of(cents)], Finder.new(economy, count))[0]
+  own = footprint.trace_all(economy, [orders_in_cents(cents)], Finder.new(economy, count))[0]
   expect company_of(economy, [cents], count) == own
 }
 
@@ -114,11 +113,8 @@ test "the company's figures are the plain ones" (seed: u32) {
     List.filled_by(size, _ => rng.below(10.pow(rng.below(6))))
   })
 
-  own = footprint.trace_all(
-    economy,
-    cents.map(budget => spender_of(budget)),
-    Finder.new(economy, count),
-  )
+  orders = cents.map(budget => orders_in_cents(budget))
+  own = footprint.trace_all(economy, orders.map(part => part[..]), Finder.new(economy, count))
   whole = company_of(economy, cents, count)
   budgets = cents.map(budget => budget.map(amount => F64(amount) / 100.0))
   spent = List.filled_by(size, industry => budgets.sum(budget => budget[industry]))

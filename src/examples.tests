@@ -6,12 +6,11 @@ import ./decimals
 import ./economy { Economy }
 import ./needs { Needs, blocks_of, lanes }
 import ./plain
-import ./spending { Department, Money, Order }
+import ./spending { Money, Order }
 
-// It has an order from every industry, even where the amount is 0.
-pub fn department(amounts: [Money]) -> Department {
-  covered = List.filled_by(amounts.size, industry => Order { industry, amount: amounts[industry] })
-  Department { name: "", covered, uncovered: [] }
+// Returns an order from every industry, even where the amount is 0.
+pub fn orders_of(amounts: [Money]) -> List<Order> {
+  List.filled_by(amounts.size, industry => Order { industry, amount: amounts[industry] })
 }
 
 // `amounts` has a number for every industry.

@@ -4,7 +4,7 @@ import ./budgets { Purchase }
 import ./chains { Chain, Finder }
 import ./economy { Economy }
 import ./mass { Kilograms, Mass }
-import ./spending { Department }
+import ./spending { Order }
 
 pub data ListedChain { industries: List<Int>, kg: Kilograms, unrounded_kg: F64 }
 
@@ -90,18 +90,13 @@ spec fn has_shares(tier: Tier, shares: [Mass]) -> Bool {
     and every at, chain in tier.chains { chain.kg == shares[at].kg }
 }
 
-// Returns a footprint for each department, which lists the chains that `finder` finds.
-pub fn trace_all(economy: Economy, departments: [Department], finder: Finder) -> List<Footprint> {
+// Returns a footprint for each department's orders, which lists the chains that `finder` finds.
+pub fn trace_all(economy: Economy, departments: [[Order]], finder: Finder) -> List<Footprint> {
   proved require identical(finder.economy, proof_only(economy))
   claim if succeeds { result.size == departments.size }
   claim if succeeds {
-    every at, department in departments {
-      is_footprint_of(
-        result[at],
-        budgets.of(department),
-        economy,
-        finder.find(budgets.of(department)),
-      )
+    every at, orders in departments {
+      is_footprint_of(result[at], budgets.of(orders), economy, finder.find(budgets.of(orders)))
     }
   }
 
@@ -113,7 +108,7 @@ pub fn trace_all(economy: Economy, departments: [Department], finder: Finder) ->
 
   claim if succeeds { result.sum(footprint => footprint.total) <= mass.max_kg }
 
-  spent = parallel.map(departments, department => budgets.of(department))
+  spent = parallel.map(departments, orders => budgets.of(orders))
   totals = count_kilograms(budgets.weigh(spent, economy.intensities))
   tiers = parallel.map(economy.tiers, tier => budgets.weigh(spent, tier))
   rounding = economy.rounding_share()

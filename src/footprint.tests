@@ -1,21 +1,21 @@
 import random
 import sim
 import tasks
-import ./examples { department, steel_and_power }
+import ./examples { orders_of, steel_and_power }
 import ./plain
 import ./spending { Money }
 
 fn footprints_of(
   economy: Economy,
-  departments: [Department],
+  departments: [List<Order>],
   chain_count: Size,
 ) -> List<Footprint> {
-  trace_all(economy, departments, Finder.new(economy, chain_count))
+  trace_all(economy, departments.map(orders => orders[..]), Finder.new(economy, chain_count))
 }
 
 test "a footprint, worked by hand" {
   // The chains are 1400, 1050, 175, 131.25, 21.875 and so on, which come to 2800.
-  [footprint] = footprints_of(steel_and_power.economy(2), [department([700, 0])], 4)
+  [footprint] = footprints_of(steel_and_power.economy(2), [orders_of([700, 0])], 4)
     else panic("there's one department")
 
   expect footprint.total == 2800
@@ -25,12 +25,12 @@ test "a footprint, worked by hand" {
 }
 
 test "a footprint that's too large to count is refused, for a department or for the company" {
-  large = department([200_000_000_000_000, 0])
+  large = orders_of([200_000_000_000_000, 0])
   expect footprints_of(steel_and_power.economy(2), [large], 1) succeeds
   expect footprints_of(steel_and_power.economy(2), [large, large], 1) fails TooLarge {}
   expect footprints_of(
     steel_and_power.economy(2),
-    [department([0, 300_000_000_000_000])],
+    [orders_of([0, 300_000_000_000_000])],
     1,
   ) fails TooLarge {}
 }
@@ -39,7 +39,7 @@ test "a footprint that's too large to count is refused, for a department or for 
 test "a tiny tier of a huge footprint still has room for its chains" {
   need = each(6e-15, 6.3e-15, 7.1e-15, 33e-15)
   economy = Economy.new([1.0, 1.0], examples.needs_of([[0.0, 0.0], [need, 0.0]]), each(1, 5))
-  footprint = footprints_of(economy, [department([100_000_000_000_000, 0])], 10)[0]
+  footprint = footprints_of(economy, [orders_of([100_000_000_000_000, 0])], 10)[0]
   expect footprint.chains().map(chain => chain.industries) == [[0], [0, 1]]
   expect footprint.chains().map(chain => F64(chain.kg)) == [1e14, (1e14 * need).round()]
   expect footprint.totals().remainder == 0
@@ -95,7 +95,7 @@ test "rounding never stops a huge footprint whose later tiers are tiny" (seed: u
   economy = Economy.new(direct, examples.needs_of(needs), 1 + rng.below(3))
   departments = List.filled_by(8, _ => {
     most = 10.pow(11 + rng.below(4)) / size
-    department(List.filled_by(size, _ => Money(rng.below(most))))
+    orders_of(List.filled_by(size, _ => Money(rng.below(most))))
   })
 
   expect footprints_of(economy, departments, 3 * size) succeeds
@@ -114,7 +114,7 @@ fn expect_plain_figures(seed: Int, size: Size, department_count: Size, detail: D
 
   matrix = plain.identity_minus(needs)
   economy = Economy.new(direct, examples.needs_of(needs), detail.tiers)
-  departments = amounts.map(budget => department(budget.map(Money)))
+  departments = amounts.map(budget => orders_of(budget.map(Money)))
   footprints = footprints_of(economy, departments, detail.chains)
   expect footprints.size == department_count
   for at, footprint in footprints {
@@ -154,7 +154,7 @@ test "numbers of wildly different sizes are answered or refused" (seed: u16) {
     needs = List.filled_by(size, _ => List.filled_by(size, _ => wild_number(edit rng)))
     budget = List.filled_by(size, _ => rng.below(2) * 10.pow(rng.below(17)))
     economy = Economy.new(direct, examples.needs_of(needs), 4) catch _ { continue }
-    footprints = footprints_of(economy, [department(budget.map(Money))], 8) catch TooLarge(_) {
+    footprints = footprints_of(economy, [orders_of(budget.map(Money))], 8) catch TooLarge(_) {
       continue
     }
 
@@ -196,7 +196,7 @@ test "a chain of huge and tiny numbers keeps its weight, in any order, or is ref
       continue
     }
 
-    expect F64(footprints_of(economy, [department(budget.map(Money))], 0)[0].total)
+    expect F64(footprints_of(economy, [orders_of(budget.map(Money))], 0)[0].total)
       .is_near(kg, 0.501)
   }
 }

@@ -80,9 +80,10 @@ fn report_on(
   finder = Finder.new(economy, options.chains)
   match spent {
     :by_industry(departments) => {
-      footprints = footprint.trace_all(economy, departments, finder)
+      orders = departments.map(department => department.covered[..])
+      footprints = footprint.trace_all(economy, orders, finder)
       whole = if options.company {
-        company.trace(economy, departments, footprints, finder)
+        company.trace(economy, orders, footprints, finder)
       } else {
         none
       }
@@ -91,8 +92,9 @@ fn report_on(
     }
     :by_category(accounts, map) => {
       traced = categories.trace_all(economy, accounts, map, listed, finder)
+      orders = traced.departments.map(department => department.covered[..])
       whole = if options.company {
-        company.trace(economy, traced.departments, traced.footprints, finder)
+        company.trace(economy, orders, traced.footprints, finder)
       } else {
         none
       }

@@ -11,7 +11,8 @@ fn report_on(departments: [Department]) -> Text {
   ]
 
   economy = examples.steel_and_power.economy(2)
-  footprints = tracing.trace_all(economy, departments, Finder.new(economy, 3))
+  orders = departments.map(department => department.covered[..])
+  footprints = tracing.trace_all(economy, orders, Finder.new(economy, 3))
   render(industries, departments, footprints).join("")
 }
 
