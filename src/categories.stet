@@ -110,7 +110,7 @@ fn apply(
   }
 
   var totals = Map<Size, Money>(), uncovered = List<Expense>(), categories = List<Weighed>()
-  expenses = account.expenses.sorted_by(expense => expense.industry[..])
+  expenses = account.expenses.sorted_by(expense => expense.label[..])
   for at, expense in expenses {
     invariant categories.size == at and every name: Text {
       categories.sum(category => cents_if(category.name == name, category.coverage.spending))
@@ -122,11 +122,11 @@ fn apply(
     invariant uncovered.sum(done => done.amount.units)
       == categories.sum(category => category.coverage.uncovered.units)
 
-    name = expense.industry
+    name = expense.label
     split = splits.split(expense, rules.find(name, account.name), industries)
     add_orders(edit totals, split.orders)
     if split.coverage.uncovered > 0 {
-      uncovered.push(Expense { industry: name, amount: split.coverage.uncovered })
+      uncovered.push(Expense { label: name, amount: split.coverage.uncovered })
     }
 
     categories.push(Weighed {

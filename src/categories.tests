@@ -32,7 +32,7 @@ test "an industry gets one order, from all the categories that buy from it" {
     Department {
       name: "A",
       covered: [Order { industry: 0, amount: 35 }, Order { industry: 1, amount: 10 }],
-      uncovered: [Expense { industry: "Mixed", amount: 10 }],
+      uncovered: [Expense { label: "Mixed", amount: 10 }],
     },
   ]
 

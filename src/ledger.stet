@@ -2,10 +2,10 @@
 // pieces.
 import ./industries { Industries }
 import ./numbering { Numbering, are_numbers_of }
-import ./spending { Expense, Money, Row, cents_for, cents_if, cents_in, has_each_name_once }
+import ./spending { Expense, Money, Row, cents_for, cents_if, cents_in, has_each_label_once }
 
 // A row, with the ledger's own numbers for its names.
-type Entry { department: u32, industry: u32, amount: Money }
+type Entry { department: u32, label: u32, amount: Money }
 
 // `turnover` is in cents, and counts refunds as spending. Once the entries are grouped, department
 // n has those from `starts[n]` up to `starts[n + 1]`.
@@ -20,25 +20,25 @@ pub type Ledger {
 }
   claim every entry in @entries {
     entry.department < @departments.names().size
-      and entry.industry < names_of(@listed, @unlisted).size
+      and entry.label < labels_of(@listed, @unlisted).size
   }
   claim every row in @rows { @departments.names().has(row.department) }
   claim every department: Text {
-    every industry: Text {
+    every label: Text {
       @entries.sum(
         entry => cents_if(
           @departments.names().get(entry.department) == department
-            and names_of(@listed, @unlisted).get(entry.industry) == industry,
+            and labels_of(@listed, @unlisted).get(entry.label) == label,
           entry.amount,
         )
-      ) == cents_in(@rows, department, industry)
+      ) == cents_in(@rows, department, label)
     }
   }
   claim are_unlisted(@unlisted, @listed)
   claim @starts.is_empty() or are_starts(@starts, @entries, @departments.names().size)
 
-// A listed industry's number is its position, and the unlisted names come after those.
-spec fn names_of(listed: Industries, unlisted: Numbering) -> [Text] {
+// A listed industry's number is its position, and the other labels come after those.
+spec fn labels_of(listed: Industries, unlisted: Numbering) -> [Text] {
   listed.all.map(industry => industry.name) + unlisted.names()
 }
 
@@ -48,7 +48,7 @@ spec fn are_unlisted(unlisted: Numbering, listed: Industries) -> Bool {
   }
 }
 
-spec fn Ledger.names(self) -> [Text] { names_of(@listed, @unlisted) }
+spec fn Ledger.labels(self) -> [Text] { labels_of(@listed, @unlisted) }
 
 spec fn are_starts(starts: [Int], entries: [Entry], count: Int) -> Bool {
   starts.size == count + 1 and every number, start in starts {
@@ -63,15 +63,15 @@ pub fn Ledger.new(take listed: Industries) -> Ledger {
   Ledger { listed: Frozen.of(listed) }
 }
 
-pub fn Ledger.add(edit self, department: Str, industry: Str, amount: Money) {
-  claim @rows == old @rows + [Row { department, industry, amount }]
+pub fn Ledger.add(edit self, department: Str, label: Str, amount: Money) {
+  claim @rows == old @rows + [Row { department, label, amount }]
 
   @starts.clear()
-  name = @listed.find(industry) else (@listed.all.size + @unlisted.number_of(industry))
-  number = @departments.number_of(department)
-  @entries.push(Entry { department: u32(number), industry: u32(name), amount })
+  label_number = @listed.find(label) else (@listed.all.size + @unlisted.number_of(label))
+  department_number = @departments.number_of(department)
+  @entries.push(Entry { department: u32(department_number), label: u32(label_number), amount })
   @turnover += i128(amount.units).abs()
-  @rows = proof_only(@rows + [Row { department, industry, amount }])
+  @rows = proof_only(@rows + [Row { department, label, amount }])
 }
 
 // Puts each department's entries together, and keeps their order.
@@ -85,9 +85,9 @@ fn Ledger.group(edit self) {
 }
 
 fn Ledger.entries_of(self, department: Str) -> [Entry] {
-  claim every industry: Text {
-    result.sum(entry => cents_if(@names().get(entry.industry) == industry, entry.amount))
-      == cents_in(@rows, department, industry)
+  claim every label: Text {
+    result.sum(entry => cents_if(@labels().get(entry.label) == label, entry.amount))
+      == cents_in(@rows, department, label)
   }
 
   number = @departments.find(department) else return []
@@ -98,16 +98,16 @@ fn Ledger.entries_of(self, department: Str) -> [Entry] {
     (@departments.names().get(entry.department) == department) == (start <= at < end)
   }
 
-  prove every industry: Text {
+  prove every label: Text {
     @entries.sum(
       entry => cents_if(
         @departments.names().get(entry.department) == department
-          and @names().get(entry.industry) == industry,
+          and @labels().get(entry.label) == label,
         entry.amount,
       )
     )
       == @entries[start..end].sum(
-        entry => cents_if(@names().get(entry.industry) == industry, entry.amount)
+        entry => cents_if(@labels().get(entry.label) == label, entry.amount)
       )
   } by {
     sum_of_run(
@@ -116,10 +116,10 @@ fn Ledger.entries_of(self, department: Str) -> [Entry] {
       end,
       entry => cents_if(
         @departments.names().get(entry.department) == department
-          and @names().get(entry.industry) == industry,
+          and @labels().get(entry.label) == label,
         entry.amount,
       ),
-      entry => cents_if(@names().get(entry.industry) == industry, entry.amount),
+      entry => cents_if(@labels().get(entry.label) == label, entry.amount),
     )
   }
 
@@ -143,24 +143,23 @@ proof fn sum_of_run(
 
 pub spec fn rows_of(ledgers: [Ledger]) -> [Row] { ledgers.flat_map(ledger => ledger.rows) }
 
-// The ledgers of a whole file. Each has its own numbers for the industries, and its list in
-// `renumbering` turns those into places in `industries`.
+// The ledgers of a whole file. Each has its own numbers for the labels, and its list in
+// `renumbering` turns those into places in `labels`.
 pub type Books {
   pub readonly ledgers: List<Ledger>,
   pub readonly departments: List<Text>,
-  industries: List<Text>,
+  labels: List<Text>,
   renumbering: List<List<Size>>,
 }
   claim every row in rows_of(@ledgers) { @departments.has(row.department) }
   claim every at in 0..@departments.size {
     every other in 0..at { @departments[other] != @departments[at] }
   }
-  claim every at in 0..@industries.size {
-    every other in 0..at { @industries[other] != @industries[at] }
+  claim every at in 0..@labels.size {
+    every other in 0..at { @labels[other] != @labels[at] }
   }
-  claim @renumbering.size == @ledgers.size and every at, ledger in @ledgers {
-    are_numbers_of(@renumbering[at], ledger.names(), @industries)
-  }
+  claim @renumbering.size == @ledgers.size
+    and every at, ledger in @ledgers { are_numbers_of(@renumbering[at], ledger.labels(), @labels) }
 
 pub fn Books.of(take ledgers: List<Ledger>, listed: Industries) -> Books {
   require ledgers.all(ledger => ledger.listed.all == listed.all)
@@ -183,11 +182,11 @@ pub fn Books.of(take ledgers: List<Ledger>, listed: Industries) -> Books {
 
     invariant are_unlisted(unlisted, listed)
     invariant renumbering.size == at and every done in 0..at {
-      are_numbers_of(renumbering[done], ledgers[done].names(), names_of(listed, unlisted))
+      are_numbers_of(renumbering[done], ledgers[done].labels(), labels_of(listed, unlisted))
     }
 
     _ = departments.merge(ledger.departments)
-    spec before = names_of(listed, unlisted)
+    spec before = labels_of(listed, unlisted)
     past = unlisted.merge(ledger.unlisted)
     numbers = List<Size>.filled_by(listed.all.size + past.size, number => {
       if number < listed.all.size {
@@ -197,39 +196,38 @@ pub fn Books.of(take ledgers: List<Ledger>, listed: Industries) -> Books {
       }
     })
 
-    prove before.is_prefix_of(names_of(listed, unlisted))
-    prove are_numbers_of(numbers, ledger.names(), names_of(listed, unlisted))
+    prove before.is_prefix_of(labels_of(listed, unlisted))
+    prove are_numbers_of(numbers, ledger.labels(), labels_of(listed, unlisted))
     renumbering.push(numbers)
   }
 
-  industries = listed.all.map(industry => industry.name) + unlisted.names()
-  Books { ledgers, departments: departments.names(), industries, renumbering }
+  labels = listed.all.map(industry => industry.name) + unlisted.names()
+  Books { ledgers, departments: departments.names(), labels, renumbering }
 }
 
-// Returns what the department spent under each name, in the order that they first appear.
+// Returns what the department spent under each label, in the order that they first appear.
 pub fn Books.expenses_of(self, department: Str) -> List<Expense> {
-  claim every industry: Text {
-    cents_for(result, industry) == cents_in(rows_of(@ledgers), department, industry)
+  claim every label: Text {
+    cents_for(result, label) == cents_in(rows_of(@ledgers), department, label)
   }
 
-  claim has_each_name_once(result)
+  claim has_each_label_once(result)
 
   var totals = Map<Size, Money>()
   for at, ledger in @ledgers {
-    invariant every industry: Text {
-      cents_under(totals, @industries, industry)
-        == cents_in(rows_of(@ledgers[..at]), department, industry)
+    invariant every label: Text {
+      cents_under(totals, @labels, label) == cents_in(rows_of(@ledgers[..at]), department, label)
     }
 
     prove rows_of(@ledgers[..at + 1]) == rows_of(@ledgers[..at]) + ledger.rows
-    ledger.add_to(edit totals, department, @renumbering[at], @industries)
+    ledger.add_to(edit totals, department, @renumbering[at], @labels)
   }
 
-  totals.map((number, amount) => Expense { industry: @industries[number], amount })
+  totals.map((number, amount) => Expense { label: @labels[number], amount })
 }
 
-spec fn cents_under(totals: Map<Size, Money>, names: [Text], industry: Text) -> Int {
-  totals.entry_list().sum(total => cents_if(names.get(total.key) == industry, total.value))
+spec fn cents_under(totals: Map<Size, Money>, labels: [Text], label: Text) -> Int {
+  totals.entry_list().sum(total => cents_if(labels.get(total.key) == label, total.value))
 }
 
 fn Ledger.add_to(
@@ -237,23 +235,22 @@ fn Ledger.add_to(
   edit totals: Map<Size, Money>,
   department: Str,
   numbers: [Size],
-  names: [Text],
+  labels: [Text],
 ) {
-  proved require are_numbers_of(numbers, @names(), names)
-  claim every industry: Text {
-    cents_under(totals, names, industry)
-      == cents_under(old totals, names, industry) + cents_in(@rows, department, industry)
+  proved require are_numbers_of(numbers, @labels(), labels)
+  claim every label: Text {
+    cents_under(totals, labels, label)
+      == cents_under(old totals, labels, label) + cents_in(@rows, department, label)
   }
 
   entries = @entries_of(department)
   for at, entry in entries {
-    invariant every industry: Text {
-      cents_under(totals, names, industry)
-        == cents_under(old totals, names, industry) + entries[..at].sum(
-          done => cents_if(@names().get(done.industry) == industry, done.amount)
-        )
+    invariant every label: Text {
+      cents_under(totals, labels, label)
+        == cents_under(old totals, labels, label)
+          + entries[..at].sum(done => cents_if(@labels().get(done.label) == label, done.amount))
     }
 
-    totals.get_or_insert(numbers[entry.industry], 0) += entry.amount
+    totals.get_or_insert(numbers[entry.label], 0) += entry.amount
   }
 }

@@ -121,7 +121,7 @@ fn chain_table(footprint: Footprint, industries: [Industry]) -> Text {
 fn uncovered_table(expenses: [Expense]) -> Text {
   var rows: List<List<Text>> = [["Uncovered spending", "Amount"]]
   for expense in expenses.sorted_by(expense => -expense.amount.units) {
-    name = if expense.industry.is_empty() { "(no industry given)" } else { expense.industry }
+    name = if expense.label.is_empty() { "(no industry given)" } else { expense.label }
     rows.push([name, money_text(expense.amount)])
   }
 

@@ -20,7 +20,7 @@ test "the whole layout" {
   works = Department {
     name: "Works",
     covered: [Order { industry: 0, amount: 700 }],
-    uncovered: [Expense { industry: "", amount: 0.5 }, Expense { industry: "Tea", amount: 1200 }],
+    uncovered: [Expense { label: "", amount: 0.5 }, Expense { label: "Tea", amount: 1200 }],
   }
 
   expect report_on([works]) == """
@@ -65,7 +65,7 @@ test "each department's own spending is on the page, and all of it" (seed: u16) 
       Order { industry, amount: Money.units(rng.below(1_000_000)) }
     }),
     uncovered: List.filled_by(rng.below(30), at => {
-      Expense { industry: "U{team}-{at}", amount: Money.units(10_000 * at + rng.below(10_000)) }
+      Expense { label: "U{team}-{at}", amount: Money.units(10_000 * at + rng.below(10_000)) }
     }),
   })
 
@@ -85,7 +85,7 @@ test "each department's own spending is on the page, and all of it" (seed: u16) 
     tables = parts[at + 1].split_text("\n\n").list()
     expect tables[0] == "D{at} =="
     expect tables[3..].flat_map(table => lines_of(table))
-      == department.uncovered.reversed().map(expense => "{expense.industry} {expense.amount}")
+      == department.uncovered.reversed().map(expense => "{expense.label} {expense.amount}")
   }
 
   expect summary[departments.size].starts_with("All departments {all_covered} {all_uncovered} ")
@@ -93,8 +93,7 @@ test "each department's own spending is on the page, and all of it" (seed: u16) 
 
 test "a name can't add a line to the report, or move the cursor" {
   name = "A\n\u{1b}[2J"
-  report = report_on([
-    Department { name, covered: [], uncovered: [Expense { industry: name, amount: 1 }] },
-  ])
+  report =
+    report_on([Department { name, covered: [], uncovered: [Expense { label: name, amount: 1 }] }])
   expect not report.contains("A\n") and not report.contains("\u{1b}")
 }

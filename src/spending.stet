@@ -1,5 +1,4 @@
-// Reads what each department spent, and matches it with industries. If there's a map, a row's
-// `industry` is one of the ledger's own categories, and its matching is left to that.
+// Reads what each department spent, and matches it with industries.
 import csv
 import parallel
 import unicode
@@ -8,8 +7,13 @@ import ./input { Mistake }
 import ./ledger { Books, Ledger, rows_of }
 import ./pieces { Lines, Sizes, Unusual }
 
-const by_industry: [Str; 3] = ["department", "industry", "amount"]
-const by_category: [Str; 3] = ["department", "category", "amount"]
+// Which column of the file has the labels.
+table Basis   | column: Str {
+  by_industry | "industry"
+  by_category | "category"
+}
+
+fn Basis.columns(self) -> [Str; 3] { ["department", @column, "amount"] }
 
 // What the report calls its totals, which no department or category may pass for.
 pub const company_name = "All departments"
@@ -17,8 +21,9 @@ pub const all_categories = "All categories"
 
 pub type Money = Decimal(2)
 
-// All that a department spent under one name, less its refunds.
-pub data Expense { industry: Text, amount: Money }
+// All that a department spent under one label, less its refunds. A label is what a row says that
+// its money went on. That's meant to be an industry, or with a map, a category.
+pub data Expense { label: Text, amount: Money }
 
 // An expense whose industry was found, at this position in the list.
 pub data Order { industry: Size, amount: Money }
@@ -29,27 +34,27 @@ pub data Department { name: Text, covered: List<Order>, uncovered: List<Expense>
 pub data Account { name: Text, expenses: List<Expense> }
 
 // A line of the file, for claims to refer to. The program never stores one.
-pub data Row { department: Text, industry: Text, amount: Money }
+pub data Row { department: Text, label: Text, amount: Money }
 
 pub spec fn cents_if(is_counted: Bool, amount: Money) -> Int {
   if is_counted { amount.units } else { 0 }
 }
 
-pub spec fn cents_in(rows: [Row], department: Text, industry: Text) -> Int {
-  rows.sum(row => cents_if(row.department == department and row.industry == industry, row.amount))
+pub spec fn cents_in(rows: [Row], department: Text, label: Text) -> Int {
+  rows.sum(row => cents_if(row.department == department and row.label == label, row.amount))
 }
 
-pub spec fn cents_for(expenses: [Expense], industry: Text) -> Int {
-  expenses.sum(expense => cents_if(expense.industry == industry, expense.amount))
+pub spec fn cents_for(expenses: [Expense], label: Text) -> Int {
+  expenses.sum(expense => cents_if(expense.label == label, expense.amount))
 }
 
-pub spec fn has_each_name_once(expenses: [Expense]) -> Bool {
-  every industry: Text { expenses.count(expense => expense.industry == industry) <= 1 }
+pub spec fn has_each_label_once(expenses: [Expense]) -> Bool {
+  every label: Text { expenses.count(expense => expense.label == label) <= 1 }
 }
 
 // A supplier with two orders would have each of its chains listed twice, at part of its weight.
 spec fn has_each_once(department: Department) -> Bool {
-  has_each_name_once(department.uncovered) and every industry: Size {
+  has_each_label_once(department.uncovered) and every industry: Size {
     department.covered.count(order => order.industry == industry) <= 1
   }
 }
@@ -69,8 +74,8 @@ spec fn is_account_of(department: Department, rows: [Row], industries: [Industry
   is_matched(department, industries)
     and is_never_negative(department)
     and has_each_once(department)
-    and every industry: Text {
-      department.cents_for(industry, industries) == cents_in(rows, department.name, industry)
+    and every label: Text {
+      department.cents_for(label, industries) == cents_in(rows, department.name, label)
     }
 }
 
@@ -86,7 +91,7 @@ spec fn are_totals_of(accounts: [Account], rows: [Row]) -> Bool {
 }
 
 spec fn is_total_of(account: Account, rows: [Row]) -> Bool {
-  has_each_name_once(account.expenses) and every category: Text {
+  has_each_label_once(account.expenses) and every category: Text {
     cents_for(account.expenses, category) == cents_in(rows, account.name, category)
   }
 }
@@ -103,7 +108,7 @@ spec fn is_matched(department: Department, industries: [Industry]) -> Bool {
     order.industry < industries.size and industries[order.industry].output != 0.0
   })
     and every expense in department.uncovered {
-      every industry in industries { industry.name != expense.industry or industry.output == 0.0 }
+      every industry in industries { industry.name != expense.label or industry.output == 0.0 }
     }
 }
 
@@ -112,28 +117,28 @@ spec fn is_never_negative(department: Department) -> Bool {
     and every expense in department.uncovered { expense.amount >= 0 }
 }
 
-// The plain reader's running totals, by department and then by industry.
+// The plain reader's running totals, by department and then by label.
 type Tally {
   totals: Map<Text, Map<Text, Money>> = Map(),
   rows: ProofOnly<List<Row>> = proof_only([]),
 }
   claim every row in @rows { @totals.has(row.department) }
   claim every department, amounts in @totals {
-    every industry: Text {
-      amounts.entry_list().sum(entry => cents_if(entry.key == industry, entry.value))
-        == cents_in(@rows, department, industry)
+    every label: Text {
+      amounts.entry_list().sum(entry => cents_if(entry.key == label, entry.value))
+        == cents_in(@rows, department, label)
     }
   }
 
-fn Tally.add(edit self, department: Str, industry: Str, amount: Money) {
-  claim @rows == old @rows + [Row { department, industry, amount }]
+fn Tally.add(edit self, department: Str, label: Str, amount: Money) {
+  claim @rows == old @rows + [Row { department, label, amount }]
 
   prove every name: Text {
     @totals.has(department) or cents_in(@rows, department, name) == 0
   }
 
-  @totals.get_or_insert(department, Map()).get_or_insert(industry, 0) += amount
-  @rows = proof_only(@rows + [Row { department, industry, amount }])
+  @totals.get_or_insert(department, Map()).get_or_insert(label, 0) += amount
+  @rows = proof_only(@rows + [Row { department, label, amount }])
 }
 
 fn Tally.departments(self, industries: Industries) -> List<Department> {
@@ -156,30 +161,27 @@ fn Tally.accounts(self) -> List<Account> {
 }
 
 fn expenses_in(amounts: Map<Text, Money>) -> List<Expense> {
-  claim has_each_name_once(result)
-  claim every industry: Text {
-    cents_for(result, industry)
-      == amounts.entry_list().sum(entry => cents_if(entry.key == industry, entry.value))
+  claim has_each_label_once(result)
+  claim every label: Text {
+    cents_for(result, label)
+      == amounts.entry_list().sum(entry => cents_if(entry.key == label, entry.value))
   }
 
-  amounts.map((industry, amount) => Expense { industry, amount })
+  amounts.map((label, amount) => Expense { label, amount })
 }
 
 // Returns the departments in the order that they first appear.
 pub fn read(text: Str, industries: Industries) -> List<Department> {
-  read_tally(text, by_industry).departments(industries)
+  read_tally(text, :by_industry).departments(industries)
 }
 
-pub fn read_accounts(text: Str) -> List<Account> { read_tally(text, by_category).accounts() }
+pub fn read_accounts(text: Str) -> List<Account> { read_tally(text, :by_category).accounts() }
 
-fn read_tally(text: Str, columns: [Str]) -> Tally {
+fn read_tally(text: Str, basis: Basis) -> Tally {
   var tally = Tally {}, turnover: Money = 0
-  is_by_category = columns == by_category
-  input.each_row(text, columns, (line, cells) => {
-    (department, industry) = (input.name_in(cells[0]), input.name_in(cells[1]))
-    if fault_in_names(department, industry, is_by_category) is some(reason) {
-      fail Mistake { line, reason }
-    }
+  input.each_row(text, basis.columns(), (line, cells) => {
+    (department, label) = (input.name_in(cells[0]), input.name_in(cells[1]))
+    if fault_in_names(department, label, basis) is some(reason) { fail Mistake { line, reason } }
 
     amount = Money.read(cells[2]) else fail Mistake {
       line,
@@ -193,20 +195,20 @@ fn read_tally(text: Str, columns: [Str]) -> Tally {
       turnover.checked_add(amount)
     }) else fail Mistake { line, reason: "the amounts add up to more than can be counted" }
 
-    tally.add(department, industry, amount)
+    tally.add(department, label, amount)
   })
 
   tally
 }
 
-inline fn fault_in_names(department: Str, industry: Str, is_by_category: Bool) -> Text? {
+inline fn fault_in_names(department: Str, label: Str, basis: Basis) -> Text? {
   if department.is_empty() { return "the department has no name" }
   if department == company_name {
     return "\"{department}\" is the report's name for the whole company, so give this department another name"
   }
 
-  if is_by_category and industry == all_categories {
-    return "\"{industry}\" is the report's name for their total, so give this category another name"
+  if basis is :by_category and label == all_categories {
+    return "\"{label}\" is the report's name for their total, so give this category another name"
   }
 
   none
@@ -219,15 +221,15 @@ fn settle(name: Str, expenses: [Expense], industries: Industries) -> Department 
   }
 
   claim if succeeds {
-    every industry: Text {
-      result.cents_for(industry, industries.all) == cents_for(expenses, industry)
+    every label: Text {
+      result.cents_for(label, industries.all) == cents_for(expenses, label)
     }
   }
 
-  claim if succeeds and has_each_name_once(expenses) { has_each_once(result) }
+  claim if succeeds and has_each_label_once(expenses) { has_each_once(result) }
 
   if expenses.first_where(expense => expense.amount < 0) is some(refund) {
-    reason = "\"{name}\" got back more than it spent on \"{refund.industry}\""
+    reason = "\"{name}\" got back more than it spent on \"{refund.label}\""
     fail Mistake { line: none, reason }
   }
 
@@ -235,8 +237,7 @@ fn settle(name: Str, expenses: [Expense], industries: Industries) -> Department 
 }
 
 fn match_expenses(name: Str, expenses: [Expense], industries: Industries) -> Department {
-  claim result.uncovered
-    == expenses.filter(expense => covering(industries, expense.industry) is none)
+  claim result.uncovered == expenses.filter(expense => covering(industries, expense.label) is none)
 
   // No money goes missing, or is counted twice.
   claim result.covered.sum(order => order.amount.units)
@@ -245,21 +246,21 @@ fn match_expenses(name: Str, expenses: [Expense], industries: Industries) -> Dep
 
   claim result.name == name and is_matched(result, industries.all)
   claim if every expense in expenses { expense.amount >= 0 } { is_never_negative(result) }
-  claim every industry: Text {
-    result.cents_for(industry, industries.all) == cents_for(expenses, industry)
+  claim every label: Text {
+    result.cents_for(label, industries.all) == cents_for(expenses, label)
   }
 
-  claim if has_each_name_once(expenses) { has_each_once(result) }
+  claim if has_each_label_once(expenses) { has_each_once(result) }
 
   var covered = List<Order>(), uncovered = List<Expense>()
   for at, expense in expenses {
     invariant every position: Size {
       name_there = industries.all.get(position)?.name else ""
       covered.count(order => order.industry == position)
-        <= expenses[..at].count(done => done.industry == name_there)
+        <= expenses[..at].count(done => done.label == name_there)
     }
 
-    if covering(industries, expense.industry) is some(industry) {
+    if covering(industries, expense.label) is some(industry) {
       covered.push(Order { industry, amount: expense.amount })
     } else {
       uncovered.push(expense)
@@ -275,7 +276,7 @@ pub fn covering(industries: Industries, name: Str) -> Size? {
   if industries.all[position].is_idle() { none } else { position }
 }
 
-type Layout { cell_count: Size, department: Int, industry: Int, amount: Int, is_by_category: Bool }
+type Layout { cell_count: Size, department: Int, label: Int, amount: Int, basis: Basis }
 
 // Gives what `read` does, or fails with `Unusual`.
 pub fn read_quickly(
@@ -283,7 +284,7 @@ pub fn read_quickly(
   read_at: concurrent fn(Int, edit [u8]) -> Int fails Unusual,
   industries: Industries,
 ) -> List<Department> {
-  books = read_books(sizes, read_at, industries, by_industry)
+  books = read_books(sizes, read_at, industries, :by_industry)
   settle_books(books, industries) catch _ { fail Unusual {} }
 }
 
@@ -293,16 +294,16 @@ pub fn read_accounts_quickly(
   read_at: concurrent fn(Int, edit [u8]) -> Int fails Unusual,
   industries: Industries,
 ) -> List<Account> {
-  accounts_in(read_books(sizes, read_at, industries, by_category))
+  accounts_in(read_books(sizes, read_at, industries, :by_category))
 }
 
 fn read_books(
   sizes: Sizes,
   read_at: concurrent fn(Int, edit [u8]) -> Int fails Unusual,
   industries: Industries,
-  columns: [Str],
+  basis: Basis,
 ) -> Books {
-  layout = read_layout(pieces.first_line(sizes, read_at), columns) catch _ { fail Unusual {} }
+  layout = read_layout(pieces.first_line(sizes, read_at), basis) catch _ { fail Unusual {} }
   ledgers = pieces.fold(sizes, read_at, Ledger.new(industries), (edit ledger, lines) => {
     add_lines(edit ledger, lines, layout)
   })
@@ -323,15 +324,15 @@ fn accounts_in(books: Books) -> List<Account> {
   parallel.map(books.departments, name => Account { name, expenses: books.expenses_of(name) })
 }
 
-fn read_layout(first_line: Str, columns: [Str]) -> Layout {
+fn read_layout(first_line: Str, basis: Basis) -> Layout {
   var reader = csv.reader(first_line, ',')
-  header = input.read_header(edit reader, columns)
+  header = input.read_header(edit reader, basis.columns())
   Layout {
     cell_count: header.cell_count,
     department: header.positions[0],
-    industry: header.positions[1],
+    label: header.positions[1],
     amount: header.positions[2],
-    is_by_category: columns == by_category,
+    basis,
   }
 }
 
@@ -353,9 +354,9 @@ fn add_lines(edit ledger: Ledger, lines: Lines, layout: Layout) {
 
     if reader.row.size != layout.cell_count { fail Unusual {} }
     department = input.name_in(reader.row[layout.department])
-    industry = input.name_in(reader.row[layout.industry])
+    label = input.name_in(reader.row[layout.label])
     amount = Money.read(unicode.trim(reader.row[layout.amount])) else fail Unusual {}
-    if fault_in_names(department, industry, layout.is_by_category) is not none { fail Unusual {} }
-    ledger.add(department, industry, amount)
+    if fault_in_names(department, label, layout.basis) is not none { fail Unusual {} }
+    ledger.add(department, label, amount)
   }
 }

@@ -20,9 +20,9 @@ test "rows are added up exactly, and refunds are taken off" {
 }
 
 test "an industry that's unknown, spelled another way, blank or idle is uncovered" {
-  industry = each("Catering", "steel", "", "Idle")
-  expect read_rows("A,{industry},2\nA,{industry},3")
-    == [Department { name: "A", covered: [], uncovered: [Expense { industry, amount: 5 }] }]
+  label = each("Catering", "steel", "", "Idle")
+  expect read_rows("A,{label},2\nA,{label},3")
+    == [Department { name: "A", covered: [], uncovered: [Expense { label, amount: 5 }] }]
 }
 
 test "mistakes are refused" {
@@ -90,7 +90,7 @@ test "both readers give each department what its own rows come to" (seed: u32, p
   names: List<Text> = ["Steel", "Iron, cast", "Idle", "Tea", "", "steel", "Cake"]
   rows = List.filled_by(rng.below(60), _ => Row {
     department: "D{rng.below(5)}",
-    industry: names[rng.below(names.size)],
+    label: names[rng.below(names.size)],
     amount: Money.units(rng.below(100_000)),
   })
 
@@ -100,19 +100,19 @@ test "both readers give each department what its own rows come to" (seed: u32, p
     own = rows.filter(row => row.department == team)
     var department = Department { name: team, covered: [], uncovered: [] }, seen = Set<Text>()
     for first in own {
-      if not seen.add(first.industry) { continue }
-      amount = own.filter(row => row.industry == first.industry).sum(row => row.amount)
-      if names[..2].find(first.industry) is some(industry) {
+      if not seen.add(first.label) { continue }
+      amount = own.filter(row => row.label == first.label).sum(row => row.amount)
+      if names[..2].find(first.label) is some(industry) {
         department.covered.push(Order { industry, amount })
       } else {
-        department.uncovered.push(Expense { industry: first.industry, amount })
+        department.uncovered.push(Expense { label: first.label, amount })
       }
     }
 
     department
   })
 
-  lines = rows.map(row => "{row.amount},{row.department},\"{row.industry}\"\n")
+  lines = rows.map(row => "{row.amount},{row.department},\"{row.label}\"\n")
   file = "amount,department,industry\n{lines.join("")}"
   expect read(file, listing.read(quick_industries)) == expected
   expect is_read_quickly(file, 1 + Int(piece))
@@ -158,7 +158,7 @@ test "both readers give every category's total, even one of zero or less" (seed:
   }
 
   expected = totals.map((name, own) => {
-    Account { name, expenses: own.map((industry, amount) => Expense { industry, amount }) }
+    Account { name, expenses: own.map((label, amount) => Expense { label, amount }) }
   })
 
   expect read_accounts(file) == expected

@@ -68,7 +68,7 @@ pub fn split(expense: Expense, rule: read Rule?, industries: Industries) -> Spli
   claim if expense.amount >= 0 and rule is none {
     every at, industry in industries.all {
       cents_at(result.orders, at)
-        == cents_if(industry.name == expense.industry and industry.output != 0.0, expense.amount)
+        == cents_if(industry.name == expense.label and industry.output != 0.0, expense.amount)
     }
   }
 
@@ -78,7 +78,7 @@ pub fn split(expense: Expense, rule: read Rule?, industries: Industries) -> Spli
   }
 
   if rule is some(found) { return split_by_rule(spending, found, industries) }
-  industry = covering(industries, expense.industry)
+  industry = covering(industries, expense.label)
     else return Split { coverage: Coverage { spending, uncovered: spending }, orders: [] }
   Split {
     coverage: Coverage { spending, covered: spending },

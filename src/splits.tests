@@ -7,7 +7,7 @@ fn cents_of(category: Str, cents: Int, rows: [Text]) -> List<Int> {
   listed = listing.read("industry,output,emissions_kg\nSteel,1,1\nPower,1,1\nIdle,0,0")
   lines = rows.map(row => "{category},{row}\n")
   map = mapping.read("category,industry,percent\n{lines.join("")}", listed)
-  expense = Expense { industry: category, amount: Money.units(cents) }
+  expense = Expense { label: category, amount: Money.units(cents) }
   parts = split(expense, map.find(category, "Lab"), listed)
   List.filled_by(
     2,
