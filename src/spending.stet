@@ -4,7 +4,7 @@ import parallel
 import unicode
 import ./industries { Industries, Industry }
 import ./input { Mistake }
-import ./ledger { Books, Ledger, rows_of }
+import ./books { Batch, Books, rows_of }
 import ./pieces { Lines, Sizes, Unusual }
 
 // Which column of the file has the labels.
@@ -304,22 +304,22 @@ fn read_books(
   basis: Basis,
 ) -> Books {
   layout = read_layout(pieces.first_line(sizes, read_at), basis) catch _ { fail Unusual {} }
-  ledgers = pieces.fold(sizes, read_at, Ledger.new(industries), (edit ledger, lines) => {
-    add_lines(edit ledger, lines, layout)
+  batches = pieces.fold(sizes, read_at, Batch.new(industries), (edit batch, lines) => {
+    add_lines(edit batch, lines, layout)
   })
 
-  if ledgers.sum(ledger => ledger.turnover) > Int.max_value() { fail Unusual {} }
-  Books.of(ledgers, industries)
+  if batches.sum(batch => batch.turnover) > Int.max_value() { fail Unusual {} }
+  Books.of(batches, industries)
 }
 
 fn settle_books(books: Books, industries: Industries) -> List<Department> {
-  claim if succeeds { accounts_for(result, rows_of(books.ledgers), industries.all) }
+  claim if succeeds { accounts_for(result, rows_of(books.batches), industries.all) }
 
   parallel.map(books.departments, name => settle(name, books.expenses_of(name), industries))
 }
 
 fn accounts_in(books: Books) -> List<Account> {
-  claim are_totals_of(result, rows_of(books.ledgers))
+  claim are_totals_of(result, rows_of(books.batches))
 
   parallel.map(books.departments, name => Account { name, expenses: books.expenses_of(name) })
 }
@@ -336,11 +336,11 @@ fn read_layout(first_line: Str, basis: Basis) -> Layout {
   }
 }
 
-fn add_lines(edit ledger: Ledger, lines: Lines, layout: Layout) {
+fn add_lines(edit batch: Batch, lines: Lines, layout: Layout) {
   // No row is skipped, or added twice.
   claim if succeeds {
-    ledger.rows.size
-      == (old ledger).rows.size + csv.table_of(lines.bytes[lines.start..lines.end], ',').size
+    batch.rows.size
+      == (old batch).rows.size + csv.table_of(lines.bytes[lines.start..lines.end], ',').size
   }
 
   text = lines.bytes[lines.start..lines.end].utf8() else fail Unusual {}
@@ -349,14 +349,14 @@ fn add_lines(edit ledger: Ledger, lines: Lines, layout: Layout) {
   if text.starts_with(pieces.byte_order_mark) { fail Unusual {} }
   var reader = csv.reader(text, ',')
   while reader.next() catch _ { fail Unusual {} } {
-    invariant ledger.rows.size + csv.table_of(reader.remaining(), ',').size
-      == (old ledger).rows.size + csv.table_of(text, ',').size
+    invariant batch.rows.size + csv.table_of(reader.remaining(), ',').size
+      == (old batch).rows.size + csv.table_of(text, ',').size
 
     if reader.row.size != layout.cell_count { fail Unusual {} }
     department = input.name_in(reader.row[layout.department])
     label = input.name_in(reader.row[layout.label])
     amount = Money.read(unicode.trim(reader.row[layout.amount])) else fail Unusual {}
     if fault_in_names(department, label, layout.basis) is not none { fail Unusual {} }
-    ledger.add(department, label, amount)
+    batch.add(department, label, amount)
   }
 }

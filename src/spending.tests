@@ -84,7 +84,7 @@ test "the quick reader takes a valid file, and reads it as the other does" (seed
 }
 
 // The proofs start from the rows' cells, so this starts from the file. With small pieces, each
-// ledger meets the departments and the unlisted names in an order of its own.
+// batch meets the departments and the unlisted names in an order of its own.
 test "both readers give each department what its own rows come to" (seed: u32, piece: u8) {
   var rng = random.new(seed)
   names: List<Text> = ["Steel", "Iron, cast", "Idle", "Tea", "", "steel", "Cake"]

@@ -1,15 +1,15 @@
-// Holds the rows of one piece of the spending file, in 16 bytes each, and adds up those of all the
-// pieces.
+// The quick reader keeps the rows of each piece of the spending file in a batch, in 16 bytes each.
+// The books then add up all the batches.
 import ./industries { Industries }
 import ./numbering { Numbering, are_numbers_of }
 import ./spending { Expense, Money, Row, cents_for, cents_if, cents_in, has_each_label_once }
 
-// A row, with the ledger's own numbers for its names.
+// A row, with the batch's own numbers for its names.
 type Entry { department: u32, label: u32, amount: Money }
 
 // `turnover` is in cents, and counts refunds as spending. Once the entries are grouped, department
 // n has those from `starts[n]` up to `starts[n + 1]`.
-pub type Ledger {
+pub type Batch {
   pub readonly rows: ProofOnly<List<Row>> = proof_only([]),
   pub readonly turnover: i128 = 0,
   entries: List<Entry> = [],
@@ -48,7 +48,7 @@ spec fn are_unlisted(unlisted: Numbering, listed: Industries) -> Bool {
   }
 }
 
-spec fn Ledger.labels(self) -> [Text] { labels_of(@listed, @unlisted) }
+spec fn Batch.labels(self) -> [Text] { labels_of(@listed, @unlisted) }
 
 spec fn are_starts(starts: [Int], entries: [Entry], count: Int) -> Bool {
   starts.size == count + 1 and every number, start in starts {
@@ -57,13 +57,13 @@ spec fn are_starts(starts: [Int], entries: [Entry], count: Int) -> Bool {
   }
 }
 
-pub fn Ledger.new(take listed: Industries) -> Ledger {
+pub fn Batch.new(take listed: Industries) -> Batch {
   claim result.rows == []
 
-  Ledger { listed: Frozen.of(listed) }
+  Batch { listed: Frozen.of(listed) }
 }
 
-pub fn Ledger.add(edit self, department: Str, label: Str, amount: Money) {
+pub fn Batch.add(edit self, department: Str, label: Str, amount: Money) {
   claim @rows == old @rows + [Row { department, label, amount }]
 
   @starts.clear()
@@ -75,7 +75,7 @@ pub fn Ledger.add(edit self, department: Str, label: Str, amount: Money) {
 }
 
 // Puts each department's entries together, and keeps their order.
-fn Ledger.group(edit self) {
+fn Batch.group(edit self) {
   claim @rows == old @rows and identical(@listed, old @listed)
 
   @entries.sort_by_int(entry => entry.department)
@@ -84,7 +84,7 @@ fn Ledger.group(edit self) {
   })
 }
 
-fn Ledger.entries_of(self, department: Str) -> [Entry] {
+fn Batch.entries_of(self, department: Str) -> [Entry] {
   claim every label: Text {
     result.sum(entry => cents_if(@labels().get(entry.label) == label, entry.amount))
       == cents_in(@rows, department, label)
@@ -141,53 +141,53 @@ proof fn sum_of_run(
   claim entries.sum(whole) == entries[start..end].sum(part)
 }
 
-pub spec fn rows_of(ledgers: [Ledger]) -> [Row] { ledgers.flat_map(ledger => ledger.rows) }
+pub spec fn rows_of(batches: [Batch]) -> [Row] { batches.flat_map(batch => batch.rows) }
 
-// The ledgers of a whole file. Each has its own numbers for the labels, and its list in
+// The batches of a whole file. Each has its own numbers for the labels, and its list in
 // `renumbering` turns those into places in `labels`.
 pub type Books {
-  pub readonly ledgers: List<Ledger>,
+  pub readonly batches: List<Batch>,
   pub readonly departments: List<Text>,
   labels: List<Text>,
   renumbering: List<List<Size>>,
 }
-  claim every row in rows_of(@ledgers) { @departments.has(row.department) }
+  claim every row in rows_of(@batches) { @departments.has(row.department) }
   claim every at in 0..@departments.size {
     every other in 0..at { @departments[other] != @departments[at] }
   }
   claim every at in 0..@labels.size {
     every other in 0..at { @labels[other] != @labels[at] }
   }
-  claim @renumbering.size == @ledgers.size
-    and every at, ledger in @ledgers { are_numbers_of(@renumbering[at], ledger.labels(), @labels) }
+  claim @renumbering.size == @batches.size
+    and every at, batch in @batches { are_numbers_of(@renumbering[at], batch.labels(), @labels) }
 
-pub fn Books.of(take ledgers: List<Ledger>, listed: Industries) -> Books {
-  require ledgers.all(ledger => ledger.listed.all == listed.all)
-  claim rows_of(result.ledgers) == rows_of(old ledgers)
+pub fn Books.of(take batches: List<Batch>, listed: Industries) -> Books {
+  require batches.all(batch => batch.listed.all == listed.all)
+  claim rows_of(result.batches) == rows_of(old batches)
 
-  ledgers.parallel_each((at, edit ledger) => {
-    invariant ledgers.size == (old ledgers).size and every other in 0..ledgers.size {
-      ledgers[other].rows == (old ledgers)[other].rows and ledgers[other].listed.all == listed.all
+  batches.parallel_each((at, edit batch) => {
+    invariant batches.size == (old batches).size and every other in 0..batches.size {
+      batches[other].rows == (old batches)[other].rows and batches[other].listed.all == listed.all
     }
 
-    ledger.group()
+    batch.group()
   })
 
   var departments = Numbering.new(), unlisted = Numbering.new()
   var renumbering = List<List<Size>>()
-  for at, ledger in ledgers {
+  for at, batch in batches {
     invariant every done in 0..at {
-      every row in ledgers[done].rows { departments.names().has(row.department) }
+      every row in batches[done].rows { departments.names().has(row.department) }
     }
 
     invariant are_unlisted(unlisted, listed)
     invariant renumbering.size == at and every done in 0..at {
-      are_numbers_of(renumbering[done], ledgers[done].labels(), labels_of(listed, unlisted))
+      are_numbers_of(renumbering[done], batches[done].labels(), labels_of(listed, unlisted))
     }
 
-    _ = departments.merge(ledger.departments)
+    _ = departments.merge(batch.departments)
     spec before = labels_of(listed, unlisted)
-    past = unlisted.merge(ledger.unlisted)
+    past = unlisted.merge(batch.unlisted)
     numbers = List<Size>.filled_by(listed.all.size + past.size, number => {
       if number < listed.all.size {
         number
@@ -197,30 +197,30 @@ pub fn Books.of(take ledgers: List<Ledger>, listed: Industries) -> Books {
     })
 
     prove before.is_prefix_of(labels_of(listed, unlisted))
-    prove are_numbers_of(numbers, ledger.labels(), labels_of(listed, unlisted))
+    prove are_numbers_of(numbers, batch.labels(), labels_of(listed, unlisted))
     renumbering.push(numbers)
   }
 
   labels = listed.all.map(industry => industry.name) + unlisted.names()
-  Books { ledgers, departments: departments.names(), labels, renumbering }
+  Books { batches, departments: departments.names(), labels, renumbering }
 }
 
 // Returns what the department spent under each label, in the order that they first appear.
 pub fn Books.expenses_of(self, department: Str) -> List<Expense> {
   claim every label: Text {
-    cents_for(result, label) == cents_in(rows_of(@ledgers), department, label)
+    cents_for(result, label) == cents_in(rows_of(@batches), department, label)
   }
 
   claim has_each_label_once(result)
 
   var totals = Map<Size, Money>()
-  for at, ledger in @ledgers {
+  for at, batch in @batches {
     invariant every label: Text {
-      cents_under(totals, @labels, label) == cents_in(rows_of(@ledgers[..at]), department, label)
+      cents_under(totals, @labels, label) == cents_in(rows_of(@batches[..at]), department, label)
     }
 
-    prove rows_of(@ledgers[..at + 1]) == rows_of(@ledgers[..at]) + ledger.rows
-    ledger.add_to(edit totals, department, @renumbering[at], @labels)
+    prove rows_of(@batches[..at + 1]) == rows_of(@batches[..at]) + batch.rows
+    batch.add_to(edit totals, department, @renumbering[at], @labels)
   }
 
   totals.map((number, amount) => Expense { label: @labels[number], amount })
@@ -230,7 +230,7 @@ spec fn cents_under(totals: Map<Size, Money>, labels: [Text], label: Text) -> In
   totals.entry_list().sum(total => cents_if(labels.get(total.key) == label, total.value))
 }
 
-fn Ledger.add_to(
+fn Batch.add_to(
   self,
   edit totals: Map<Size, Money>,
   department: Str,
