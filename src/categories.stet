@@ -7,7 +7,8 @@ import ./footprint { Footprint }
 import ./industries { Industries }
 import ./mass { Kilograms }
 import ./rules { Rules }
-import ./spending { Account, Department, Expense, Money, Order, cents_for, cents_if }
+import ./spending { Account, Department, Expense, Money, Order }
+import ./spending/model { cents_for, cents_if }
 import ./splits { Coverage, cents_at }
 
 // One line of a table of categories.

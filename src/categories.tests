@@ -3,7 +3,7 @@ import ./examples { steel_and_power }
 import ./industries as listing
 import ./plain
 import ./rules as mapping
-import ./spending
+import ./spending/plain_reader
 
 const names: [Str; 3] = ["Steel", "Power", "Idle"]
 
@@ -16,7 +16,7 @@ fn traced(ledger: Str, map: Str, emissions: [F64] = direct) -> Traced {
   economy = Economy.new(emissions, examples.needs_of(needs), 2)
   trace_all(
     economy,
-    spending.read_accounts("department,category,amount\n{ledger}"),
+    plain_reader.read_accounts("department,category,amount\n{ledger}"),
     mapping.read("category,industry,percent,department\n{map}", listed),
     listed,
     Finder.new(economy, 5),

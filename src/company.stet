@@ -7,7 +7,8 @@ import ./chains { Finder }
 import ./economy { Economy }
 import ./footprint { Footprint, ListedChain, Tier, lists_each_once }
 import ./mass { Kilograms }
-import ./spending { Money, Order, cents_if }
+import ./spending { Money, Order }
+import ./spending/model { cents_if }
 
 spec fn cents_at(orders: [Order], industry: Int) -> Int {
   orders.sum(order => cents_if(order.industry == industry, order.amount))

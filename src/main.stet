@@ -16,6 +16,8 @@ import ./purchases
 import ./report
 import ./rules { Rules }
 import ./spending { Account, Department }
+import ./spending/plain_reader
+import ./spending/quick_reader
 
 type Unit = Int where it >= 1
 
@@ -58,15 +60,15 @@ fn load_spending(edit readings: Readings, options: Options, listed: Industries) 
   if options.map is some(map_file) {
     map = load(edit readings, map_file, text => rules.read(text, listed))
     accounts = readings.read_quickly(options.spending.path(), (sizes, file) => {
-      spending.read_accounts_quickly(sizes, (at, edit into) => read_at(file, at, edit into), listed)
-    }) else load(edit readings, options.spending, text => spending.read_accounts(text))
+      quick_reader.read_accounts(sizes, (at, edit into) => read_at(file, at, edit into), listed)
+    }) else load(edit readings, options.spending, text => plain_reader.read_accounts(text))
 
     return :by_category(accounts, map)
   }
 
   departments = readings.read_quickly(options.spending.path(), (sizes, file) => {
-    spending.read_quickly(sizes, (at, edit into) => read_at(file, at, edit into), listed)
-  }) else load(edit readings, options.spending, text => spending.read(text, listed))
+    quick_reader.read_departments(sizes, (at, edit into) => read_at(file, at, edit into), listed)
+  }) else load(edit readings, options.spending, text => plain_reader.read_departments(text, listed))
 
   :by_industry(departments)
 }

@@ -1,7 +1,9 @@
 // Splits what a department spent in one category, in whole cents.
 import ./industries { Industries }
 import ./rules { Rule, Target }
-import ./spending { Expense, Money, Order, cents_if, covering }
+import ./spending { Expense, Money, Order }
+import ./spending/matching { covering }
+import ./spending/model { cents_if }
 
 pub type Coverage {
   pub readonly spending: Money = 0,

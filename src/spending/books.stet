@@ -1,8 +1,9 @@
 // The quick reader keeps the rows of each piece of the spending file in a batch, in 16 bytes each.
 // The books then add up all the batches.
-import ./industries { Industries }
-import ./numbering { Numbering, are_numbers_of }
-import ./spending { Expense, Money, Row, cents_for, cents_if, cents_in, has_each_label_once }
+import ../industries { Industries }
+import ../numbering { Numbering, are_numbers_of }
+import ../spending { Expense, Money }
+import ./model { Row, cents_for, cents_if, cents_in, has_each_label_once }
 
 // A row, with the batch's own numbers for its names.
 type Entry { department: u32, label: u32, amount: Money }

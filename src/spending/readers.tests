@@ -1,10 +1,17 @@
+// Tests the plain reader of spending, and that the quick one agrees with it.
 import random
-import ./examples
-import ./industries as listing
+import ../examples
+import ../industries as listing
+import ../input { Mistake }
+import ../pieces { Sizes }
+import ../spending { Account, Department, Expense, Money, Order }
+import ./model { Row }
+import ./plain_reader
+import ./quick_reader
 
 fn read_rows(rows: Str) -> List<Department> {
   listed = listing.read("industry,output,emissions_kg\nSteel,1,1\nPower,1,1\nIdle,0,0")
-  read("department,industry,amount\n{rows}", listed)
+  plain_reader.read_departments("department,industry,amount\n{rows}", listed)
 }
 
 test "rows are added up exactly, and refunds are taken off" {
@@ -55,7 +62,7 @@ const quick_industries = "industry,output,emissions_kg\nSteel,1,1\n\"Iron, cast\
 fn is_read_quickly(file: [u8], piece: Size) -> Bool {
   listed = listing.read(quick_industries)
   sizes = Sizes { file: file.size, piece, read: 1 + piece / 2 }
-  departments = read_quickly(
+  departments = quick_reader.read_departments(
     sizes,
     (at, edit into) => examples.read_at(file, at, edit into),
     listed,
@@ -63,7 +70,10 @@ fn is_read_quickly(file: [u8], piece: Size) -> Bool {
     return false
   }
 
-  expect departments == read(file.utf8() else panic("it took a file that isn't UTF-8"), listed)
+  expect departments == plain_reader.read_departments(
+    file.utf8() else panic("it took a file that isn't UTF-8"),
+    listed,
+  )
   true
 }
 
@@ -114,7 +124,7 @@ test "both readers give each department what its own rows come to" (seed: u32, p
 
   lines = rows.map(row => "{row.amount},{row.department},\"{row.label}\"\n")
   file = "amount,department,industry\n{lines.join("")}"
-  expect read(file, listing.read(quick_industries)) == expected
+  expect plain_reader.read_departments(file, listing.read(quick_industries)) == expected
   expect is_read_quickly(file, 1 + Int(piece))
 }
 
@@ -161,8 +171,8 @@ test "both readers give every category's total, even one of zero or less" (seed:
     Account { name, expenses: own.map((label, amount) => Expense { label, amount }) }
   })
 
-  expect read_accounts(file) == expected
-  expect read_accounts_quickly(
+  expect plain_reader.read_accounts(file) == expected
+  expect quick_reader.read_accounts(
     Sizes { file: file.size, piece: 1 + Int(piece), read: 64 },
     (at, edit into) => examples.read_at(file, at, edit into),
     listing.read(quick_industries),
@@ -170,7 +180,7 @@ test "both readers give every category's total, even one of zero or less" (seed:
 }
 
 test "spending by category needs that column" {
-  expect read_accounts("department,industry,amount\nA,Steel,1\n") fails Mistake {
+  expect plain_reader.read_accounts("department,industry,amount\nA,Steel,1\n") fails Mistake {
     line: none,
     reason: "the header has no column \"category\"",
   }
