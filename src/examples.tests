@@ -5,6 +5,7 @@ import ./budgets { Budget, Purchase }
 import ./decimals
 import ./economy { Economy }
 import ./needs { Needs, blocks_of, lanes }
+import ./pieces { Source }
 import ./plain
 import ./spending { Money, Order }
 
@@ -88,11 +89,14 @@ pub fn rows_of(needs: Needs) -> List<List<F64>> {
   List.filled_by(needs.size(), row => List.filled_by(needs.size(), buyer => needs.at(row, buyer)))
 }
 
-// Reads from `bytes` as if they were a file.
-pub fn read_at(bytes: [u8], at: Int, edit into: [u8]) -> Int {
-  part = bytes[min(at, bytes.size)..].first_items(into.size)
-  into[..part.size].copy_from(part)
-  part.size
+pub data FakeFile { bytes: [u8] }
+
+pub FakeFile is Source {
+  fn read_at(self, at: Int, edit into: [u8]) -> Int {
+    part = @bytes[min(at, @bytes.size)..].first_items(into.size)
+    into[..part.size].copy_from(part)
+    part.size
+  }
 }
 
 // Replaces up to two bytes with something that matters to a reader of CSV.

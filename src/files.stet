@@ -1,9 +1,14 @@
 // Reads the input files, and fails with `:changed` if one changes while it's being read, or between
 // two readings of it. `io.read_text` would read it again, and might then find it half written.
+import cli
 import file_details
 import io
 import unix { Metadata }
-import ./pieces { Sizes, Unusual }
+import ./input { Mistake }
+import ./pieces { Sizes, Source, Unusual }
+
+// A mistake in a file. The message begins with the file's name, and its line if it has one.
+pub data Refused { message: Text }
 
 // What a file was like just before it was opened.
 type Reading { name: Text, was: Metadata? }
@@ -13,7 +18,29 @@ pub type Readings { all: List<Reading> = [] }
 
 pub fn Readings.new() -> Readings { Readings {} }
 
-pub fn Readings.read_text(edit self, path: Path) -> Text {
+pub fn Readings.read<T: Owned>(
+  edit self,
+  file: cli.File,
+  plainly: fn(Str) -> T fails Mistake,
+) -> T {
+  text = @read_text(file.path())
+  plainly(text) catch mistake {
+    place = if mistake.line is some(line) { "{file}:{line}" } else { "{file}" }
+    fail Refused { message: "{place}: {mistake.reason}" }
+  }
+}
+
+// Tries the quick reader, and only reads the file whole if that gives up.
+pub fn Readings.read_large<T: Owned>(
+  edit self,
+  file: cli.File,
+  quickly: fn(Sizes, OpenFile) -> T fails Unusual,
+  plainly: fn(Str) -> T fails Mistake,
+) -> T {
+  @read_quickly(file.path(), quickly) else @read(file, plainly)
+}
+
+fn Readings.read_text(edit self, path: Path) -> Text {
   if @look_at(path) is some(was) and was.kind is not :file { return io.read_text(path) }
   file = @open(path)
   var bytes = file.read_exact(0, file.size()) else []
@@ -23,21 +50,25 @@ pub fn Readings.read_text(edit self, path: Path) -> Text {
 }
 
 // Returns none if `read` finds anything amiss, or if it's a pipe, which could only be read once.
-pub fn Readings.read_quickly<T: Owned>(
+fn Readings.read_quickly<T: Owned>(
   edit self,
   path: Path,
-  read: fn(Sizes, io.File) -> T fails Unusual,
+  read: fn(Sizes, OpenFile) -> T fails Unusual,
 ) -> T? {
   was = try @look_at(path)
   if was.kind is not :file { return none }
-  file = @open(path)
-  contents = read(Sizes.of(was.size), file) catch Unusual(_) { return none }
-  @check(path, file_details.metadata_of(file))
+  source = OpenFile { file: @open(path) }
+  contents = read(Sizes.of(was.size), source) catch Unusual(_) { return none }
+  @check(path, file_details.metadata_of(source.file))
   contents
 }
 
-pub fn read_at(file: io.File, at: Int, edit into: [u8]) -> Int {
-  file.read_at(at, edit into) catch _ { fail Unusual {} }
+pub type OpenFile { file: io.File }
+
+pub OpenFile is Source {
+  fn read_at(self, at: Int, edit into: [u8]) -> Int {
+    @file.read_at(at, edit into) catch _ { fail Unusual {} }
+  }
 }
 
 // Begins a reading, and returns none if the file is missing. A pipe isn't watched, since it changes

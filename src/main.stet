@@ -7,17 +7,12 @@ import ./categories
 import ./chains { Finder }
 import ./company
 import ./economy { Economy, Refusal, TierCount, most_tiers }
-import ./files { Readings, read_at }
+import ./files
 import ./footprint
 import ./industries { Industries }
-import ./input { Mistake }
+import ./loading { Inputs, Spending }
 import ./mass
-import ./purchases
 import ./report
-import ./rules { Rules }
-import ./spending { Account, Department }
-import ./spending/plain_reader
-import ./spending/quick_reader
 
 type Unit = Int where it >= 1
 
@@ -44,34 +39,7 @@ Options is cli.Cli {
   company as "--company"
 }
 
-type Spending = by_industry(List<Department>) | by_category(List<Account>, Rules)
-
 type Failure = refused(Text) | write_failed(Text)
-
-fn load<T: Owned>(edit readings: Readings, file: cli.File, read: fn(Str) -> T fails Mistake) -> T {
-  text = readings.read_text(file.path())
-  read(text) catch mistake {
-    place = if mistake.line is some(line) { "{file}:{line}" } else { "{file}" }
-    fail Failure.refused("{place}: {mistake.reason}")
-  }
-}
-
-fn load_spending(edit readings: Readings, options: Options, listed: Industries) -> Spending {
-  if options.map is some(map_file) {
-    map = load(edit readings, map_file, text => rules.read(text, listed))
-    accounts = readings.read_quickly(options.spending.path(), (sizes, file) => {
-      quick_reader.read_accounts(sizes, (at, edit into) => read_at(file, at, edit into), listed)
-    }) else load(edit readings, options.spending, text => plain_reader.read_accounts(text))
-
-    return :by_category(accounts, map)
-  }
-
-  departments = readings.read_quickly(options.spending.path(), (sizes, file) => {
-    quick_reader.read_departments(sizes, (at, edit into) => read_at(file, at, edit into), listed)
-  }) else load(edit readings, options.spending, text => plain_reader.read_departments(text, listed))
-
-  :by_industry(departments)
-}
 
 fn report_on(
   spent: Spending,
@@ -115,23 +83,9 @@ fn explain(refusal: Refusal, listed: Industries) -> Text {
   }
 }
 
-// One map may serve several ledgers, so this isn't a mistake.
-fn warn_of_absent_departments(accounts: [Account], map: Rules, file: cli.File) {
-  present = Set.of(accounts.map(account => account.name))
-  for name, line in map.first_lines {
-    if not present.has(name) {
-      print_message("{file}:{line}: warning: no spending has the department \"{name}\"")
-    }
-  }
-}
-
 fn run(options: Options) {
-  var readings = Readings.new()
-  listed = load(edit readings, options.industries, text => industries.read(text))
-  spent = load_spending(edit readings, options, listed)
-  needs = readings.read_quickly(options.purchases.path(), (sizes, file) => {
-    purchases.read_quickly(sizes, (at, edit into) => read_at(file, at, edit into), listed)
-  }) else load(edit readings, options.purchases, text => purchases.read(text, listed))
+  Inputs { listed, needs, spent, warnings } =
+    loading.load(options.industries, options.purchases, options.spending, options.map)
 
   // Needs are ratios of money to money, so only the emissions depend on the tables' unit.
   direct = listed.all.map(industry => industry.direct / F64(options.unit))
@@ -146,10 +100,7 @@ fn run(options: Options) {
   }
 
   // Nothing can be refused from here on, and a reader that leaves early would end the program.
-  if spent is :by_category(accounts, map) and options.map is some(file) {
-    warn_of_absent_departments(accounts, map, file)
-  }
-
+  for warning in warnings { print_message(warning) }
   io.with_stdout(add => for page in pages { add(page) }) catch e {
     fail Failure.write_failed("the report is incomplete: {e.text()}")
   }
@@ -179,6 +130,7 @@ fn main() -> u8 {
   options = cli.read<Options>("emissions") catch e { return cli.report(with_tier_limit(e)) }
   run(options) catch failure {
     return match failure {
+      files.Refused(mistake) => report_error(1, mistake.message)
       Failure(:refused(message)) => report_error(1, message)
       io.Error(error) => report_error(2, why_unread(error))
       Failure(:write_failed(message)) => report_error(3, message)

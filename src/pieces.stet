@@ -8,6 +8,11 @@ import ./decimals { margin }
 
 pub data Unusual {}
 
+pub trait Source {
+  // Fills a buffer from an offset, or as much as the file has, and returns how much that is.
+  read_at(self, at: Int, edit into: [u8]) -> Int fails Unusual
+}
+
 // The size of a file, of the pieces that cores take, and of the reads that they make.
 pub data Sizes { file: Size, piece: Size, read: Size }
 
@@ -21,11 +26,9 @@ pub data Lines { bytes: [u8], start: Size, end: Size }
 
 pub const byte_order_mark = "\u{feff}"
 
-// `read_at` fills a buffer from an offset, or as much as the file has, and returns how much that
-// is.
-pub fn first_line(sizes: Sizes, read_at: fn(Int, edit [u8]) -> Int fails Unusual) -> Text {
+pub fn first_line(sizes: Sizes, source: any Source) -> Text {
   var line = ""
-  each_run(sizes, 0, 1, read_at, lines => {
+  each_run(sizes, 0, 1, source, lines => {
     line.add(lines.bytes[lines.start..lines.end].utf8() else fail Unusual {})
   })
 
@@ -36,14 +39,14 @@ pub fn first_line(sizes: Sizes, read_at: fn(Int, edit [u8]) -> Int fails Unusual
 // order.
 pub fn fold<T: Copy + Owned>(
   sizes: Sizes,
-  read_at: concurrent fn(Int, edit [u8]) -> Int fails Unusual,
+  source: any Source,
   empty: T,
   add: concurrent fn(edit T, Lines) fails Unusual,
 ) -> List<T> {
   starts = List.filled_by(sizes.file.ceil_div(sizes.piece), piece => 1 + piece * sizes.piece)
   cores.map(starts, start => {
     var total = copy empty
-    each_run(sizes, start, start + sizes.piece, read_at, lines => add(edit total, lines))
+    each_run(sizes, start, start + sizes.piece, source, lines => add(edit total, lines))
     total
   })
 }
@@ -53,7 +56,7 @@ fn each_run(
   sizes: Sizes,
   from: Size,
   to: Size,
-  read_at: fn(Int, edit [u8]) -> Int fails Unusual,
+  source: any Source,
   visit: fn(Lines) fails Unusual,
 ) {
   // `buffer[margin..end]` has part of a line, and is followed in the file by `offset`.
@@ -62,7 +65,7 @@ fn each_run(
   read_size = min(sizes.read, sizes.file + 1)
   loop {
     buffer.grow_to(end + read_size + margin, 0)
-    size = read_at(offset, edit buffer[end..end + read_size])
+    size = source.read_at(offset, edit buffer[end..end + read_size])
     fresh = buffer[end..end + size]
     var start: Size = margin
     if is_in_earlier_line {

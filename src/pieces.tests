@@ -1,18 +1,13 @@
-import ./examples
+import ./examples { FakeFile }
 
 test "every line is visited once, whole and in order" (breaks: List<Bool>, piece: u8, read: u8) {
   text = breaks.map(is_break => if is_break { "\n" } else { "abc" }).join("")
   sizes = Sizes { file: text.size, piece: 1 + piece % 20, read: 1 + read % 20 }
-  header = first_line(sizes, (at, edit into) => examples.read_at(text, at, edit into))
-  runs = fold(
-    sizes,
-    (at, edit into) => examples.read_at(text, at, edit into),
-    List<Text>(),
-    (edit seen, lines) => {
-      expect lines.start >= margin and lines.end + margin <= lines.bytes.size
-      if lines.end > lines.start { seen.push(lines.bytes[lines.start..lines.end].utf8_lossy()) }
-    },
-  ).flatten()
+  header = first_line(sizes, FakeFile { bytes: text })
+  runs = fold(sizes, FakeFile { bytes: text }, List<Text>(), (edit seen, lines) => {
+    expect lines.start >= margin and lines.end + margin <= lines.bytes.size
+    if lines.end > lines.start { seen.push(lines.bytes[lines.start..lines.end].utf8_lossy()) }
+  }).flatten()
 
   expect header == text.first_bytes(text.find_or_end('\n') + 1)
   expect header + runs.join("") == text
@@ -33,7 +28,21 @@ test "a carriage return is only dropped before a line feed" {
 test "a line that takes a million reads is read in time" {
   text = "abc\r".repeat(4 << 20)
   sizes = Sizes { file: text.size, piece: text.size, read: 16 }
-  expect first_line(sizes, (at, edit into) => examples.read_at(text, at, edit into)) == text
+  expect first_line(sizes, FakeFile { bytes: text }) == text
+}
+
+port Meter {
+  count(size: Int)
+}
+
+data MeteredFile { file: FakeFile }
+
+MeteredFile is Source {
+  fn read_at(self, at: Int, edit into: [u8]) -> Int {
+    size = @file.read_at(at, edit into)
+    Meter.count(size)
+    size
+  }
 }
 
 // A piece reads its own bytes, and the rest of the last line that it begins.
@@ -44,20 +53,11 @@ test "the pieces read little more than the file, however long its lines are" (
 ) {
   text = lengths.map(length => "a".repeat(length)).join("\n")
   sizes = Sizes { file: text.size, piece: 1 + piece % 20, read: 1 + read % 20 }
-  var total = 0
+  file = MeteredFile { file: FakeFile { bytes: text } }
   for start in 1..=text.size by sizes.piece {
-    each_run(
-      sizes,
-      start,
-      start + sizes.piece,
-      (at, edit into) => {
-        size = examples.read_at(text, at, edit into)
-        total += size
-        size
-      },
-      _ => {},
-    )
+    each_run(sizes, start, start + sizes.piece, file, _ => {})
   }
 
-  expect total <= 2 * text.size + sizes.read * text.size.ceil_div(sizes.piece)
+  total = Meter.count.calls.sum(call => call.args.size)
+  expect text.size <= total <= 2 * text.size + sizes.read * text.size.ceil_div(sizes.piece)
 }

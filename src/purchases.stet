@@ -7,7 +7,7 @@ import ./decimals { Code }
 import ./industries { Industries, Industry }
 import ./input { Mistake }
 import ./needs { Needs, Sales, blocks_of, can_divide_amounts, lanes }
-import ./pieces { Lines, Sizes, Unusual }
+import ./pieces { Lines, Sizes, Source, Unusual }
 
 type Header { line: Int, buyers: List<Size> }
 type Piece { text: Str, lines_before: Int }
@@ -130,19 +130,15 @@ fn read_need(cell: Str, line: Int, supplier: Industry, buyer: Industry) -> F64 {
 type Layout { buyers: List<Size>, is_in_order: Bool, awkward_columns: List<Int> }
 
 // Gives what `read` does, or fails with `Unusual`.
-pub fn read_quickly(
-  sizes: Sizes,
-  read_at: concurrent fn(Int, edit [u8]) -> Int fails Unusual,
-  industries: Industries,
-) -> Needs {
-  header = read_header(pieces.first_line(sizes, read_at), industries) catch _ { fail Unusual {} }
+pub fn read_quickly(sizes: Sizes, source: any Source, industries: Industries) -> Needs {
+  header = read_header(pieces.first_line(sizes, source), industries) catch _ { fail Unusual {} }
   buyers = header.buyers
   awkward_columns = List.filled_by(buyers.size, column => column).filter(column => {
     not can_divide_amounts(industries.all[buyers[column]].output)
   })
 
   layout = Layout { buyers, is_in_order: buyers.is_sorted(), awkward_columns }
-  parts = pieces.fold(sizes, read_at, List<SupplierRow>(), (edit rows, lines) => {
+  parts = pieces.fold(sizes, source, List<SupplierRow>(), (edit rows, lines) => {
     lines.each(line => rows.push(scan_row(line, layout, industries)))
   })
 

@@ -1,5 +1,5 @@
 import random
-import ./examples
+import ./examples { FakeFile }
 import ./industries as listing
 import ./plain
 
@@ -58,13 +58,7 @@ const quick_industries =
 fn is_read_quickly(table: [u8], piece: Size) -> Bool {
   listed = listing.read(quick_industries)
   sizes = Sizes { file: table.size, piece, read: 1 + piece / 2 }
-  needs = read_quickly(
-    sizes,
-    (at, edit into) => examples.read_at(table, at, edit into),
-    listed,
-  ) catch _ {
-    return false
-  }
+  needs = read_quickly(sizes, FakeFile { bytes: table }, listed) catch _ { return false }
 
   text = table.utf8() else panic("it took a file that isn't UTF-8")
   expect examples.rows_of(needs) == examples.rows_of(read(text, listed))
@@ -134,7 +128,7 @@ test "both readers put each cell of a wide table in its place" (seed: u32, count
   }))
 
   sizes = Sizes { file: text.size, piece: 1 + rng.below(5000), read: 1 + rng.below(1000) }
-  quick = read_quickly(sizes, (at, edit into) => examples.read_at(text, at, edit into), listed)
+  quick = read_quickly(sizes, FakeFile { bytes: text }, listed)
   expect examples.rows_of(quick) == expected
   expect examples.rows_of(read(text, listed, sizes.piece)) == expected
 
@@ -191,11 +185,7 @@ test "both readers refuse a bad purchase wherever it is in a wide table" (seed: 
 
   text = "supplier,{names.join(",")}\n{rows.join("\n")}"
   expect read(text, listed) fails Mistake { .. }
-  expect read_quickly(
-    Sizes.of(text.size),
-    (at, edit into) => examples.read_at(text, at, edit into),
-    listed,
-  ) fails Unusual {}
+  expect read_quickly(Sizes.of(text.size), FakeFile { bytes: text }, listed) fails Unusual {}
 }
 
 // The other reader stores its rows another way, which could move a figure that's on half a gram.

@@ -5,7 +5,7 @@ import parallel
 import unicode
 import ../industries { Industries }
 import ../input
-import ../pieces { Lines, Sizes, Unusual }
+import ../pieces { Lines, Sizes, Source, Unusual }
 import ../spending { Account, Department, Money }
 import ./books { Batch, Books, rows_of }
 import ./columns { Basis, fault_in_names }
@@ -16,29 +16,20 @@ type Layout { cell_count: Size, department: Int, label: Int, amount: Int, basis:
 
 pub fn read_departments(
   sizes: Sizes,
-  read_at: concurrent fn(Int, edit [u8]) -> Int fails Unusual,
+  source: any Source,
   industries: Industries,
 ) -> List<Department> {
-  books = read_books(sizes, read_at, industries, :by_industry)
+  books = read_books(sizes, source, industries, :by_industry)
   settle_books(books, industries) catch _ { fail Unusual {} }
 }
 
-pub fn read_accounts(
-  sizes: Sizes,
-  read_at: concurrent fn(Int, edit [u8]) -> Int fails Unusual,
-  industries: Industries,
-) -> List<Account> {
-  accounts_in(read_books(sizes, read_at, industries, :by_category))
+pub fn read_accounts(sizes: Sizes, source: any Source, industries: Industries) -> List<Account> {
+  accounts_in(read_books(sizes, source, industries, :by_category))
 }
 
-fn read_books(
-  sizes: Sizes,
-  read_at: concurrent fn(Int, edit [u8]) -> Int fails Unusual,
-  industries: Industries,
-  basis: Basis,
-) -> Books {
-  layout = read_layout(pieces.first_line(sizes, read_at), basis) catch _ { fail Unusual {} }
-  batches = pieces.fold(sizes, read_at, Batch.new(industries), (edit batch, lines) => {
+fn read_books(sizes: Sizes, source: any Source, industries: Industries, basis: Basis) -> Books {
+  layout = read_layout(pieces.first_line(sizes, source), basis) catch _ { fail Unusual {} }
+  batches = pieces.fold(sizes, source, Batch.new(industries), (edit batch, lines) => {
     add_lines(edit batch, lines, layout)
   })
 

@@ -1,6 +1,6 @@
 // Tests the plain reader of spending, and that the quick one agrees with it.
 import random
-import ../examples
+import ../examples { FakeFile }
 import ../industries as listing
 import ../input { Mistake }
 import ../pieces { Sizes }
@@ -62,11 +62,7 @@ const quick_industries = "industry,output,emissions_kg\nSteel,1,1\n\"Iron, cast\
 fn is_read_quickly(file: [u8], piece: Size) -> Bool {
   listed = listing.read(quick_industries)
   sizes = Sizes { file: file.size, piece, read: 1 + piece / 2 }
-  departments = quick_reader.read_departments(
-    sizes,
-    (at, edit into) => examples.read_at(file, at, edit into),
-    listed,
-  ) catch _ {
+  departments = quick_reader.read_departments(sizes, FakeFile { bytes: file }, listed) catch _ {
     return false
   }
 
@@ -174,7 +170,7 @@ test "both readers give every category's total, even one of zero or less" (seed:
   expect plain_reader.read_accounts(file) == expected
   expect quick_reader.read_accounts(
     Sizes { file: file.size, piece: 1 + Int(piece), read: 64 },
-    (at, edit into) => examples.read_at(file, at, edit into),
+    FakeFile { bytes: file },
     listing.read(quick_industries),
   ) == expected
 }
