@@ -1,15 +1,11 @@
 // Turns spending by category into orders from industries, and ties each footprint back to its
 // categories.
-import parallel
-import ./chains { Finder }
-import ./economy { Economy }
-import ./footprint { Footprint }
 import ./industries { Industries }
 import ./mass { Kilograms }
 import ./rules { Rules }
-import ./spending { Account, Department, Expense, Money, Order }
+import ./spending { Account, Money, Order }
 import ./spending/model { cents_for, cents_if }
-import ./splits { Coverage, cents_at }
+import ./splits { Coverage }
 
 // One line of a table of categories.
 pub data Category { name: Text, coverage: Coverage, kg: Size }
@@ -17,11 +13,11 @@ pub data Category { name: Text, coverage: Coverage, kg: Size }
 // A table is in the report's order.
 pub type Table = List<Category>
 
-// Each list has an item for each department.
-pub data Traced { departments: List<Department>, footprints: List<Footprint>, tables: List<Table> }
-
 // A category whose kilograms aren't rounded yet.
-type Weighed { name: Text, coverage: Coverage, kg: F64 }
+pub data Weighed { name: Text, coverage: Coverage, kg: F64 }
+
+// An account that the map has split. `covered` adds up its categories' parts by industry.
+pub data Mapped { covered: List<Order>, categories: List<Weighed> }
 
 type Column = spending | covered | uncovered | excluded
 
@@ -46,71 +42,33 @@ spec fn column_of(table: [Category], column: Column) -> Int {
   table.sum(category => cents_of(category.coverage, column))
 }
 
-// Whether the table has all the account's money, and agrees with the department's own figures.
-spec fn ties_up(table: [Category], account: Account, department: Department) -> Bool {
-  department.name == account.name
-    and table.size == account.expenses.size
+// Whether the table has all the account's money, and covers just what the orders come to.
+pub spec fn ties_up(table: [Category], account: Account, covered: [Order]) -> Bool {
+  table.size == account.expenses.size
     and (every name: Text {
       cents_under(table, name, :spending) == cents_for(account.expenses, name)
     })
-    and column_of(table, :covered) == department.covered.sum(order => order.amount.units)
-    and column_of(table, :uncovered) == department.uncovered.sum(expense => expense.amount.units)
-}
-
-pub fn trace_all(
-  economy: Economy,
-  accounts: [Account],
-  rules: Rules,
-  industries: Industries,
-  finder: Finder,
-) -> Traced {
-  proved require identical(finder.economy, proof_only(economy))
-  claim if succeeds {
-    result.departments.size == accounts.size
-      and result.footprints.size == accounts.size
-      and result.tables.size == accounts.size
-      and every at, table in result.tables {
-        ties_up(table, accounts[at], result.departments[at])
-          and table.sum(category => category.kg) == result.footprints[at].total
-      }
-  }
-
-  mapped = parallel.map(accounts, account => apply(rules, account, industries, economy.intensities))
-  departments = parallel.map(mapped, ((department, _)) => department)
-  footprints =
-    footprint.trace_all(economy, departments.map(department => department.covered[..]), finder)
-  tables = parallel.filled_by(mapped.size, at => {
-    table_of(mapped[at].1, footprints[at].total, economy.rounding_share())
-  })
-
-  Traced { departments, footprints, tables }
+    and column_of(table, :covered) == covered.sum(order => order.amount.units)
 }
 
 // Each category is weighed at once, since all of their parts could be far more than the file has.
 // They're taken by name, so that the order of its rows can't decide a tie for a kilogram.
-fn apply(
-  rules: Rules,
-  account: Account,
-  industries: Industries,
-  intensities: [F64],
-) -> (Department, List<Weighed>) {
-  claim result.0.name == account.name and result.1.size == account.expenses.size
+pub fn apply(rules: Rules, account: Account, industries: Industries, intensities: [F64]) -> Mapped {
+  claim result.categories.size == account.expenses.size
   claim every name: Text {
-    result.1.sum(category => cents_if(category.name == name, category.coverage.spending))
+    result.categories.sum(category => cents_if(category.name == name, category.coverage.spending))
       == cents_for(account.expenses, name)
   }
 
-  claim result.0.covered.sum(order => order.amount.units)
-    == result.1.sum(category => category.coverage.covered.units)
-  claim result.0.uncovered.sum(expense => expense.amount.units)
-    == result.1.sum(category => category.coverage.uncovered.units)
+  claim result.covered.sum(order => order.amount.units)
+    == result.categories.sum(category => category.coverage.covered.units)
 
   // A supplier with two orders would have each of its chains listed twice.
   claim every industry: Size {
-    result.0.covered.count(order => order.industry == industry) <= 1
+    result.covered.count(order => order.industry == industry) <= 1
   }
 
-  var totals = Map<Size, Money>(), uncovered = List<Expense>(), categories = List<Weighed>()
+  var totals = Map<Size, Money>(), categories = List<Weighed>()
   expenses = account.expenses.sorted_by(expense => expense.label[..])
   for at, expense in expenses {
     invariant categories.size == at and every name: Text {
@@ -120,16 +78,10 @@ fn apply(
 
     invariant totals.entry_list().sum(entry => entry.value.units)
       == categories.sum(category => category.coverage.covered.units)
-    invariant uncovered.sum(done => done.amount.units)
-      == categories.sum(category => category.coverage.uncovered.units)
 
     name = expense.label
     split = splits.split(expense, rules.find(name, account.name), industries)
     add_orders(edit totals, split.orders)
-    if split.coverage.uncovered > 0 {
-      uncovered.push(Expense { label: name, amount: split.coverage.uncovered })
-    }
-
     categories.push(Weighed {
       name,
       coverage: split.coverage,
@@ -138,7 +90,7 @@ fn apply(
   }
 
   covered = totals.map((industry, amount) => Order { industry, amount })
-  (Department { name: account.name, covered, uncovered }, categories)
+  Mapped { covered, categories }
 }
 
 fn add_orders(edit totals: Map<Size, Money>, orders: [Order]) {
@@ -158,7 +110,7 @@ fn weigh(orders: [Order], intensities: [F64]) -> F64 {
   kg
 }
 
-fn table_of(categories: [Weighed], total: Kilograms, rounding: F64) -> Table {
+pub fn table_of(categories: [Weighed], total: Kilograms, rounding: F64) -> Table {
   claim result.size == categories.size and result.sum(category => category.kg) == total
   claim column_of(result, :covered) == categories.sum(category => category.coverage.covered.units)
   claim column_of(result, :uncovered)
@@ -191,7 +143,7 @@ fn in_order(take categories: List<Category>) -> Table {
   categories
 }
 
-pub fn company_table(tables: [Table]) -> Table {
+pub fn company_table(tables: [[Category]]) -> Table {
   claim every name: Text {
     kg_under(result, name) == tables.sum(table => kg_under(table, name))
   }

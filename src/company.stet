@@ -5,32 +5,27 @@
 import ./budgets
 import ./chains { Finder }
 import ./economy { Economy }
+import ./findings { Finding }
 import ./footprint { Footprint, ListedChain, Tier, lists_each_once }
 import ./mass { Kilograms }
 import ./spending { Money, Order }
 import ./spending/model { cents_if }
 
-spec fn cents_at(orders: [Order], industry: Int) -> Int {
-  orders.sum(order => cents_if(order.industry == industry, order.amount))
+spec fn cents_at(department: Finding, industry: Int) -> Int {
+  department.covered.sum(order => cents_if(order.industry == industry, order.amount))
 }
 
-spec fn kg_in_tier(footprints: [Footprint], at: Int) -> Int {
-  footprints.sum(own => own.tiers.get(at)?.total else 0)
+spec fn kg_in_tier(departments: [Finding], at: Int) -> Int {
+  departments.sum(own => own.footprint.tiers.get(at)?.total else 0)
 }
 
-// `footprints` has each department's own.
-pub fn trace(
-  economy: Economy,
-  departments: [[Order]],
-  footprints: [Footprint],
-  finder: Finder,
-) -> Footprint {
+pub fn trace(economy: Economy, departments: [Finding], finder: Finder) -> Footprint {
   proved require identical(finder.economy, proof_only(economy))
-  require footprints.all(own => own.tiers.size == economy.tiers.size + 1)
-  claim if succeeds { result.total == footprints.sum(own => own.total) }
+  require departments.all(own => own.footprint.tiers.size == economy.tiers.size + 1)
+  claim if succeeds { result.total == departments.sum(own => own.footprint.total) }
   claim if succeeds {
     result.tiers.size == economy.tiers.size + 1
-      and every at, tier in result.tiers { tier.total == kg_in_tier(footprints, at) }
+      and every at, tier in result.tiers { tier.total == kg_in_tier(departments, at) }
   }
 
   claim if succeeds {
@@ -45,48 +40,50 @@ pub fn trace(
   // one, both when it's pooled and when it isn't.
   doubt_kg = (2.0 * economy.rounding_share() * F64(pooled.total)).to_int_clamped(0, pooled.total)
   tiers = List.filled_by(pooled.tiers.size, at => {
-    total = footprints.sum(own => Int(own.tiers[at].total))
-    if (pooled.tiers[at].total - total).abs() > footprints.size + 1 + doubt_kg {
+    total = departments.sum(own => Int(own.footprint.tiers[at].total))
+    if (pooled.tiers[at].total - total).abs() > departments.size + 1 + doubt_kg {
       panic("the departments' tiers don't come to the company's")
     }
 
     fit(pooled.tiers[at].chains, total, amounts)
   })
 
-  proof tiers_add_up(footprints, tiers)
+  proof tiers_add_up(departments, tiers)
   prove tiers.map(tier => tier.chains.size) == pooled.tiers.map(tier => tier.chains.size)
   prove tiers.sum(tier => tier.chains.size) == pooled.tiers.sum(tier => tier.chains.size)
   Footprint.of(tiers)
 }
 
 // Adding up by tier gives the same as adding up by department.
-proof fn tiers_add_up(footprints: [Footprint], tiers: [Tier]) {
-  require every own in footprints { own.tiers.size >= tiers.size }
-  require every at, tier in tiers { tier.total == kg_in_tier(footprints, at) }
-  claim tiers.sum(tier => tier.total) == footprints.sum(own => kg_before(own, tiers.size))
+proof fn tiers_add_up(departments: [Finding], tiers: [Tier]) {
+  require every own in departments { own.footprint.tiers.size >= tiers.size }
+  require every at, tier in tiers { tier.total == kg_in_tier(departments, at) }
+  claim tiers.sum(tier => tier.total)
+    == departments.sum(own => kg_before(own.footprint, tiers.size))
 
   if tiers.size > 0 {
     last = tiers.size - 1
-    tiers_add_up(footprints, tiers[..last])
-    prove every own in footprints {
-      kg_before(own, tiers.size) == kg_before(own, last) + (own.tiers.get(last)?.total else 0)
+    tiers_add_up(departments, tiers[..last])
+    prove every own in departments {
+      kg_before(own.footprint, tiers.size)
+        == kg_before(own.footprint, last) + (own.footprint.tiers.get(last)?.total else 0)
     }
   }
 }
 
-spec fn kg_before(own: Footprint, end: Int) -> Int {
-  own.tiers[..end.clamp(0, own.tiers.size)].sum(tier => tier.total)
+spec fn kg_before(footprint: Footprint, end: Int) -> Int {
+  footprint.tiers[..end.clamp(0, footprint.tiers.size)].sum(tier => tier.total)
 }
 
 // Returns, for each industry, what each of the departments that buy from it spent there.
-fn amounts_by_supplier(departments: [[Order]], industry_count: Size) -> List<List<Money>> {
+fn amounts_by_supplier(departments: [Finding], industry_count: Size) -> List<List<Money>> {
   claim result.size == industry_count and every industry, spent in result {
     spent.sum(amount => amount.units) == departments.sum(own => cents_at(own, industry))
   }
 
   var amounts = List.filled(industry_count, List<Money>())
-  for orders in departments {
-    for order in orders { amounts[order.industry].push(order.amount) }
+  for department in departments {
+    for order in department.covered { amounts[order.industry].push(order.amount) }
   }
 
   amounts

@@ -2,18 +2,23 @@ import random
 import sim
 import tasks
 import ./examples { Rates }
+import ./findings
 import ./plain
+import ./spending { Department }
 
 // There's no order from an industry where nothing was spent.
 fn orders_in_cents(cents: [Int]) -> List<Order> {
   examples.orders_of(cents.map(amount => Money.units(amount))).filter(order => order.amount != 0)
 }
 
+fn findings_of(economy: Economy, cents: [List<Int>], chain_count: Size) -> List<Finding> {
+  departments =
+    cents.map(budget => Department { name: "", covered: orders_in_cents(budget), uncovered: [] })
+  findings.without_map(economy, departments, Finder.new(economy, chain_count))
+}
+
 fn company_of(economy: Economy, cents: [List<Int>], chain_count: Size = 10) -> Footprint {
-  orders = cents.map(budget => orders_in_cents(budget))
-  departments = orders.map(own => own[..])
-  finder = Finder.new(economy, chain_count)
-  trace(economy, departments, footprint.trace_all(economy, departments, finder), finder)
+  trace(economy, findings_of(economy, cents, chain_count), Finder.new(economy, chain_count))
 }
 
 // Three industries that buy nothing, and emit ten grams for a cent.
@@ -71,12 +76,13 @@ test "tiers that are further out than rounding can explain stop the program" {
   sim.allow_panics(1)
   economy = no_trade()
   finder = Finder.new(economy, 1)
-  footprints = footprint.trace_all(economy, [orders_in_cents([10_000])], finder)
-  (near, far) = each((10_200, 10_300), (9800, 9700))
-  expect trace(economy, [orders_in_cents([near])], footprints, finder).total == 100
-  expect tasks.isolated(
-    () => trace(economy, [orders_in_cents([far])], footprints, finder)
-  ) fails tasks.StopReport { .. }
+  found = findings_of(economy, [[10_000]], 1)[0]
+  [near, far] = each([10_200, 10_300], [9800, 9700])
+      .map(cents => { Finding { ..found, covered: orders_in_cents([cents]) } })
+    else panic("there are two")
+
+  expect trace(economy, [near], finder).total == 100
+  expect tasks.isolated(() => trace(economy, [far], finder)) fails tasks.StopReport { .. }
 }
 
 test "the limit on a footprint applies before the departments are rounded" {
@@ -113,8 +119,7 @@ test "the company's figures are the plain ones" (seed: u32) {
     List.filled_by(size, _ => rng.below(10.pow(rng.below(6))))
   })
 
-  orders = cents.map(budget => orders_in_cents(budget))
-  own = footprint.trace_all(economy, orders.map(part => part[..]), Finder.new(economy, count))
+  own = findings_of(economy, cents, count).map(department => department.footprint)
   whole = company_of(economy, cents, count)
   budgets = cents.map(budget => budget.map(amount => F64(amount) / 100.0))
   spent = List.filled_by(size, industry => budgets.sum(budget => budget[industry]))

@@ -36,7 +36,7 @@ pub fn Footprint.of(take tiers: List<Tier>) -> Footprint {
 pub data TooLarge {}
 
 // Whether the footprint has this budget's total and tiers, and just these chains.
-spec fn is_footprint_of(
+pub spec fn is_footprint_of(
   footprint: Footprint,
   budget: [Purchase],
   economy: Economy,
@@ -243,7 +243,7 @@ pub fn Footprint.totals(self) -> Totals {
   sum
 }
 
-pub fn company_totals(footprints: [Footprint]) -> Totals {
+pub fn company_totals(footprints: [read Footprint]) -> Totals {
   claim result.total == footprints.sum(footprint => footprint.total)
   claim result.remainder == footprints.sum(footprint => footprint.tiers.sum(tier => tier.remainder))
 

@@ -3,16 +3,16 @@ import cli
 import cores
 import io
 import system
-import ./categories
 import ./chains { Finder }
 import ./company
 import ./economy { Economy, Refusal, TierCount, most_tiers }
 import ./files
+import ./findings
 import ./footprint
 import ./industries { Industries }
 import ./loading { Inputs, Spending }
 import ./mass
-import ./report
+import ./report { Report }
 
 type Unit = Int where it >= 1
 
@@ -42,36 +42,20 @@ Options is cli.Cli {
 type Failure = refused(Text) | write_failed(Text)
 
 fn report_on(
-  spent: Spending,
+  take spent: Spending,
   economy: Economy,
   listed: Industries,
   options: Options,
-) -> List<Text> {
+) -> Report {
   finder = Finder.new(economy, options.chains)
-  match spent {
-    :by_industry(departments) => {
-      orders = departments.map(department => department.covered[..])
-      footprints = footprint.trace_all(economy, orders, finder)
-      whole = if options.company {
-        company.trace(economy, orders, footprints, finder)
-      } else {
-        none
-      }
-
-      report.render(listed.all, departments, footprints, company: whole)
-    }
-    :by_category(accounts, map) => {
-      traced = categories.trace_all(economy, accounts, map, listed, finder)
-      orders = traced.departments.map(department => department.covered[..])
-      whole = if options.company {
-        company.trace(economy, orders, traced.footprints, finder)
-      } else {
-        none
-      }
-
-      report.render(listed.all, traced.departments, traced.footprints, traced.tables[..], whole)
-    }
+  has_map = spent is :by_category(_, _)
+  departments = match take spent {
+    :by_industry(matched) => findings.without_map(economy, matched, finder)
+    :by_category(accounts, map) => findings.with_map(economy, accounts, map, listed, finder)
   }
+
+  whole = if options.company { company.trace(economy, departments, finder) } else { none }
+  Report { has_map, departments, company: whole }
 }
 
 fn explain(refusal: Refusal, listed: Industries) -> Text {
@@ -93,11 +77,13 @@ fn run(options: Options) {
     fail Failure.refused("{options.purchases}: {explain(refusal, listed)}")
   }
 
-  pages = report_on(spent, economy, listed, options) catch footprint.TooLarge(_) {
+  finished = report_on(spent, economy, listed, options) catch footprint.TooLarge(_) {
     fail Failure.refused(
       "the footprint is over {mass.max_kg.with_commas()} kg, which is too large to count"
     )
   }
+
+  pages = finished.render(listed.all)
 
   // Nothing can be refused from here on, and a reader that leaves early would end the program.
   for warning in warnings { print_message(warning) }

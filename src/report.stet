@@ -2,51 +2,43 @@
 import parallel
 import printf
 import unicode
-import ./categories { Category, Table }
+import ./categories { Category }
+import ./findings { Finding }
 import ./footprint { Footprint, Totals, company_totals }
 import ./industries { Industry }
-import ./spending { Department, Expense, Money, company_name }
+import ./spending { Expense, Money, company_name }
+import ./splits { Coverage }
 
-// Returns the report in parts, which are to be printed in order. If there's a map, `tables` has
-// each department's categories. If `company` is given, it gets a section before theirs.
-pub fn render(
-  industries: [Industry],
-  departments: [Department],
-  footprints: [Footprint],
-  tables: [Table]? = none,
-  company: Footprint? = none,
-) -> List<Text> {
-  require departments.size == footprints.size
+// `company` is there if it was asked for. A map shapes the summary even if there are no
+// departments.
+pub data Report { has_map: Bool, departments: List<Finding>, company: Footprint? }
 
-  var parts = parallel.filled_by(1 + departments.size, part => if part == 0 {
-    "Supply chain emissions, in kg\n\n" + summary(departments, footprints, tables)
+// Returns the report in parts, which are to be printed in order.
+pub fn Report.render(self, industries: [Industry]) -> List<Text> {
+  parallel.filled_by(1 + @departments.size, part => if part == 0 {
+    @opening(industries)
   } else {
-    section(
-      departments[part - 1],
-      footprints[part - 1],
-      tables.map(all => all[part - 1][..]),
-      industries,
-    )
+    section(@departments[part - 1], industries)
   })
-
-  if company is some(whole) {
-    parts.insert(1, tiers_and_chains(company_name, whole, industries))
-  }
-
-  parts
 }
 
-fn section(
-  department: Department,
-  footprint: Footprint,
-  table: [Category]?,
-  industries: [Industry],
-) -> Text {
-  var text = tiers_and_chains(department.name, footprint, industries)
-  if table is some(lines) {
-    text.add("\n{category_table(lines)}")
-  } else if not department.uncovered.is_empty() {
-    text.add("\n{uncovered_table(department.uncovered)}")
+// Returns all that comes before the first department's section.
+fn Report.opening(self, industries: [Industry]) -> Text {
+  var text = "Supply chain emissions, in kg\n\n{@summary()}"
+  if @has_map {
+    tables = @departments.map(department => department.categories())
+    text.add("\n{category_table(categories.company_table(tables))}")
+  }
+
+  if @company is some(whole) { text.add(tiers_and_chains(company_name, whole, industries)) }
+  text
+}
+
+fn section(department: Finding, industries: [Industry]) -> Text {
+  var text = tiers_and_chains(department.name, department.footprint, industries)
+  match department.breakdown {
+    :categories(table) => text.add("\n{category_table(table)}")
+    :uncovered(expenses) => if not expenses.is_empty() { text.add("\n{uncovered_table(expenses)}") }
   }
 
   text
@@ -63,34 +55,41 @@ fn totals_cells(totals: Totals) -> List<Text> {
   [totals.listed.with_commas(), totals.remainder.with_commas(), totals.total.with_commas()]
 }
 
-fn summary(departments: [Department], footprints: [Footprint], tables: [Table]?) -> Text {
-  var rows = List<List<Text>>()
-  rows.push(["Department", "Covered spending", "Uncovered spending"] + totals_header)
-  for at, department in departments {
-    rows.push(summary_row(department.name, departments[at..at + 1], footprints[at].totals()))
-  }
-
-  rows.push(summary_row(company_name, departments, company_totals(footprints)))
-  alignments: [unicode.Align; 7] = [:left, :right, :right, :right, :right, :right, :right]
-  all = tables else return unicode.format_table(rows, alignments)
-
-  company = categories.company_table(all)
-  excluded = all.map(table => excluded_text(table))
-  for at, cell in ["Excluded spending"] + excluded + [excluded_text(company)] {
-    rows[at].insert(3, cell)
-  }
-
-  "{unicode.format_table(rows, alignments)}\n{category_table(company)}"
+// The summary's columns of spending.
+table Column | heading: Str {
+  covered    | "Covered spending"
+  uncovered  | "Uncovered spending"
+  excluded   | "Excluded spending"
 }
 
-fn excluded_text(table: [Category]) -> Text {
-  money_text(categories.total_of(table).coverage.excluded)
+fn Report.summary(self) -> Text {
+  columns: List<Column> = if @has_map {
+    [:covered, :uncovered, :excluded]
+  } else {
+    [:covered, :uncovered]
+  }
+
+  var rows = List<List<Text>>(), all_spending = Coverage.zero()
+  rows.push(["Department"] + columns.map(column => "{column.heading}") + totals_header)
+  for department in @departments {
+    coverage = department.coverage()
+    rows.push(summary_row(department.name, columns, coverage, department.footprint.totals()))
+    all_spending = all_spending.plus(coverage)
+  }
+
+  footprints: List<read Footprint> = @departments.map(department => department.footprint)
+  rows.push(summary_row(company_name, columns, all_spending, company_totals(footprints)))
+  unicode.format_table(rows, [:left, :right, :right, :right, :right, :right, :right])
 }
 
-fn summary_row(name: Str, departments: [Department], totals: Totals) -> List<Text> {
-  covered = departments.sum(department => department.covered.sum(order => order.amount))
-  uncovered = departments.sum(department => department.uncovered.sum(expense => expense.amount))
-  [name, money_text(covered), money_text(uncovered)] + totals_cells(totals)
+fn summary_row(name: Str, columns: [Column], coverage: Coverage, totals: Totals) -> List<Text> {
+  amounts = columns.map(column => match column {
+    :covered => coverage.covered
+    :uncovered => coverage.uncovered
+    :excluded => coverage.excluded
+  })
+
+  [name] + amounts.map(money_text) + totals_cells(totals)
 }
 
 fn tier_table(footprint: Footprint) -> Text {

@@ -1,19 +1,18 @@
 import random
 import ./chains { Finder }
 import ./examples
-import ./footprint as tracing
-import ./spending { Order }
+import ./findings
+import ./spending { Department, Order }
 
-fn report_on(departments: [Department]) -> Text {
+fn report_on(take departments: List<Department>) -> Text {
   industries = [
     Industry { name: "Steel", output: 1.0, direct: 2.0 },
     Industry { name: "Power", output: 1.0, direct: 3.0 },
   ]
 
   economy = examples.steel_and_power.economy(2)
-  orders = departments.map(department => department.covered[..])
-  footprints = tracing.trace_all(economy, orders, Finder.new(economy, 3))
-  render(industries, departments, footprints).join("")
+  found = findings.without_map(economy, departments, Finder.new(economy, 3))
+  Report { has_map: false, departments: found, company: none }.render(industries).join("")
 }
 
 test "the whole layout" {

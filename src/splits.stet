@@ -16,6 +16,12 @@ pub type Coverage {
 
 pub fn Coverage.zero() -> Coverage { Coverage {} }
 
+pub fn Coverage.of(covered: Money, uncovered: Money) -> Coverage {
+  require covered >= 0, uncovered >= 0
+
+  Coverage { spending: covered + uncovered, covered, uncovered }
+}
+
 pub fn Coverage.plus(self, other: Coverage) -> Coverage {
   Coverage {
     spending: @spending + other.spending,
