@@ -43,11 +43,13 @@ pub type Economy {
   claim @needs.size() == @direct.size and are_tiers(@tiers, @direct, @needs)
   claim if @is_refined { is_solved(@direct, @needs, @intensities) }
 
-  // Each tier has a number for every industry, so too many would exhaust memory.
+  // Each tier has a number for every industry, so too many would exhaust memory. This spells out
+  // the limit, so that the proof fails if `most_tiers` is raised.
   claim @tiers.size <= 1000
 
 // Whether making `scale` of each industry's output takes less than that of every one, by a
-// millionth. Any spending is under some multiple of `scale`, and so shrinks at each tier.
+// millionth. Any spending is under some multiple of `scale`, and so shrinks at each tier. The
+// millionth is spelled out, so that the proof fails if `least_decay` is changed.
 spec fn dies_away(needs: Needs, scale: [F64]) -> Bool {
   scale.size == needs.size() and every supplier, amount in scale {
     amount > 0.0 and needs.sold_for(supplier, scale) <= (1.0 - 1e-6) * amount
@@ -169,11 +171,12 @@ fn shrinks(needs: Needs, scale: [F64]) -> Bool {
     .all(is_smaller => is_smaller)
 }
 
-// Whether `solve_exactly` would accept every table that refinement does. The build works this out
-// from the constants of both, so none of them can be changed too far unnoticed.
+// The constants of the two solvers are chosen so that `solve_exactly` should accept every table
+// that refinement does. The build only checks that argument's arithmetic, so that no constant is
+// changed too far unnoticed. The argument itself isn't proved.
 const margins_are_safe: Bool = check_margins()
 
-pub proof fn refinement_accepts_no_more() { claim margins_are_safe }
+pub proof fn constants_leave_safe_margins() { claim margins_are_safe }
 
 // `shrinks` passes if the average tier of each industry's sales is under 1 / `least_decay`. The
 // weights that refinement found put a limit on the sales in each tier, and so on that average.

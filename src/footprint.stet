@@ -6,6 +6,8 @@ import ./economy { Economy }
 import ./mass { Kilograms, Mass }
 import ./spending { Order }
 
+// The report shows `kg`. `unrounded_kg` is only for `company.fit`, which needs it to tell how far a
+// chain may be lowered.
 pub data ListedChain { industries: List<Int>, kg: Kilograms, unrounded_kg: F64 }
 
 // Tier n is emitted by the last industries of the chains that have n industries.

@@ -6,7 +6,8 @@ import ./rough_lu
 // See `Economy` for the fields. `tiers` has as many as came for free, and at least one.
 pub data Solution { intensities: List<F64>, scale: List<F64>, tiers: List<List<F64>> }
 
-// Every industry's equation has to hold to this share of its own intensity.
+// Every industry's equation has to hold to this share of its own intensity. The claims below spell
+// the number out, so that their proofs fail if it's changed.
 const tolerance = 1e-14
 
 // A usual table takes under ten, and this many take about a tenth as long as exact factors do.
@@ -118,7 +119,8 @@ fn is_settled(intensities: [F64], shortfalls: [F64]) -> Bool {
   true
 }
 
-// Whether the exact solver is sure to accept the table. `economy.margins_are_safe` shows why.
+// Whether the table is so far inside the limits that the exact solver should accept it too.
+// `economy.check_margins` has the argument.
 fn is_far_from_refusal(direct: [F64], evidence: [F64], upstream: [F64]) -> Bool {
   require direct.size == evidence.size, upstream.size == evidence.size
   claim result

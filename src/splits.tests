@@ -44,7 +44,7 @@ test "the most money that can be counted is split exactly" {
 }
 
 // Hands out the spare cents one at a time. Round percents make ties common.
-test "any total is split as the ticket says" (seed: u32) {
+test "any total is split by largest fractions, with ties in the order of the rows" (seed: u32) {
   var rng = random.new(seed), targets = [0, 1, 2, 3], weights = List<Int>()
   rng.shuffle(edit targets)
   step = [1, 1250][rng.below(2)]

@@ -1,4 +1,5 @@
-// Vector arithmetic on square tiles of a matrix. Nearly all of the solver's time is spent here.
+// Vector arithmetic on square tiles of a matrix, where the exact solver in lu.stet spends nearly
+// all its time. Large tables usually go through byte_tiles.stet instead.
 //
 // Each lane holds one column, and no function adds across lanes. So a column's answer doesn't
 // depend on its neighbors, or on how wide the processor's vectors are.
