@@ -2,6 +2,7 @@
 //
 // Its chains are those of one department that does all the spending. But its tiers are sums of the
 // departments' rounded ones, so they may have less room for those chains.
+import parallel
 import ./budgets
 import ./chains { Finder }
 import ./economy { Economy }
@@ -39,7 +40,7 @@ pub fn trace(economy: Economy, departments: [Finding], finder: Finder) -> Footpr
   // Rounding moves a tier by under a kilogram in each footprint. Floats can add to that in a huge
   // one, both when it's pooled and when it isn't.
   doubt_kg = (2.0 * economy.rounding_share() * F64(pooled.total)).to_int_clamped(0, pooled.total)
-  tiers = List.filled_by(pooled.tiers.size, at => {
+  tiers = parallel.filled_by(pooled.tiers.size, at => {
     total = departments.sum(own => Int(own.footprint.tiers[at].total))
     if (pooled.tiers[at].total - total).abs() > departments.size + 1 + doubt_kg {
       panic("the departments' tiers don't come to the company's")

@@ -64,7 +64,7 @@ pub fn without_map(
   for at, footprint in take footprints {
     edit department = departments[at]
     findings.push(Finding {
-      name: department.name,
+      name: replace(edit department.name, ""),
       covered: department.covered.take(),
       footprint,
       breakdown: :uncovered(department.uncovered.take()),

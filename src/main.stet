@@ -46,7 +46,7 @@ fn report_on(
   economy: Economy,
   listed: Industries,
   options: Options,
-) -> Report {
+) -> List<Text> {
   finder = Finder.new(economy, options.chains)
   has_map = spent is :by_category(_, _)
   departments = match take spent {
@@ -55,7 +55,7 @@ fn report_on(
   }
 
   whole = if options.company { company.trace(economy, departments, finder) } else { none }
-  Report { has_map, departments, company: whole }
+  Report { has_map, departments, company: whole }.render(listed.all)
 }
 
 fn explain(refusal: Refusal, listed: Industries) -> Text {
@@ -77,13 +77,11 @@ fn run(options: Options) {
     fail Failure.refused("{options.purchases}: {explain(refusal, listed)}")
   }
 
-  finished = report_on(spent, economy, listed, options) catch footprint.TooLarge(_) {
+  pages = report_on(spent, economy, listed, options) catch footprint.TooLarge(_) {
     fail Failure.refused(
       "the footprint is over {mass.max_kg.with_commas()} kg, which is too large to count"
     )
   }
-
-  pages = finished.render(listed.all)
 
   // Nothing can be refused from here on, and a reader that leaves early would end the program.
   for warning in warnings { print_message(warning) }

@@ -14,12 +14,16 @@ import ./splits { Coverage }
 pub data Report { has_map: Bool, departments: List<Finding>, company: Footprint? }
 
 // Returns the report in parts, which are to be printed in order.
-pub fn Report.render(self, industries: [Industry]) -> List<Text> {
-  parallel.filled_by(1 + @departments.size, part => if part == 0 {
+pub fn Report.render(take self, industries: [Industry]) -> List<Text> {
+  parts = parallel.filled_by(1 + @departments.size, part => if part == 0 {
     @opening(industries)
   } else {
     section(@departments[part - 1], industries)
   })
+
+  // allow(lost-edit): this only frees the footprints, whose many small lists are slow on one core.
+  @departments.parallel_each((_, edit department) => department.footprint = Footprint.of([]))
+  parts
 }
 
 // Returns all that comes before the first department's section.
@@ -83,13 +87,13 @@ fn Report.summary(self) -> Text {
 }
 
 fn summary_row(name: Str, columns: [Column], coverage: Coverage, totals: Totals) -> List<Text> {
-  amounts = columns.map(column => match column {
+  spending = columns.map(column => money_text(match column {
     :covered => coverage.covered
     :uncovered => coverage.uncovered
     :excluded => coverage.excluded
-  })
+  }))
 
-  [name] + amounts.map(money_text) + totals_cells(totals)
+  [name] + spending + totals_cells(totals)
 }
 
 fn tier_table(footprint: Footprint) -> Text {
