@@ -13,16 +13,13 @@
 ## Reading the files
 - The headers of the industries, the spending and the map may be in any order and any case, and other columns are ignored. A column that's used may only be there once.
 - A number with thousands separators is refused, with its line, and so is a row of empty cells.
-- Invisible marks aren't trimmed from numbers or from the headings of columns. Around a name, they have to be inside any quotes, as spaces do.
-- A file needn't end with a line break. So one that's cut short inside its last number is read as it stands, with 700 as 7.
-- A quoted cell may have several lines, with no warning. So two stray quotes in a column of notes swallow the rows after the first, up to the second.
+- Invisible marks aren't trimmed from numbers or from the headings of columns. Around a name, they have to be inside any quotes, as spaces do. A name of nothing but marks and spaces is blank.
+- A file needn't end with a line break.
 - A file that changed is refused for that, and not for any mistake that the change left in it. One that's given twice, such as for both the spending and the map, has two readings.
 - A change before a file's first reading, or after its last, doesn't count. Nor does removing an open file or renaming another over it, unless it then has to be opened again.
 
 ## The industries and their purchases
-- Every listed industry needs exactly one row and one column of purchases, and the table may name no others. So a table that has lost rows is refused.
-- The purchases' corner cell may say anything, so a table that's the wrong way round is taken as it stands.
-- An industry may buy or sell more than it produces, with no warning, as long as the loops still die away.
+- Every listed industry needs exactly one row and one column of purchases, and the table may name no others. So a table that has lost rows is refused. Its corner cell may say anything.
 - A negative purchase or emission is refused, because a chain could then outweigh its total.
 - An industry with no output may be listed, but it may not emit, buy or sell.
 - A table is refused if the purchases that reach some industry have gone through more than a million tiers on average, since rounding can't tell such loops from endless ones. The refusal names one industry on the loop. Only the full-precision solver ever refuses a table.
@@ -30,7 +27,7 @@
 
 ## The spending
 - Spending with a blank industry is uncovered. Spending with a blank department is refused.
-- Only the exact names `All departments` and `All categories` are refused, once they're trimmed, and only in the spending. Other capitals, or a mark inside, make another name, even where the summary leaves that mark out.
+- Only the exact names `All departments` and `All categories` are refused, once they're trimmed, and only in the spending. Other capitals are accepted. So is a mark inside, though the summary may then show two lines of one name.
 - Without a map, a department whose refunds under one name are more than it spent there is refused, since that would be a negative footprint.
 - Spending is refused if its amounts, with refunds counted as positive, come to more than about 9 × 10^16, since cents are counted in 64 bits.
 - A company footprint of more than 10^15 kg is refused, since whole kilograms can't be counted much further. With `--company`, that also applies before its departments are rounded.
@@ -47,12 +44,10 @@
 - Every rule is checked, even if it's unused. The first line at fault is refused: a blank category, an unlisted industry, an industry or `(excluded)` twice in one rule, a percent that isn't above 0 in whole hundredths, or a row that takes its rule over 100.
 - The warnings of departments with no spending are in the map's order, and come just before the report. Rows that add up to zero still count as rows. A refused run gives only its refusal.
 - When a total is split, each part is rounded down, and the spare cents go to the largest fractions. A tie goes to the earlier row of the map, and what the rule leaves comes last.
-- A total below zero is excluded as a negative amount. So money that's moved between departments keeps its emissions.
-- A department's table has every category that it has rows for. The order is most kilograms first, and then by name in byte order, with a blank one first, shown as "(no category given)".
+- A department's table has every category that it has rows for, and a total below zero shows as a negative excluded amount. The order is most kilograms first, and then by name in byte order, with a blank one first, shown as "(no category given)".
 - A category's kilograms are the footprint of its covered parts, or 0 if it has none, rounded by largest remainder. If two remainders are the same to the gram, the first category by name gets the spare kilogram.
 
 ## The company's section
 - The section is there even with one department or none, and has just a table of tiers and a table of chains.
-- Its chains, and their kilograms, are those of one department that did all the covered spending. So a chain may be listed that no department lists.
-- A tier's remainder is what its chains leave of its total, so it takes up the departments' rounding. That needn't cancel out, so a tier or a category may be out by a kilogram for each department. The report doesn't say that a chain was lowered.
+- Its chains, and their kilograms, are those of one department that did all the covered spending. So a chain may be listed that no department lists, and with one department the two sections agree.
 - Chains that don't fit in their tier are lowered lightest first. First they're rounded down, and then they go as far as the sum of their departments' parts, each rounded down. They only go further if a huge footprint's floats, or thousands of parts that were each taken to the gram, leave the tier shorter still.
