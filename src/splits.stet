@@ -36,7 +36,7 @@ pub type Split { pub readonly coverage: Coverage, pub readonly orders: List<Orde
   claim @orders.sum(order => order.amount.units) == @coverage.covered.units
   claim every order in @orders { order.amount >= 0 }
 
-pub spec fn cents_at(orders: [Order], industry: Size) -> Int {
+spec fn cents_at(orders: [Order], industry: Size) -> Int {
   orders.sum(order => cents_if(order.industry == industry, order.amount))
 }
 
