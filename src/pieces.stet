@@ -28,9 +28,15 @@ pub const byte_order_mark = "\u{feff}"
 
 pub fn first_line(sizes: Sizes, source: any Source) -> Text {
   var line = ""
-  each_run(sizes, 0, 1, source, lines => {
-    line.add(lines.bytes[lines.start..lines.end].utf8() else fail Unusual {})
-  })
+  each_run(
+    sizes,
+    0,
+    1,
+    (at, edit into) => source.read_at(at, edit into),
+    lines => {
+      line.add(lines.bytes[lines.start..lines.end].utf8() else fail Unusual {})
+    },
+  )
 
   line
 }
@@ -46,17 +52,24 @@ pub fn fold<T: Copy + Owned>(
   starts = List.filled_by(sizes.file.ceil_div(sizes.piece), piece => 1 + piece * sizes.piece)
   cores.map(starts, start => {
     var total = copy empty
-    each_run(sizes, start, start + sizes.piece, source, lines => add(edit total, lines))
+    each_run(
+      sizes,
+      start,
+      start + sizes.piece,
+      (at, edit into) => source.read_at(at, edit into),
+      lines => add(edit total, lines),
+    )
     total
   })
 }
 
-// Visits the lines that begin at the offsets `from..to`, several at a time.
+// Visits the lines that begin at the offsets `from..to`, several at a time. It takes a function,
+// and not a Source, so that a test can count what it reads.
 fn each_run(
   sizes: Sizes,
   from: Size,
   to: Size,
-  source: any Source,
+  read_at: fn(Int, edit [u8]) -> Int fails Unusual,
   visit: fn(Lines) fails Unusual,
 ) {
   // `buffer[margin..end]` has part of a line, and is followed in the file by `offset`.
@@ -65,7 +78,7 @@ fn each_run(
   read_size = min(sizes.read, sizes.file + 1)
   loop {
     buffer.grow_to(end + read_size + margin, 0)
-    size = source.read_at(offset, edit buffer[end..end + read_size])
+    size = read_at(offset, edit buffer[end..end + read_size])
     fresh = buffer[end..end + size]
     var start: Size = margin
     if is_in_earlier_line {

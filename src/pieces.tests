@@ -31,20 +31,6 @@ test "a line that takes a million reads is read in time" {
   expect first_line(sizes, FakeFile { bytes: text }) == text
 }
 
-port Meter {
-  count(size: Int)
-}
-
-data MeteredFile { file: FakeFile }
-
-MeteredFile is Source {
-  fn read_at(self, at: Int, edit into: [u8]) -> Int {
-    size = @file.read_at(at, edit into)
-    Meter.count(size)
-    size
-  }
-}
-
 // A piece reads its own bytes, and the rest of the last line that it begins.
 test "the pieces read little more than the file, however long its lines are" (
   lengths: List<u8>,
@@ -53,11 +39,20 @@ test "the pieces read little more than the file, however long its lines are" (
 ) {
   text = lengths.map(length => "a".repeat(length)).join("\n")
   sizes = Sizes { file: text.size, piece: 1 + piece % 20, read: 1 + read % 20 }
-  file = MeteredFile { file: FakeFile { bytes: text } }
+  var total = 0
   for start in 1..=text.size by sizes.piece {
-    each_run(sizes, start, start + sizes.piece, file, _ => {})
+    each_run(
+      sizes,
+      start,
+      start + sizes.piece,
+      (at, edit into) => {
+        size = FakeFile { bytes: text }.read_at(at, edit into)
+        total += size
+        size
+      },
+      _ => {},
+    )
   }
 
-  total = Meter.count.calls.sum(call => call.args.size)
   expect text.size <= total <= 2 * text.size + sizes.read * text.size.ceil_div(sizes.piece)
 }
